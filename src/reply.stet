@@ -1,0 +1,25 @@
+// What the server answers. A reply is any number of indented lines, and then one that begins with
+// OK or ERR.
+
+pub data Reply { lines: List<Text> = [], summary: Text }
+
+pub type RefusalKind =
+  | unknown  // There's no such command.
+  | usage    // The command is malformed.
+  | exists   // That code is taken.
+  | full     // A limit on size has been reached.
+
+// A refused command changes nothing.
+pub data Refusal { kind: RefusalKind, reason: Text }
+
+pub fn Refusal.new(kind: RefusalKind, take reason: Text) -> Refusal { Refusal { kind, reason } }
+
+pub fn Refusal.on_wire(self) -> Text { "ERR {@kind.name}: {@reason}\n" }
+
+pub fn Reply.on_wire(self) -> Text { "{indented(@lines)}OK {@summary}\n" }
+
+fn indented(lines: [Text]) -> Text {
+  var text = ""
+  for line in lines { text.add("  {line}\n") }
+  text
+}
