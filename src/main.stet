@@ -1,4 +1,4 @@
-// ballot-console --listen HOST:PORT [--data DIR]
+// OFFICERS=name:token CLERKS=name:token,name:token ballot-console --listen HOST:PORT [--data DIR]
 //
 // Takes one union election from ballot entry to the declaration. README.md has the commands.
 import cli
@@ -7,6 +7,7 @@ import system
 import tasks
 import server/listener
 import server/saved_state
+import ./staff { Staff }
 import ./state { database }
 import ./talk
 
@@ -15,13 +16,13 @@ data Options is cli.Cli {
   data: cli.File?,      // the folder that holds the election (data by default)
 }
 
-fn serve(address: net.Address) {
+fn serve(address: net.Address, staff: Staff) {
   has_listened = listener.serve(
     address.host,
     address.port,
     talk.options,
     port => Console.line("listening on {address.line_with_port(port)}"),
-    connection => talk.handle_connection(edit connection),
+    connection => talk.handle_connection(edit connection, staff),
     talk.send_goodbye,
   )
   if not has_listened { tasks.quit(1) }
@@ -32,8 +33,9 @@ fn serve(address: net.Address) {
 fn main() {
   system.private_file_modes()  // so that this machine's other users can't read the papers
   options = cli.read<Options>("ballot-console")
+  staff = Staff.from_env()
   data: Path = options.data?.path() else "data"
   with saved_state.Store = database.open_in(data, saved_state.Options {}) {
-    database.upkeep().run(() => serve(options.listen))
+    database.upkeep().run(() => serve(options.listen, staff))
   }
 }

@@ -1,24 +1,57 @@
 // Parses a line into a request. A line is a verb, some words, and perhaps a colon and a remark.
 import ./reply { Refusal }
+import ./staff { Role }
 import ./terms { Code, max_code_size, max_remark_size, Remark }
 
-pub table Verb | usage: Str {
-  candidate    | "CANDIDATE code: full name"
+// Who may use a verb.
+pub type Access = anyone | clerk | officer
+
+pub table Access.admits(self, role: Role?) -> Bool {
+  :anyone  | _              => true
+  :clerk   | some(:clerk)   => true
+  :officer | some(:officer) => true
+  _        | _              => false
 }
 
-pub type Request = add_candidate(code: Code, name: Remark)
+pub table Verb | access: Access | usage: Str                  | purpose: Str {
+  help         | :anyone        | "HELP"                      | "list the commands"
+  login        | :anyone        | "LOGIN officer|clerk token" | "sign in"
+  quit         | :anyone        | "QUIT"                      | "leave"
+  record       | :anyone        | "RECORD [line]"             | "who did what, and when"
+  candidate    | :officer       | "CANDIDATE code: full name" | "add a candidate"
+}
+
+pub type Request = login(role: Role, token: Text) | quit | query(Query) | order(Order)
+
+// These only read.
+pub type Query = help | record(first: Int)
+
+// These are the officer's changes to the election.
+pub type Order = add_candidate(code: Code, name: Remark)
 
 pub fn parse_verb(line: Str) -> Verb? {
   Verb.from_name((try line.cut(':').0.words().first()).lower_ascii())
 }
 
 pub fn parse(verb: Verb, line: Str) -> Request {
-  (head, remark) = line.cut(':')
+  // A token may have a colon in it.
+  (head, remark) = if verb is :login { (line, none) } else { line.cut(':') }
   words = head.words().list()
   match (verb, words[1..], remark) {
-    (:candidate, [code], some(name)) => :add_candidate(parse_code(code), parse_remark(name))
+    (:help, [], none) => :query(:help)
+    (:login, [role, token], none) if Role.from_name(role.lower_ascii()) is some(known) =>
+      :login(known, token)
+    (:quit, [], none) => :quit
+    (:record, [], none) => :query(:record(1))
+    (:record, [first], none) => :query(:record(parse_number(first)))
+    (:candidate, [code], some(name)) => :order(:add_candidate(parse_code(code), parse_remark(name)))
     else => fail Refusal(:usage, "write {verb.usage}")
   }
+}
+
+fn parse_number(word: Str) -> Int {
+  if word.parse_digits(10) is some(number) and number >= 1 { return number }
+  fail Refusal(:usage, "a number has to be whole, and 1 or more")
 }
 
 fn parse_code(word: Str) -> Code {

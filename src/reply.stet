@@ -6,6 +6,8 @@ pub data Reply { lines: List<Text> = [], summary: Text }
 pub type RefusalKind =
   | unknown  // There's no such command.
   | usage    // The command is malformed.
+  | token    // The sign-in failed.
+  | denied   // The command is for someone else.
   | exists   // That code is taken.
   | full     // A limit on size has been reached.
 

@@ -3,10 +3,9 @@
 import error
 import net
 import server/listener
-import server/rules
-import ./protocol
-import ./reply { Refusal, Reply }
-import ./state { database }
+import ./reply { Refusal }
+import ./session { Session }
+import ./staff { Staff }
 
 // A ranking of every candidate fits, with a remark.
 const max_line_size = 4_096
@@ -18,17 +17,17 @@ pub const options: listener.Options = listener.Options {
   files_per_connection: 0,
 }
 
-pub fn handle_connection(edit connection: listener.Connection) {
-  loop {
+pub fn handle_connection(edit connection: listener.Connection, staff: Staff) {
+  var session = Session()
+  while not session.has_quit {
     connection.mark_idle()  // A shutdown doesn't wait for a connection that is between requests.
     line = connection.read_line(max_line_size)
     if line.trim().is_empty() { continue }
 
-    answer = respond(line).on_wire() catch e {
+    answer = session.respond(staff, connection.socket, line).on_wire() catch e {
       match e {
         Refusal(refusal) => {
-          // The client may be speaking another protocol, so its later lines mustn't be run.
-          if refusal.kind is :unknown { return connection.send(refusal.on_wire()) }
+          if ends_connection(session, refusal) { return connection.send(refusal.on_wire()) }
           refusal.on_wire()
         }
         error.Error(failure) => {
@@ -43,15 +42,10 @@ pub fn handle_connection(edit connection: listener.Connection) {
   }
 }
 
-fn respond(bytes: [u8]) -> Reply {
-  line = bytes.utf8() else fail Refusal(:unknown, "that isn't UTF-8 text")
-  verb = protocol.parse_verb(line) else fail Refusal(:unknown, "there's no such command")
-  match protocol.parse(verb, line) {
-    :add_candidate(code, name) => {
-      database.change(rules.no_caller(), (state, _) => state.add_candidate(code, name))
-      Reply { summary: "added candidate {code}, {name}" }
-    }
-  }
+// A stranger whose line isn't a command may be speaking another protocol, so their later lines
+// mustn't be run. From someone who has signed in, it's just a typing mistake.
+fn ends_connection(session: Session, refusal: Refusal) -> Bool {
+  refusal.kind is :token or (refusal.kind is :unknown and session.user is none)
 }
 
 pub fn send_goodbye(socket: net.Conn, reason: listener.EndReason) {

@@ -1,0 +1,37 @@
+// The commands that only read.
+import unicode
+import ./protocol { Query, Verb }
+import ./reply { Reply }
+import ./state { Event, State }
+
+const lines_per_page = 200
+
+pub fn run(state: State, query: Query) -> Reply {
+  match query {
+    :help => help()
+    :record(first) => record(state, first)
+  }
+}
+
+fn help() -> Reply {
+  rows: List<List<Text>> = Verb.all.map(verb => [verb.usage, verb.access.name, verb.purpose])
+  Reply { lines: table_lines(rows, []), summary: "{rows.size} commands" }
+}
+
+fn record(state: State, first: Int) -> Reply {
+  page = state.record.all().from(first).limit(lines_per_page).to_list()
+  lines = page.map(((number, event)) => event_line(number, event))
+  summary: Text = if page.last() is some((last, _)) and last < state.record.size() {
+    "for more, write RECORD {last + 1}"
+  } else {
+    "end of the record"
+  }
+
+  Reply { lines, summary }
+}
+
+fn event_line(number: Int, event: Event) -> Text { "#{number} {event.at} {event.by} {event.what}" }
+
+fn table_lines(rows: [List<Text>], alignments: [unicode.Align]) -> List<Text> {
+  unicode.format_table(rows, alignments).lines().map(line => "{line}")
+}

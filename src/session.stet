@@ -1,0 +1,49 @@
+// One client's side of the console: who they are, and what their lines do.
+import net
+import server/rules
+import ./orders
+import ./protocol { Verb }
+import ./queries
+import ./reply { Refusal, Reply }
+import ./staff { Staff, User }
+import ./state { database, Event, State }
+
+pub type Session { pub readonly user: User? = none, pub readonly has_quit: Bool = false }
+
+pub fn Session.new() -> Session { Session {} }
+
+pub fn Session.respond(edit self, staff: Staff, socket: net.Conn, bytes: [u8]) -> Reply {
+  line = bytes.utf8() else fail Refusal(:unknown, "that isn't UTF-8 text")
+  verb = protocol.parse_verb(line) else fail Refusal(:unknown, "no such command, see HELP")
+  @check_access(verb)
+  match protocol.parse(verb, line) {
+    :login(role, token) => {
+      user = staff.sign_in(socket, role, token)
+      self = Session { user }
+      Reply { summary: "signed in as {role.name} {user.name}" }
+    }
+    :quit => {
+      @has_quit = true
+      Reply { summary: "goodbye" }
+    }
+    :query(query) => queries.run(database.state(), query)
+    :order(order) => Reply { summary: @change(state => orders.run(edit state, order)) }
+  }
+}
+
+fn Session.check_access(self, verb: Verb) {
+  if not verb.access.admits(@user?.role) {
+    fail Refusal(:denied, "LOGIN as {verb.access.name} to use {verb.name.upper_ascii()}")
+  }
+}
+
+// Runs `apply` on a draft of the election, and saves it along with a line of the record, which has
+// the words that `apply` returns. If it fails, nothing is saved.
+fn Session.change(self, apply: pure fn(edit State) -> Text fails Refusal uses nothing) -> Text {
+  by = @user?.name else panic("a verb that changes the election is open to anyone")
+  database.change(rules.no_caller(), (state, tx) => {
+    what = apply(edit state)
+    state.add_to_record(Event { at: tx.now, by, what })
+    what
+  })
+}
