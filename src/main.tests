@@ -46,8 +46,8 @@ test "a candidate is kept through a power failure, and the record says who added
 }
 
 test "each command is open to just those it's meant for" {
-  for_anyone = ["help", "login", "quit", "record"]
-  for_officer = ["candidate"]
+  for_anyone = ["help", "login", "quit", "record", "status"]
+  for_officer = ["election", "candidate", "strike", "open"]
   with_server(() => {
     for name in ["olga", "carl"] { sign_in(name) }
     for verb in Verb.all {

@@ -1,13 +1,25 @@
 // Carries out the officer's orders.
 import ./protocol { Order }
-import ./state { State }
+import ./state { Election, State }
 
 // Returns what was done, in words that go both to the officer and into the record.
 pub fn run(edit state: State, order: Order) -> Text {
   match order {
+    :describe(seats, title) => {
+      state.describe(Election { title, seats })
+      "called the election for {seats.with_noun("seat", "seats")}: {title}"
+    }
     :add_candidate(code, name) => {
       state.add_candidate(code, name)
       "added candidate {code}: {name}"
+    }
+    :strike(code) => {
+      state.strike(code)
+      "struck off candidate {code}"
+    }
+    :open => {
+      state.open()
+      "opened the box"
     }
   }
 }

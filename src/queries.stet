@@ -10,12 +10,23 @@ pub fn run(state: State, query: Query) -> Reply {
   match query {
     :help => help()
     :record(first) => record(state, first)
+    :status => status(state)
   }
 }
 
 fn help() -> Reply {
   rows: List<List<Text>> = Verb.all.map(verb => [verb.usage, verb.access.name, verb.purpose])
   Reply { lines: table_lines(rows, []), summary: "{rows.size} commands" }
+}
+
+fn status(state: State) -> Reply {
+  var lines = List<Text>()
+  if state.election is some(election) {
+    lines.push("{election.title}, {election.seats.with_noun("seat", "seats")}")
+  }
+
+  lines.append(table_lines(state.slate().map(candidate => [candidate.code, candidate.name]), []))
+  Reply { lines, summary: state.phase.description }
 }
 
 fn record(state: State, first: Int) -> Reply {

@@ -8,6 +8,8 @@ pub type RefusalKind =
   | usage    // The command is malformed.
   | token    // The sign-in failed.
   | denied   // The command is for someone else.
+  | phase    // The election isn't at that stage.
+  | missing  // What it names or needs isn't there.
   | exists   // That code is taken.
   | full     // A limit on size has been reached.
 

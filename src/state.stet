@@ -2,12 +2,21 @@
 import server/saved_state
 import server/store
 import ./reply { Refusal }
-import ./terms { Code, max_candidates, Remark }
+import ./terms { Candidate, Code, max_candidates, Remark, Seats }
+
+pub table Phase | description: Str {
+  setup         | "the box hasn't been opened"
+  entry         | "the box is open"
+}
+
+pub data Election { title: Remark, seats: Seats }
 
 // A line of the record, which anyone may read.
 pub data Event { at: Moment, by: Text, what: Text }
 
 pub type State {
+  pub readonly phase: Phase = :setup,
+  pub readonly election: Election? = none,
   pub readonly candidates: store.Table<Code, Remark> = store.Table(),
   pub readonly record: store.Table<Int, Event> = store.Table(),  // numbered from 1
 }
@@ -16,23 +25,71 @@ pub State is store.Tables
 
 pub const database = saved_state.Database<State>.new()
 
+pub fn State.new() -> State { State {} }
+
 pub State is saved_state.Stored {
   // This runs after every change, and nothing is saved if a rule is broken.
   fn rules(before: State, after: State, edit tx: saved_state.Tx) {
     record_is_kept = after.record.all_old_rows(before.record, _ => false)
     tx.guard_rule("a line of the record is never changed or removed", record_is_kept)
+
+    setup_is_kept = before.phase is :setup
+      or (after.phase is not :setup
+        and after.election == before.election
+        and is_unchanged(before.candidates, after.candidates))
+    tx.guard_rule("the seats and candidates are fixed once the box is open", setup_is_kept)
   }
+}
+
+fn is_unchanged<K: store.SavedKey, V: Copy + Owned + Equal, By: store.Indexes<K, V>>(
+  before: store.Table<K, V, store.InMemory, By>,
+  after: store.Table<K, V, store.InMemory, By>,
+) -> Bool {
+  after.all_changes(before, (_, was, now) => was == now)
+}
+
+pub fn State.check_phase(self, needed: Phase) {
+  if @phase != needed { fail Refusal(:phase, @phase.description) }
 }
 
 pub fn State.add_to_record(edit self, take event: Event) {
   @record.insert(@record.size() + 1, event)
 }
 
+// ## Setting up
+
+pub fn State.describe(edit self, take election: Election) {
+  @check_phase(:setup)
+  @election = election
+}
+
 pub fn State.add_candidate(edit self, code: Code, name: Remark) {
+  @check_phase(:setup)
   if @candidates.has(code) { fail Refusal(:exists, "there's already a candidate {code}") }
   if @candidates.size() >= max_candidates {
     fail Refusal(:full, "there can be at most {max_candidates} candidates")
   }
 
   @candidates.insert(code, name)
+}
+
+pub fn State.strike(edit self, code: Code) {
+  @check_phase(:setup)
+  if not @candidates.has(code) { fail Refusal(:missing, "there's no candidate {code}") }
+  @candidates.remove(code)
+}
+
+pub fn State.open(edit self) {
+  @check_phase(:setup)
+  election = @election else fail Refusal(:missing, "give the seats and the title with ELECTION")
+  if @candidates.size() < election.seats {
+    fail Refusal(:missing, "there are fewer candidates than seats")
+  }
+
+  @phase = :entry
+}
+
+// Returns the candidates in the order of their codes.
+pub fn State.slate(self) -> List<Candidate> {
+  @candidates.all().to_list().map(((code, name)) => Candidate { code, name })
 }

@@ -11,6 +11,8 @@ pub type Code = Text where is_code(it)
 // Free text that others will read, such as a full name or the reason for a ruling.
 pub type Remark = Text where is_remark(it)
 
+pub type Seats = Int where 1 <= it <= max_candidates
+
 pub data Candidate { code: Code, name: Remark }
 
 fn is_code(text: Str) -> Bool {

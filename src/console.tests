@@ -1,0 +1,37 @@
+// Helpers that run commands as session.stet does, but with no disk and no sign-in.
+import ./orders
+import ./protocol
+import ./queries
+import ./reply { Reply }
+import ./state { State }
+
+pub type Desk { pub state: State = State() }
+
+// Returns a desk that has accepted each of these lines.
+pub fn after(lines: [Str]) -> Desk {
+  var desk = Desk {}
+  desk.accept(lines)
+  desk
+}
+
+pub fn Desk.accept(edit self, lines: [Str]) {
+  for line in lines {
+    expect @send(line).lines().last() is some(last) and last.starts_with("OK")
+  }
+}
+
+// A refused command's changes are discarded.
+pub fn Desk.send(edit self, line: Str) -> Text {
+  var state = copy @state
+  reply = respond(edit state, line) catch refusal { return refusal.on_wire().trim_end() }
+  @state = state
+  reply.on_wire().trim_end()
+}
+
+fn respond(edit state: State, line: Str) -> Reply {
+  match protocol.parse(protocol.parse_verb(line) else panic("no such verb"), line) {
+    :query(query) => queries.run(state, query)
+    :order(order) => Reply { summary: orders.run(edit state, order) }
+    :login(_, _) | :quit => panic("that needs a connection")
+  }
+}
