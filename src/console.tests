@@ -1,16 +1,26 @@
 // Helpers that run commands as session.stet does, but with no disk and no sign-in.
+import ./keying { Keying }
 import ./orders
+import ./papers { Batch }
 import ./protocol
 import ./queries
 import ./reply { Reply }
 import ./state { State }
 
-pub type Desk { pub state: State = State() }
+pub type Desk { pub state: State = State(), keying: Keying = Keying() }
 
 // Returns a desk that has accepted each of these lines.
 pub fn after(lines: [Str]) -> Desk {
   var desk = Desk {}
   desk.accept(lines)
+  desk
+}
+
+// Returns a desk whose box is open, and whose candidates are Ann, Bob, Cy and Di.
+pub fn opened(seats: Int) -> Desk {
+  var desk = after(["ELECTION {seats}: Executive"])
+  for name in ["Ann", "Bob", "Cy", "Di"] { desk.accept(["CANDIDATE {name}: {name}"]) }
+  desk.accept(["OPEN"])
   desk
 }
 
@@ -23,15 +33,24 @@ pub fn Desk.accept(edit self, lines: [Str]) {
 // A refused command's changes are discarded.
 pub fn Desk.send(edit self, line: Str) -> Text {
   var state = copy @state
-  reply = respond(edit state, line) catch refusal { return refusal.on_wire().trim_end() }
+  reply = respond(edit state, edit @keying, line) catch refusal {
+    return refusal.on_wire().trim_end()
+  }
+
   @state = state
   reply.on_wire().trim_end()
 }
 
-fn respond(edit state: State, line: Str) -> Reply {
+fn respond(edit state: State, edit keying: Keying, line: Str) -> Reply {
   match protocol.parse(protocol.parse_verb(line) else panic("no such verb"), line) {
     :query(query) => queries.run(state, query)
     :order(order) => Reply { summary: orders.run(edit state, order) }
+    :key(keystroke) => Reply { summary: keying.run(state, keystroke) }
+    :end_batch(label) => {
+      summary = state.add_batch(label, Batch { clerk: "carl", papers: keying.finished(label) })
+      keying = Keying()
+      Reply { summary }
+    }
     :login(_, _) | :quit => panic("that needs a connection")
   }
 }

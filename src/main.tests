@@ -1,4 +1,5 @@
 // These tests run the real main on a simulated network, disk and clock.
+import tasks
 import server/scenarios { checkpoint, close, power_loss, start, write_bytes }
 import ./protocol { Verb }
 
@@ -29,6 +30,20 @@ fn sign_in(name: Str) {
   expect send(name, "LOGIN {role} {name}-0123456789abcdef") == "OK signed in as {role} {name}"
 }
 
+// Sends the lines together, and expects an OK for each.
+fn accept(connection: Str, lines: [Str]) {
+  replies = send(connection, lines.join("\n")).lines().filter(line => not line.starts_with("  "))
+  expect replies.size == lines.size and replies.all(reply => reply.starts_with("OK"))
+}
+
+// Signs in the officer and both clerks, and opens an election for one seat.
+fn open_box() {
+  for name in ["olga", "carl", "cora"] { sign_in(name) }
+  accept("olga", [
+    "ELECTION 1: Chair", "CANDIDATE ann: Ann", "CANDIDATE bob: Bob", "CANDIDATE cy: Cy", "OPEN",
+  ])
+}
+
 test "a candidate is kept through a power failure, and the record says who added them" {
   with_server(() => {
     sign_in("olga")
@@ -47,6 +62,7 @@ test "a candidate is kept through a power failure, and the record says who added
 
 test "each command is open to just those it's meant for" {
   for_anyone = ["help", "login", "quit", "record", "status"]
+  for_clerks = ["batch", "paper", "doubt", "undo", "cancel", "end"]
   for_officer = ["election", "candidate", "strike", "open"]
   with_server(() => {
     for name in ["olga", "carl"] { sign_in(name) }
@@ -57,6 +73,8 @@ test "each command is open to just those it's meant for" {
       )
       if for_anyone.has(verb.name) {
         expect admitted == ["observer", "carl", "olga"]
+      } else if for_clerks.has(verb.name) {
+        expect admitted == ["carl"]
       } else {
         expect for_officer.has(verb.name) and admitted == ["olga"]
       }
@@ -90,5 +108,44 @@ test "a line that isn't a command closes a stranger's connection, but not a cler
     sign_in("carl")
     expect send("carl", "HELLO\n\nQUIT\nHELP")
       == "ERR unknown: no such command, see HELP\nOK goodbye"
+  })
+}
+
+test "when two clerks enter the same batch at once, it goes in only once" {
+  with_server(() => {
+    open_box()
+    for name in ["carl", "cora"] { accept(name, ["BATCH b1 2", "PAPER ann", "PAPER bob"]) }
+    replies = simulate(only: [], () => tasks.map(["carl", "cora"], name => send(name, "END b1")))
+    expect replies.sorted() == [
+      "ERR exists: batch b1 has been entered already",
+      "OK entered batch b1: 2 papers, 0 doubtful",
+    ]
+    expect send("observer", "STATUS").contains("Papers in the box: 2\n")
+  })
+}
+
+test "a batch that can't be saved stays on the clerk's desk, to try again" {
+  with_server(() => {
+    open_box()
+    accept("carl", ["BATCH b1 1", "PAPER ann"])
+    scenarios.set_disk_fault(:full)
+    expect send("carl", "END b1").starts_with("ERR down: ")
+    expect send("observer", "STATUS").contains("Papers in the box: 0\n")
+    scenarios.set_disk_fault(:ok)
+    expect send("carl", "END b1") == "OK entered batch b1: 1 paper, 0 doubtful"
+  })
+}
+
+test "whatever fails, a batch is saved whole or not at all, and a confirmed one is kept" {
+  with_server(() => {
+    open_box()
+    accept("carl", ["BATCH b1 2", "PAPER ann", "DOUBT: blank"])
+    reply = simulate(() => send("carl", "END b1"))
+
+    status = send("observer", "STATUS")
+    was_saved = status.contains("Papers in the box: 2\n")
+    expect was_saved or (status.contains("Papers in the box: 0\n") and not reply.starts_with("OK"))
+    expect was_saved == send("observer", "RECORD").contains("carl entered batch b1")
+    if reply == "ERR down: that wasn't saved" { expect not was_saved }
   })
 }

@@ -1,7 +1,9 @@
 // Parses a line into a request. A line is a verb, some words, and perhaps a colon and a remark.
 import ./reply { Refusal }
 import ./staff { Role }
-import ./terms { Code, max_code_size, max_candidates, max_remark_size, Remark, Seats }
+import ./terms {
+  BatchSize, Code, max_batch_size, max_code_size, max_candidates, max_remark_size, Remark, Seats,
+}
 
 // Who may use a verb.
 pub type Access = anyone | clerk | officer
@@ -23,9 +25,21 @@ pub table Verb | access: Access | usage: Str                  | purpose: Str {
   candidate    | :officer       | "CANDIDATE code: full name" | "add a candidate"
   strike       | :officer       | "STRIKE code"               | "remove a candidate"
   open         | :officer       | "OPEN"                      | "end the setup, and open the box"
+  batch        | :clerk         | "BATCH label papers"        | "begin a batch, giving your hand count"
+  paper        | :clerk         | "PAPER code code ..."       | "key a paper, first choice first"
+  doubt        | :clerk         | "DOUBT: what's on it"       | "key a doubtful or blank paper"
+  undo         | :clerk         | "UNDO"                      | "take back the last paper"
+  cancel       | :clerk         | "CANCEL"                    | "drop the unfinished batch"
+  end          | :clerk         | "END label"                 | "put the batch in the box"
 }
 
-pub type Request = login(role: Role, token: Text) | quit | query(Query) | order(Order)
+pub type Request =
+  | login(role: Role, token: Text)
+  | quit
+  | query(Query)
+  | order(Order)
+  | key(Keystroke)
+  | end_batch(label: Code)
 
 // These only read.
 pub type Query = help | record(first: Int) | status
@@ -36,6 +50,14 @@ pub type Order =
   | add_candidate(code: Code, name: Remark)
   | strike(code: Code)
   | open
+
+// These change only the batch that a clerk is typing.
+pub type Keystroke =
+  | begin(label: Code, expected: BatchSize)
+  | paper(ranking: List<Code>)
+  | doubt(note: Remark)
+  | undo
+  | cancel
 
 pub fn parse_verb(line: Str) -> Verb? {
   Verb.from_name((try line.cut(':').0.words().first()).lower_ascii())
@@ -57,6 +79,12 @@ pub fn parse(verb: Verb, line: Str) -> Request {
     (:candidate, [code], some(name)) => :order(:add_candidate(parse_code(code), parse_remark(name)))
     (:strike, [code], none) => :order(:strike(parse_code(code)))
     (:open, [], none) => :order(:open)
+    (:batch, [label, size], none) => :key(:begin(parse_code(label), parse_batch_size(size)))
+    (:paper, [_, ..], none) => :key(:paper(words[1..].map(word => parse_code(word))))
+    (:doubt, [], some(note)) => :key(:doubt(parse_remark(note)))
+    (:undo, [], none) => :key(:undo)
+    (:cancel, [], none) => :key(:cancel)
+    (:end, [label], none) => :end_batch(parse_code(label))
     else => fail Refusal(:usage, "write {verb.usage}")
   }
 }
@@ -69,6 +97,11 @@ fn parse_number(word: Str) -> Int {
 fn parse_seats(word: Str) -> Seats {
   Seats.of(parse_number(word))
     else fail Refusal(:full, "there can be at most {max_candidates} seats")
+}
+
+fn parse_batch_size(word: Str) -> BatchSize {
+  BatchSize.of(parse_number(word))
+    else fail Refusal(:full, "a batch has at most {max_batch_size} papers")
 }
 
 fn parse_code(word: Str) -> Code {

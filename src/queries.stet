@@ -26,6 +26,7 @@ fn status(state: State) -> Reply {
   }
 
   lines.append(table_lines(state.slate().map(candidate => [candidate.code, candidate.name]), []))
+  if state.phase is not :setup { lines.push("Papers in the box: {state.paper_count}") }
   Reply { lines, summary: state.phase.description }
 }
 

@@ -4,14 +4,15 @@
 pub data Reply { lines: List<Text> = [], summary: Text }
 
 pub type RefusalKind =
-  | unknown  // There's no such command.
-  | usage    // The command is malformed.
-  | token    // The sign-in failed.
-  | denied   // The command is for someone else.
-  | phase    // The election isn't at that stage.
-  | missing  // What it names or needs isn't there.
-  | exists   // That code is taken.
-  | full     // A limit on size has been reached.
+  | unknown   // There's no such command.
+  | usage     // The command is malformed.
+  | token     // The sign-in failed.
+  | denied    // The command is for someone else.
+  | phase     // The election isn't at that stage.
+  | missing   // What it names or needs isn't there.
+  | exists    // That code is taken.
+  | mismatch  // It doesn't agree with what was entered.
+  | full      // A limit on size has been reached.
 
 // A refused command changes nothing.
 pub data Refusal { kind: RefusalKind, reason: Text }

@@ -1,14 +1,20 @@
 // One client's side of the console: who they are, and what their lines do.
 import net
 import server/rules
+import ./keying { Keying }
 import ./orders
+import ./papers { Batch }
 import ./protocol { Verb }
 import ./queries
 import ./reply { Refusal, Reply }
 import ./staff { Staff, User }
 import ./state { database, Event, State }
 
-pub type Session { pub readonly user: User? = none, pub readonly has_quit: Bool = false }
+pub type Session {
+  pub readonly user: User? = none,
+  pub readonly has_quit: Bool = false,
+  keying: Keying = Keying(),
+}
 
 pub fn Session.new() -> Session { Session {} }
 
@@ -19,7 +25,7 @@ pub fn Session.respond(edit self, staff: Staff, socket: net.Conn, bytes: [u8]) -
   match protocol.parse(verb, line) {
     :login(role, token) => {
       user = staff.sign_in(socket, role, token)
-      self = Session { user }
+      @user = user
       Reply { summary: "signed in as {role.name} {user.name}" }
     }
     :quit => {
@@ -28,6 +34,13 @@ pub fn Session.respond(edit self, staff: Staff, socket: net.Conn, bytes: [u8]) -
     }
     :query(query) => queries.run(database.state(), query)
     :order(order) => Reply { summary: @change(state => orders.run(edit state, order)) }
+    :key(keystroke) => Reply { summary: @keying.run(database.state(), keystroke) }
+    :end_batch(label) => {
+      batch = Batch { clerk: @name(), papers: @keying.finished(label) }
+      summary = @change(state => state.add_batch(label, batch))
+      @keying = Keying()
+      Reply { summary }
+    }
   }
 }
 
@@ -37,10 +50,14 @@ fn Session.check_access(self, verb: Verb) {
   }
 }
 
+fn Session.name(self) -> Text {
+  @user?.name else panic("a verb that changes the election is open to anyone")
+}
+
 // Runs `apply` on a draft of the election, and saves it along with a line of the record, which has
 // the words that `apply` returns. If it fails, nothing is saved.
 fn Session.change(self, apply: pure fn(edit State) -> Text fails Refusal uses nothing) -> Text {
-  by = @user?.name else panic("a verb that changes the election is open to anyone")
+  by = @name()
   database.change(rules.no_caller(), (state, tx) => {
     what = apply(edit state)
     state.add_to_record(Event { at: tx.now, by, what })

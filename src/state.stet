@@ -1,8 +1,9 @@
 // The saved election, and the rules that every change to it has to follow.
 import server/saved_state
 import server/store
+import ./papers { Batch }
 import ./reply { Refusal }
-import ./terms { Candidate, Code, max_candidates, Remark, Seats }
+import ./terms { Candidate, Code, max_candidates, max_papers, Remark, Seats }
 
 pub table Phase | description: Str {
   setup         | "the box hasn't been opened"
@@ -18,6 +19,8 @@ pub type State {
   pub readonly phase: Phase = :setup,
   pub readonly election: Election? = none,
   pub readonly candidates: store.Table<Code, Remark> = store.Table(),
+  pub readonly batches: store.Table<Code, Batch> = store.Table(),
+  pub readonly paper_count: Size = 0,
   pub readonly record: store.Table<Int, Event> = store.Table(),  // numbered from 1
 }
 
@@ -38,6 +41,10 @@ pub State is saved_state.Stored {
         and after.election == before.election
         and is_unchanged(before.candidates, after.candidates))
     tx.guard_rule("the seats and candidates are fixed once the box is open", setup_is_kept)
+
+    papers_add_up = after.batches.total_change(before.batches, batch => batch.papers.size)
+      == after.paper_count - before.paper_count
+    tx.guard_rule("the number of papers is the sum of the batches", papers_add_up)
   }
 }
 
@@ -92,4 +99,26 @@ pub fn State.open(edit self) {
 // Returns the candidates in the order of their codes.
 pub fn State.slate(self) -> List<Candidate> {
   @candidates.all().to_list().map(((code, name)) => Candidate { code, name })
+}
+
+// ## Filling the box
+
+pub fn State.check_can_add_batch(self, label: Code, size: Size) {
+  @check_phase(:entry)
+  if @batches.has(label) {
+    fail Refusal(:exists, "batch {label} has been entered already")
+  }
+
+  if @paper_count + size > max_papers {
+    fail Refusal(:full, "the box holds at most {max_papers} papers")
+  }
+}
+
+// Returns what was done.
+pub fn State.add_batch(edit self, label: Code, batch: Batch) -> Text {
+  @check_can_add_batch(label, batch.papers.size)
+  @batches.insert(label, batch)
+  @paper_count += batch.papers.size
+  doubtful = batch.papers.count(paper => paper is :doubtful(_))
+  "entered batch {label}: {batch.papers.size.with_noun("paper", "papers")}, {doubtful} doubtful"
 }

@@ -2,6 +2,8 @@
 // read from a client or from the disk. SPEC.md gives no sizes, so these are meant to be generous.
 
 pub const max_candidates = 100
+pub const max_papers = 1_000_000
+pub const max_batch_size = 1_000
 pub const max_code_size = 16
 pub const max_remark_size = 200
 
@@ -12,6 +14,7 @@ pub type Code = Text where is_code(it)
 pub type Remark = Text where is_remark(it)
 
 pub type Seats = Int where 1 <= it <= max_candidates
+pub type BatchSize = Int where 1 <= it <= max_batch_size
 
 pub data Candidate { code: Code, name: Remark }
 

@@ -1,0 +1,73 @@
+// The batch that a clerk is typing. It belongs to their connection, and reaches the box only when
+// it's whole.
+import ./papers { Paper }
+import ./protocol { Keystroke }
+import ./reply { Refusal }
+import ./state { State }
+import ./terms { BatchSize, Candidate, Code, max_batch_size }
+
+// `expected` is the clerk's hand count of the papers, which catches one that's skipped or keyed
+// twice.
+data Draft { label: Code, expected: BatchSize, slate: List<Candidate>, papers: List<Paper> = [] }
+
+pub type Keying { draft: Draft? = none }
+
+pub fn Keying.new() -> Keying { Keying {} }
+
+// Returns what to tell the clerk.
+pub fn Keying.run(edit self, state: State, keystroke: Keystroke) -> Text {
+  match keystroke {
+    :begin(label, expected) => {
+      if @draft is some(draft) {
+        fail Refusal(:phase, "END or CANCEL batch {draft.label} first")
+      }
+
+      state.check_can_add_batch(label, expected)
+      @draft = Draft { label, expected, slate: state.slate() }
+      "key the {expected.with_noun("paper", "papers")}, and then write END {label}"
+    }
+    :paper(codes) => {
+      edit draft = @draft else fail no_draft()
+      draft.add(:ranked(papers.ranking_of(codes, draft.slate)))
+    }
+    :doubt(note) => {
+      edit draft = @draft else fail no_draft()
+      draft.add(:doubtful(note))
+    }
+    :undo => {
+      edit draft = @draft else fail no_draft()
+      paper = draft.papers.pop() else fail Refusal(:missing, "the batch has no papers yet")
+      "took back paper {draft.papers.size + 1}: {paper.describe(draft.slate)}"
+    }
+    :cancel => {
+      draft = @draft.take() else fail no_draft()
+      "dropped the draft of batch {draft.label}"
+    }
+  }
+}
+
+// Returns the papers of a batch that's ready for the box. The draft stays, in case it can't be
+// saved.
+pub fn Keying.finished(self, label: Code) -> List<Paper> {
+  draft = @draft else fail no_draft()
+  if label != draft.label { fail Refusal(:mismatch, "you're keying batch {draft.label}") }
+  if draft.papers.size != draft.expected {
+    fail Refusal(:mismatch, "you counted {draft.expected} and keyed {draft.papers.size}")
+  }
+
+  draft.papers
+}
+
+// A paper beyond the hand count is kept, even in a batch of the largest size. If it were refused,
+// END would find that the counts match, and save the batch without it.
+fn Draft.add(edit self, take paper: Paper) -> Text {
+  if @papers.size > max_batch_size {
+    fail Refusal(:full, "a batch has at most {max_batch_size} papers")
+  }
+
+  description = paper.describe(@slate)
+  @papers.push(paper)
+  "paper {@papers.size} of {@expected}: {description}"
+}
+
+fn no_draft() -> Refusal { Refusal(:phase, "begin with BATCH") }

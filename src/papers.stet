@@ -1,0 +1,42 @@
+// Ballot papers, as they're kept in the box. Nothing on one says who cast it.
+import ./reply { Refusal }
+import ./terms { Candidate, Code, max_candidates, Remark }
+
+// Candidates in order of preference, each as their position on the slate.
+pub type Ranking = List<u8> where is_ranking(it)
+
+// A doubtful paper has the clerk's description of what's on it.
+pub type Paper = ranked(Ranking) | doubtful(Remark)
+
+pub data Batch { clerk: Text, papers: List<Paper> }
+
+fn is_ranking(choices: [u8]) -> Bool {
+  var is_ranked = [false; max_candidates]
+  for choice in choices {
+    if choice >= max_candidates or is_ranked[choice] { return false }
+    is_ranked[choice] = true
+  }
+
+  not choices.is_empty()
+}
+
+pub fn ranking_of(codes: [Code], slate: [Candidate]) -> Ranking {
+  choices = codes.map(code => u8(position_of(code, slate)))
+  Ranking.of(choices) else fail Refusal(:usage, "rank one or more candidates, each only once")
+}
+
+pub fn position_of(code: Code, slate: [Candidate]) -> Size {
+  slate.find_where(candidate => candidate.code == code)
+    else fail Refusal(:missing, "there's no candidate {code}")
+}
+
+pub fn Paper.describe(self, slate: [Candidate]) -> Text {
+  match self {
+    :ranked(ranking) => describe_ranking(ranking, slate)
+    :doubtful(note) => "doubtful: {note}"
+  }
+}
+
+pub fn describe_ranking(ranking: Ranking, slate: [Candidate]) -> Text {
+  ranking.map(choice => slate[choice].code).join(" ")
+}
