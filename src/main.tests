@@ -61,9 +61,9 @@ test "a candidate is kept through a power failure, and the record says who added
 }
 
 test "each command is open to just those it's meant for" {
-  for_anyone = ["help", "login", "quit", "record", "status"]
+  for_anyone = ["help", "login", "quit", "record", "status", "doubts"]
   for_clerks = ["batch", "paper", "doubt", "undo", "cancel", "end"]
-  for_officer = ["election", "candidate", "strike", "open"]
+  for_officer = ["election", "candidate", "strike", "open", "accept", "reject"]
   with_server(() => {
     for name in ["olga", "carl"] { sign_in(name) }
     for verb in Verb.all {

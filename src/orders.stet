@@ -1,4 +1,5 @@
 // Carries out the officer's orders.
+import ./papers
 import ./protocol { Order }
 import ./state { Election, State }
 
@@ -20,6 +21,15 @@ pub fn run(edit state: State, order: Order) -> Text {
     :open => {
       state.open()
       "opened the box"
+    }
+    :accept(id, codes, reason) => {
+      ranking = papers.ranking_of(codes, state.slate())
+      note = state.rule(id, :accepted(ranking))
+      "accepted {papers.describe_id(id)} ({note}) as {codes.join(" ")}: {reason}"
+    }
+    :reject(id, reason) => {
+      note = state.rule(id, :rejected)
+      "rejected {papers.describe_id(id)} ({note}): {reason}"
     }
   }
 }

@@ -40,3 +40,28 @@ test "there's room for 100 candidates and as many seats" {
   expect desk.send("ELECTION 101: Congress") == "ERR full: there can be at most 100 seats"
   desk.accept(["OPEN"])
 }
+
+test "the officer rules on doubtful papers, and only on those" {
+  var desk = console.opened(1)
+  desk.accept(["BATCH b1 3", "PAPER ann", "DOUBT: a tick for bob", "DOUBT: blank", "END b1"])
+  for (line, reply) in [
+    ("DOUBTS", "  b1/2 a tick for bob\n  b1/3 blank\nOK 2 shown of 2 waiting"),
+    ("REJECT b1/1: unwelcome", "ERR missing: b1/1 isn't a doubtful paper"),
+    ("ACCEPT b1/4 ann: extra", "ERR missing: b1/4 isn't a doubtful paper"),
+    ("REJECT b2/2: smudged", "ERR missing: there's no batch b2 in the box"),
+    ("REJECT b1: smudged", "ERR usage: name a paper by its batch and number, as in b1/3"),
+    ("REJECT b1/2", "ERR usage: write REJECT label/n: reason"),
+    ("ACCEPT b1/2 bob bob: clear", "ERR usage: rank one or more candidates, each only once"),
+    ("REJECT b1/2: no number", "OK rejected b1/2 (a tick for bob): no number"),
+    (
+      "ACCEPT b1/2 bob: intent is clear",
+      "OK accepted b1/2 (a tick for bob) as bob: intent is clear",
+    ),
+    ("DOUBTS", "  b1/3 blank\nOK 1 shown of 1 waiting"),
+  ] {
+    expect desk.send(line) == reply
+  }
+
+  expect desk.state.rulings.all().values() == [:accepted([1])]
+  expect desk.send("STATUS").contains("Doubtful papers: 1 ruled on, 1 waiting\n")
+}

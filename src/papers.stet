@@ -10,6 +10,11 @@ pub type Paper = ranked(Ranking) | doubtful(Remark)
 
 pub data Batch { clerk: Text, papers: List<Paper> }
 
+// A paper's batch, and its number there, from 1. It's written as b1/3.
+pub type PaperId = (Code, Int)
+
+pub type Ruling = accepted(Ranking) | rejected
+
 fn is_ranking(choices: [u8]) -> Bool {
   var is_ranked = [false; max_candidates]
   for choice in choices {
@@ -40,3 +45,5 @@ pub fn Paper.describe(self, slate: [Candidate]) -> Text {
 pub fn describe_ranking(ranking: Ranking, slate: [Candidate]) -> Text {
   ranking.map(choice => slate[choice].code).join(" ")
 }
+
+pub fn describe_id(id: PaperId) -> Text { "{id.0}/{id.1}" }

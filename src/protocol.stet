@@ -1,4 +1,5 @@
 // Parses a line into a request. A line is a verb, some words, and perhaps a colon and a remark.
+import ./papers { PaperId }
 import ./reply { Refusal }
 import ./staff { Role }
 import ./terms {
@@ -15,22 +16,25 @@ pub table Access.admits(self, role: Role?) -> Bool {
   _        | _              => false
 }
 
-pub table Verb | access: Access | usage: Str                  | purpose: Str {
-  help         | :anyone        | "HELP"                      | "list the commands"
-  login        | :anyone        | "LOGIN officer|clerk token" | "sign in"
-  quit         | :anyone        | "QUIT"                      | "leave"
-  record       | :anyone        | "RECORD [line]"             | "who did what, and when"
-  status       | :anyone        | "STATUS"                    | "where the election stands"
-  election     | :officer       | "ELECTION seats: title"     | "say what's being elected"
-  candidate    | :officer       | "CANDIDATE code: full name" | "add a candidate"
-  strike       | :officer       | "STRIKE code"               | "remove a candidate"
-  open         | :officer       | "OPEN"                      | "end the setup, and open the box"
-  batch        | :clerk         | "BATCH label papers"        | "begin a batch, giving your hand count"
-  paper        | :clerk         | "PAPER code code ..."       | "key a paper, first choice first"
-  doubt        | :clerk         | "DOUBT: what's on it"       | "key a doubtful or blank paper"
-  undo         | :clerk         | "UNDO"                      | "take back the last paper"
-  cancel       | :clerk         | "CANCEL"                    | "drop the unfinished batch"
-  end          | :clerk         | "END label"                 | "put the batch in the box"
+pub table Verb | access: Access | usage: Str                             | purpose: Str {
+  help         | :anyone        | "HELP"                                 | "list the commands"
+  login        | :anyone        | "LOGIN officer|clerk token"            | "sign in"
+  quit         | :anyone        | "QUIT"                                 | "leave"
+  record       | :anyone        | "RECORD [line]"                        | "who did what, and when"
+  status       | :anyone        | "STATUS"                               | "where the election stands"
+  doubts       | :anyone        | "DOUBTS"                               | "the papers that await a ruling"
+  election     | :officer       | "ELECTION seats: title"                | "say what's being elected"
+  candidate    | :officer       | "CANDIDATE code: full name"            | "add a candidate"
+  strike       | :officer       | "STRIKE code"                          | "remove a candidate"
+  open         | :officer       | "OPEN"                                 | "end the setup, and open the box"
+  batch        | :clerk         | "BATCH label papers"                   | "begin a batch, giving your hand count"
+  paper        | :clerk         | "PAPER code code ..."                  | "key a paper, first choice first"
+  doubt        | :clerk         | "DOUBT: what's on it"                  | "key a doubtful or blank paper"
+  undo         | :clerk         | "UNDO"                                 | "take back the last paper"
+  cancel       | :clerk         | "CANCEL"                               | "drop the unfinished batch"
+  end          | :clerk         | "END label"                            | "put the batch in the box"
+  accept       | :officer       | "ACCEPT label/n code code ...: reason" | "rule how a doubtful paper reads"
+  reject       | :officer       | "REJECT label/n: reason"               | "rule a doubtful paper invalid"
 }
 
 pub type Request =
@@ -42,7 +46,7 @@ pub type Request =
   | end_batch(label: Code)
 
 // These only read.
-pub type Query = help | record(first: Int) | status
+pub type Query = help | record(first: Int) | status | doubts
 
 // These are the officer's changes to the election.
 pub type Order =
@@ -50,6 +54,8 @@ pub type Order =
   | add_candidate(code: Code, name: Remark)
   | strike(code: Code)
   | open
+  | accept(paper: PaperId, ranking: List<Code>, reason: Remark)
+  | reject(paper: PaperId, reason: Remark)
 
 // These change only the batch that a clerk is typing.
 pub type Keystroke =
@@ -80,11 +86,15 @@ pub fn parse(verb: Verb, line: Str) -> Request {
     (:strike, [code], none) => :order(:strike(parse_code(code)))
     (:open, [], none) => :order(:open)
     (:batch, [label, size], none) => :key(:begin(parse_code(label), parse_batch_size(size)))
-    (:paper, [_, ..], none) => :key(:paper(words[1..].map(word => parse_code(word))))
+    (:paper, [_, ..], none) => :key(:paper(parse_codes(words[1..])))
     (:doubt, [], some(note)) => :key(:doubt(parse_remark(note)))
     (:undo, [], none) => :key(:undo)
     (:cancel, [], none) => :key(:cancel)
     (:end, [label], none) => :end_batch(parse_code(label))
+    (:doubts, [], none) => :query(:doubts)
+    (:accept, [paper, _, ..], some(reason)) =>
+      :order(:accept(parse_paper_id(paper), parse_codes(words[2..]), parse_remark(reason)))
+    (:reject, [paper], some(reason)) => :order(:reject(parse_paper_id(paper), parse_remark(reason)))
     else => fail Refusal(:usage, "write {verb.usage}")
   }
 }
@@ -107,6 +117,14 @@ fn parse_batch_size(word: Str) -> BatchSize {
 fn parse_code(word: Str) -> Code {
   Code.of(word.lower_ascii())
     else fail Refusal(:usage, "a code is 1 to {max_code_size} letters, digits or hyphens")
+}
+
+fn parse_codes(words: [Str]) -> List<Code> { words.map(word => parse_code(word)) }
+
+fn parse_paper_id(word: Str) -> PaperId {
+  (label, some(number)) =
+    word.cut('/') else fail Refusal(:usage, "name a paper by its batch and number, as in b1/3")
+  (parse_code(label), parse_number(number))
 }
 
 fn parse_remark(text: Str) -> Remark {

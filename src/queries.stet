@@ -1,5 +1,6 @@
 // The commands that only read.
 import unicode
+import ./papers
 import ./protocol { Query, Verb }
 import ./reply { Reply }
 import ./state { Event, State }
@@ -11,6 +12,7 @@ pub fn run(state: State, query: Query) -> Reply {
     :help => help()
     :record(first) => record(state, first)
     :status => status(state)
+    :doubts => doubts(state)
   }
 }
 
@@ -26,8 +28,21 @@ fn status(state: State) -> Reply {
   }
 
   lines.append(table_lines(state.slate().map(candidate => [candidate.code, candidate.name]), []))
-  if state.phase is not :setup { lines.push("Papers in the box: {state.paper_count}") }
+  if state.phase is not :setup {
+    lines.push("Papers in the box: {state.paper_count}")
+    lines.push("Doubtful papers: {state.rulings.size()} ruled on, {state.unruled.size()} waiting")
+  }
+
   Reply { lines, summary: state.phase.description }
+}
+
+// Later papers come into view as the first ones are ruled on.
+fn doubts(state: State) -> Reply {
+  page = state.unruled.all().limit(lines_per_page).to_list()
+  Reply {
+    lines: page.map(((id, note)) => "{papers.describe_id(id)} {note}"),
+    summary: "{page.size} shown of {state.unruled.size()} waiting",
+  }
 }
 
 fn record(state: State, first: Int) -> Reply {

@@ -1,7 +1,7 @@
 // The saved election, and the rules that every change to it has to follow.
 import server/saved_state
 import server/store
-import ./papers { Batch }
+import ./papers { Batch, PaperId, Ruling }
 import ./reply { Refusal }
 import ./terms { Candidate, Code, max_candidates, max_papers, Remark, Seats }
 
@@ -21,6 +21,9 @@ pub type State {
   pub readonly candidates: store.Table<Code, Remark> = store.Table(),
   pub readonly batches: store.Table<Code, Batch> = store.Table(),
   pub readonly paper_count: Size = 0,
+  // Each doubtful paper in `batches` is in just one of these two.
+  pub readonly unruled: store.Table<PaperId, Remark> = store.Table(),
+  pub readonly rulings: store.Table<PaperId, Ruling> = store.Table(),
   pub readonly record: store.Table<Int, Event> = store.Table(),  // numbered from 1
 }
 
@@ -119,6 +122,22 @@ pub fn State.add_batch(edit self, label: Code, batch: Batch) -> Text {
   @check_can_add_batch(label, batch.papers.size)
   @batches.insert(label, batch)
   @paper_count += batch.papers.size
-  doubtful = batch.papers.count(paper => paper is :doubtful(_))
+  for at, paper in batch.papers {
+    if paper is :doubtful(note) { @unruled.insert((label, at + 1), note) }
+  }
+
+  doubtful = @unruled.count_under(label)
   "entered batch {label}: {batch.papers.size.with_noun("paper", "papers")}, {doubtful} doubtful"
+}
+
+// A ruling replaces any earlier one on the same paper. Returns the clerk's note on the paper.
+pub fn State.rule(edit self, id: PaperId, take ruling: Ruling) -> Remark {
+  @check_phase(:entry)
+  (label, number) = id
+  batch = @batches.get(label) else fail Refusal(:missing, "there's no batch {label} in the box")
+  some(:doubtful(note)) = batch.papers.get(number - 1)
+    else fail Refusal(:missing, "{papers.describe_id(id)} isn't a doubtful paper")
+  @unruled.remove(id)
+  @rulings.put(id, ruling)
+  note
 }
