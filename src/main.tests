@@ -61,9 +61,9 @@ test "a candidate is kept through a power failure, and the record says who added
 }
 
 test "each command is open to just those it's meant for" {
-  for_anyone = ["help", "login", "quit", "record", "status", "doubts"]
+  for_anyone = ["help", "login", "quit", "record", "status", "doubts", "batches"]
   for_clerks = ["batch", "paper", "doubt", "undo", "cancel", "end"]
-  for_officer = ["election", "candidate", "strike", "open", "accept", "reject"]
+  for_officer = ["election", "candidate", "strike", "open", "accept", "reject", "void"]
   with_server(() => {
     for name in ["olga", "carl"] { sign_in(name) }
     for verb in Verb.all {
@@ -73,6 +73,8 @@ test "each command is open to just those it's meant for" {
       )
       if for_anyone.has(verb.name) {
         expect admitted == ["observer", "carl", "olga"]
+      } else if verb is :show {
+        expect admitted == ["carl", "olga"]
       } else if for_clerks.has(verb.name) {
         expect admitted == ["carl"]
       } else {

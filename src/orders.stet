@@ -22,6 +22,10 @@ pub fn run(edit state: State, order: Order) -> Text {
       state.open()
       "opened the box"
     }
+    :void(label, reason) => {
+      size = state.void(label)
+      "voided batch {label} of {size.with_noun("paper", "papers")}: {reason}"
+    }
     :accept(id, codes, reason) => {
       ranking = papers.ranking_of(codes, state.slate())
       note = state.rule(id, :accepted(ranking))

@@ -65,3 +65,27 @@ test "the officer rules on doubtful papers, and only on those" {
   expect desk.state.rulings.all().values() == [:accepted([1])]
   expect desk.send("STATUS").contains("Doubtful papers: 1 ruled on, 1 waiting\n")
 }
+
+test "a voided batch leaves the box with its doubts, and no other batch does" {
+  var desk = console.opened(1)
+  for label in ["b1", "b10"] {
+    desk.accept(["BATCH {label} 3", "PAPER di ann", "DOUBT: a tick", "DOUBT: blank", "END {label}"])
+    desk.accept(["ACCEPT {label}/2 cy: clear"])
+  }
+
+  for (line, reply) in [
+    ("VOID b1: keyed twice", "OK voided batch b1 of 3 papers: keyed twice"),
+    ("VOID b1: keyed twice", "ERR missing: there's no batch b1 in the box"),
+    ("REJECT b1/3: blank", "ERR missing: there's no batch b1 in the box"),
+    ("BATCH b1 3", "ERR exists: batch b1 was voided, so use a new label"),
+    ("BATCHES", "  Batch  Papers  Clerk\n  b10         3  carl\nOK 1 batch in the box"),
+    ("SHOW b2", "ERR missing: there's no batch b2 in the box"),
+  ] {
+    expect desk.send(line) == reply
+  }
+
+  expect desk.send("STATUS").contains("in the box: 3\n  Doubtful papers: 1 ruled on, 1 waiting\n")
+  expect desk.send("SHOW b1").ends_with("OK batch b1, entered by carl, was voided")
+  expect desk.send("SHOW b10")
+    .starts_with("  1. di ann\n  2. doubtful: a tick => cy\n  3. doubtful: blank\n")
+}

@@ -7,10 +7,11 @@ import ./terms {
 }
 
 // Who may use a verb.
-pub type Access = anyone | clerk | officer
+pub type Access = anyone | staff | clerk | officer
 
 pub table Access.admits(self, role: Role?) -> Bool {
   :anyone  | _              => true
+  :staff   | some(_)        => true
   :clerk   | some(:clerk)   => true
   :officer | some(:officer) => true
   _        | _              => false
@@ -23,6 +24,7 @@ pub table Verb | access: Access | usage: Str                             | purpo
   record       | :anyone        | "RECORD [line]"                        | "who did what, and when"
   status       | :anyone        | "STATUS"                               | "where the election stands"
   doubts       | :anyone        | "DOUBTS"                               | "the papers that await a ruling"
+  batches      | :anyone        | "BATCHES [label]"                      | "the batches in the box"
   election     | :officer       | "ELECTION seats: title"                | "say what's being elected"
   candidate    | :officer       | "CANDIDATE code: full name"            | "add a candidate"
   strike       | :officer       | "STRIKE code"                          | "remove a candidate"
@@ -33,6 +35,8 @@ pub table Verb | access: Access | usage: Str                             | purpo
   undo         | :clerk         | "UNDO"                                 | "take back the last paper"
   cancel       | :clerk         | "CANCEL"                               | "drop the unfinished batch"
   end          | :clerk         | "END label"                            | "put the batch in the box"
+  show         | :staff         | "SHOW label"                           | "read a batch back"
+  void         | :officer       | "VOID label: reason"                   | "take a batch out of the box"
   accept       | :officer       | "ACCEPT label/n code code ...: reason" | "rule how a doubtful paper reads"
   reject       | :officer       | "REJECT label/n: reason"               | "rule a doubtful paper invalid"
 }
@@ -46,7 +50,13 @@ pub type Request =
   | end_batch(label: Code)
 
 // These only read.
-pub type Query = help | record(first: Int) | status | doubts
+pub type Query =
+  | help
+  | record(first: Int)
+  | status
+  | doubts
+  | batches(first: Text)
+  | show(label: Code)
 
 // These are the officer's changes to the election.
 pub type Order =
@@ -54,6 +64,7 @@ pub type Order =
   | add_candidate(code: Code, name: Remark)
   | strike(code: Code)
   | open
+  | void(label: Code, reason: Remark)
   | accept(paper: PaperId, ranking: List<Code>, reason: Remark)
   | reject(paper: PaperId, reason: Remark)
 
@@ -91,6 +102,10 @@ pub fn parse(verb: Verb, line: Str) -> Request {
     (:undo, [], none) => :key(:undo)
     (:cancel, [], none) => :key(:cancel)
     (:end, [label], none) => :end_batch(parse_code(label))
+    (:batches, [], none) => :query(:batches(""))
+    (:batches, [first], none) => :query(:batches(parse_code(first)))
+    (:show, [label], none) => :query(:show(parse_code(label)))
+    (:void, [label], some(reason)) => :order(:void(parse_code(label), parse_remark(reason)))
     (:doubts, [], none) => :query(:doubts)
     (:accept, [paper, _, ..], some(reason)) =>
       :order(:accept(parse_paper_id(paper), parse_codes(words[2..]), parse_remark(reason)))

@@ -4,6 +4,7 @@ import ./papers
 import ./protocol { Query, Verb }
 import ./reply { Reply }
 import ./state { Event, State }
+import ./terms { Code }
 
 const lines_per_page = 200
 
@@ -13,6 +14,8 @@ pub fn run(state: State, query: Query) -> Reply {
     :record(first) => record(state, first)
     :status => status(state)
     :doubts => doubts(state)
+    :batches(first) => batches(state, first)
+    :show(label) => show(state, label)
   }
 }
 
@@ -43,6 +46,40 @@ fn doubts(state: State) -> Reply {
     lines: page.map(((id, note)) => "{papers.describe_id(id)} {note}"),
     summary: "{page.size} shown of {state.unruled.size()} waiting",
   }
+}
+
+fn batches(state: State, first: Str) -> Reply {
+  var rows: List<List<Text>> = [["Batch", "Papers", "Clerk"]]
+  var summary: Text = "{state.batches.size().with_noun("batch", "batches")} in the box"
+  for row in state.batches.all().from(first) {
+    if rows.size > lines_per_page {
+      summary = "for more, write BATCHES {row.key()}"
+      break
+    }
+
+    batch = row.value()
+    rows.push([row.key(), "{batch.papers.size}", batch.clerk])
+  }
+
+  Reply { lines: table_lines(rows, [:left, :right]), summary }
+}
+
+fn show(state: State, label: Code) -> Reply {
+  batch = state.voided.get(label) else state.batch(label)
+  slate = state.slate()
+  var lines = List<Text>()
+  for at, paper in batch.papers {
+    outcome: Text = match state.rulings.get((label, at + 1)) {
+      none => ""
+      some(:rejected) => " => rejected"
+      some(:accepted(ranking)) => " => {papers.describe_ranking(ranking, slate)}"
+    }
+
+    lines.push("{at + 1}. {paper.describe(slate)}{outcome}")
+  }
+
+  place = if state.voided.has(label) { "was voided" } else { "is in the box" }
+  Reply { lines, summary: "batch {label}, entered by {batch.clerk}, {place}" }
 }
 
 fn record(state: State, first: Int) -> Reply {

@@ -46,7 +46,7 @@ pub fn Session.respond(edit self, staff: Staff, socket: net.Conn, bytes: [u8]) -
 
 fn Session.check_access(self, verb: Verb) {
   if not verb.access.admits(@user?.role) {
-    fail Refusal(:denied, "LOGIN as {verb.access.name} to use {verb.name.upper_ascii()}")
+    fail Refusal(:denied, "only {verb.access.name} logins may use {verb.name.upper_ascii()}")
   }
 }
 

@@ -24,6 +24,8 @@ pub type State {
   // Each doubtful paper in `batches` is in just one of these two.
   pub readonly unruled: store.Table<PaperId, Remark> = store.Table(),
   pub readonly rulings: store.Table<PaperId, Ruling> = store.Table(),
+  // A voided batch is kept as evidence, and so that its label never means two things.
+  pub readonly voided: store.Table<Code, Batch> = store.Table(),
   pub readonly record: store.Table<Int, Event> = store.Table(),  // numbered from 1
 }
 
@@ -48,6 +50,14 @@ pub State is saved_state.Stored {
     papers_add_up = after.batches.total_change(before.batches, batch => batch.papers.size)
       == after.paper_count - before.paper_count
     tx.guard_rule("the number of papers is the sum of the batches", papers_add_up)
+
+    batches_are_kept = after.batches.all_changes(
+      before.batches,
+      (label, was, now) => was is none
+        or now == was
+        or (now is none and after.voided.get(label) == was),
+    )
+    tx.guard_rule("a batch stays as it was entered, unless it's voided", batches_are_kept)
   }
 }
 
@@ -112,6 +122,10 @@ pub fn State.check_can_add_batch(self, label: Code, size: Size) {
     fail Refusal(:exists, "batch {label} has been entered already")
   }
 
+  if @voided.has(label) {
+    fail Refusal(:exists, "batch {label} was voided, so use a new label")
+  }
+
   if @paper_count + size > max_papers {
     fail Refusal(:full, "the box holds at most {max_papers} papers")
   }
@@ -130,11 +144,27 @@ pub fn State.add_batch(edit self, label: Code, batch: Batch) -> Text {
   "entered batch {label}: {batch.papers.size.with_noun("paper", "papers")}, {doubtful} doubtful"
 }
 
+pub fn State.batch(self, label: Code) -> Batch {
+  @batches.get(label) else fail Refusal(:missing, "there's no batch {label} in the box")
+}
+
+// Takes a batch out of the box, with its doubts and rulings, and returns how many papers it had.
+pub fn State.void(edit self, label: Code) -> Size {
+  @check_phase(:entry)
+  batch = @batch(label)
+  for id in @unruled.all().under(label).keys() { @unruled.remove(id) }
+  for id in @rulings.all().under(label).keys() { @rulings.remove(id) }
+  @batches.remove(label)
+  @voided.insert(label, batch)
+  @paper_count -= batch.papers.size
+  batch.papers.size
+}
+
 // A ruling replaces any earlier one on the same paper. Returns the clerk's note on the paper.
 pub fn State.rule(edit self, id: PaperId, take ruling: Ruling) -> Remark {
   @check_phase(:entry)
   (label, number) = id
-  batch = @batches.get(label) else fail Refusal(:missing, "there's no batch {label} in the box")
+  batch = @batch(label)
   some(:doubtful(note)) = batch.papers.get(number - 1)
     else fail Refusal(:missing, "{papers.describe_id(id)} isn't a doubtful paper")
   @unruled.remove(id)
