@@ -63,7 +63,7 @@ test "a candidate is kept through a power failure, and the record says who added
 test "each command is open to just those it's meant for" {
   for_anyone = ["help", "login", "quit", "record", "status", "doubts", "batches"]
   for_clerks = ["batch", "paper", "doubt", "undo", "cancel", "end"]
-  for_officer = ["election", "candidate", "strike", "open", "accept", "reject", "void"]
+  for_officer = ["election", "candidate", "strike", "open", "accept", "reject", "void", "seal"]
   with_server(() => {
     for name in ["olga", "carl"] { sign_in(name) }
     for verb in Verb.all {
@@ -149,5 +149,22 @@ test "whatever fails, a batch is saved whole or not at all, and a confirmed one 
     expect was_saved or (status.contains("Papers in the box: 0\n") and not reply.starts_with("OK"))
     expect was_saved == send("observer", "RECORD").contains("carl entered batch b1")
     if reply == "ERR down: that wasn't saved" { expect not was_saved }
+  })
+}
+
+test "a batch that races the seal either stops it or stays out" {
+  with_server(() => {
+    open_box()
+    accept("carl", ["BATCH b1 1", "PAPER ann", "END b1", "BATCH b2 1", "PAPER bob"])
+    (ended, sealed) = simulate(
+      only: [],
+      () => tasks.all(() => send("carl", "END b2"), () => send("olga", "SEAL 1")),
+    )
+    if sealed.starts_with("OK") {
+      expect ended == "ERR phase: the box is sealed"
+    } else {
+      expect sealed == "ERR mismatch: you expected 1 and the box holds 2"
+      expect ended.starts_with("OK")
+    }
   })
 }

@@ -35,5 +35,11 @@ pub fn run(edit state: State, order: Order) -> Text {
       note = state.rule(id, :rejected)
       "rejected {papers.describe_id(id)} ({note}): {reason}"
     }
+    :seal(expected) => {
+      state.seal(expected)
+      rejected = state.rejected_count()
+      valid = state.paper_count - rejected
+      "sealed the box: {state.paper_count.with_noun("paper", "papers")}, {valid} valid, {rejected} rejected"
+    }
   }
 }

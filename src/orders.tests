@@ -89,3 +89,23 @@ test "a voided batch leaves the box with its doubts, and no other batch does" {
   expect desk.send("SHOW b10")
     .starts_with("  1. di ann\n  2. doubtful: a tick => cy\n  3. doubtful: blank\n")
 }
+
+test "the box is sealed only when every doubt is ruled on and the totals agree, and then it's fixed" {
+  var desk = console.opened(1)
+  desk.accept(["BATCH b1 2", "DOUBT: a tick", "DOUBT: blank", "END b1", "REJECT b1/2: blank"])
+  expect desk.send("SEAL 2") == "ERR phase: rule on every paper in DOUBTS first"
+  desk.accept(["REJECT b1/1: no number"])
+  expect desk.send("SEAL 2") == "ERR missing: there's no valid paper to count"
+  desk.accept(["ACCEPT b1/1 bob cy: on reflection", "BATCH b2 1", "PAPER di", "END b2"])
+  desk.accept(["BATCH b3 1", "PAPER ann", "END b3", "VOID b3: a copy", "BATCH late 1", "PAPER ann"])
+  expect desk.send("SEAL 4") == "ERR mismatch: you expected 4 and the box holds 3"
+  expect desk.send("SEAL 3") == "OK sealed the box: 3 papers, 2 valid, 1 rejected"
+
+  for line in [
+    "END late", "VOID b1: x", "ACCEPT b1/2 di: x", "REJECT b1/1: x", "STRIKE di", "OPEN", "SEAL 3",
+  ] {
+    expect desk.send(line) == "ERR phase: the box is sealed"
+  }
+
+  expect desk.state.valid_rankings() == [[1, 2], [3]]
+}

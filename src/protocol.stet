@@ -39,6 +39,7 @@ pub table Verb | access: Access | usage: Str                             | purpo
   void         | :officer       | "VOID label: reason"                   | "take a batch out of the box"
   accept       | :officer       | "ACCEPT label/n code code ...: reason" | "rule how a doubtful paper reads"
   reject       | :officer       | "REJECT label/n: reason"               | "rule a doubtful paper invalid"
+  seal         | :officer       | "SEAL papers"                          | "seal the box, giving the total you expect"
 }
 
 pub type Request =
@@ -67,6 +68,7 @@ pub type Order =
   | void(label: Code, reason: Remark)
   | accept(paper: PaperId, ranking: List<Code>, reason: Remark)
   | reject(paper: PaperId, reason: Remark)
+  | seal(expected: Int)
 
 // These change only the batch that a clerk is typing.
 pub type Keystroke =
@@ -110,6 +112,7 @@ pub fn parse(verb: Verb, line: Str) -> Request {
     (:accept, [paper, _, ..], some(reason)) =>
       :order(:accept(parse_paper_id(paper), parse_codes(words[2..]), parse_remark(reason)))
     (:reject, [paper], some(reason)) => :order(:reject(parse_paper_id(paper), parse_remark(reason)))
+    (:seal, [expected], none) => :order(:seal(parse_number(expected)))
     else => fail Refusal(:usage, "write {verb.usage}")
   }
 }

@@ -1,13 +1,14 @@
 // The saved election, and the rules that every change to it has to follow.
 import server/saved_state
 import server/store
-import ./papers { Batch, PaperId, Ruling }
+import ./papers { Batch, PaperId, Ranking, Ruling }
 import ./reply { Refusal }
 import ./terms { Candidate, Code, max_candidates, max_papers, Remark, Seats }
 
 pub table Phase | description: Str {
   setup         | "the box hasn't been opened"
   entry         | "the box is open"
+  sealed        | "the box is sealed"
 }
 
 pub data Election { title: Remark, seats: Seats }
@@ -58,6 +59,15 @@ pub State is saved_state.Stored {
         or (now is none and after.voided.get(label) == was),
     )
     tx.guard_rule("a batch stays as it was entered, unless it's voided", batches_are_kept)
+
+    seal_is_kept = before.phase is not :sealed
+      or (after.phase is :sealed
+        and is_unchanged(before.batches, after.batches)
+        and is_unchanged(before.rulings, after.rulings))
+    tx.guard_rule("no paper or ruling changes once the box is sealed", seal_is_kept)
+
+    all_are_ruled = after.phase is not :sealed or after.unruled.size() == 0
+    tx.guard_rule("a sealed box has no paper that awaits a ruling", all_are_ruled)
   }
 }
 
@@ -170,4 +180,43 @@ pub fn State.rule(edit self, id: PaperId, take ruling: Ruling) -> Remark {
   @unruled.remove(id)
   @rulings.put(id, ruling)
   note
+}
+
+// ## Sealing
+
+// `expected` is the officer's own total, so a batch that's missing, or that came in at the last
+// moment, stops the sealing.
+pub fn State.seal(edit self, expected: Int) {
+  @check_phase(:entry)
+  if @unruled.size() > 0 { fail Refusal(:phase, "rule on every paper in DOUBTS first") }
+  if expected != @paper_count {
+    fail Refusal(:mismatch, "you expected {expected} and the box holds {@paper_count}")
+  }
+
+  if @rejected_count() == @paper_count { fail Refusal(:missing, "there's no valid paper to count") }
+  @phase = :sealed
+}
+
+pub fn State.rejected_count(self) -> Size {
+  @rulings.all().values().count(ruling => ruling is :rejected)
+}
+
+// Returns the ranking on each valid paper in a sealed box.
+pub fn State.valid_rankings(self) -> List<Ranking> {
+  require @phase is :sealed
+
+  var rankings = List<Ranking>()
+  for row in @batches.all() {
+    for at, paper in row.value().papers {
+      match paper {
+        :ranked(ranking) => rankings.push(ranking)
+        :doubtful(_) => {
+          ruling = @rulings.get((row.key(), at + 1)) else panic("the box was sealed with a doubt")
+          if ruling is :accepted(ranking) { rankings.push(ranking) }
+        }
+      }
+    }
+  }
+
+  rankings
 }

@@ -1,0 +1,52 @@
+// These tests break each rule in `State.rules` on purpose, which the commands never do.
+import ./console
+
+fn filled_box(is_sealed: Bool) -> State {
+  var desk = console.opened(1)
+  desk.accept(["BATCH b1 2", "PAPER ann", "DOUBT: blank", "END b1", "REJECT b1/2: blank"])
+  if is_sealed { desk.accept(["SEAL 2"]) }
+  desk.state.add_to_record(Event { at: Moment.epoch(), by: "olga", what: "rejected b1/2" })
+  desk.state
+}
+
+fn is_allowed(before: State, make_edit: fn(edit State)) -> Bool {
+  var after = copy before, tx = saved_state.fake_tx("", Moment.epoch())
+  make_edit(edit after)
+  saved_state.run_rules(before, after, edit tx)
+  tx.broken_rule is none
+}
+
+fn stuff(edit state: State) {
+  state.batches.insert("b2", Batch { clerk: "carl", papers: [:ranked([1])] })
+  state.paper_count += 1
+}
+
+fn lift(edit state: State) {
+  state.voided.insert("b1", state.batches.get("b1") else panic("it was entered"))
+  state.batches.remove("b1")
+  state.paper_count -= 2
+}
+
+test "what may change in an open box may not in a sealed one" {
+  is_sealed = each(false, true)
+  box = filled_box(is_sealed)
+  expect is_allowed(box, state => stuff(edit state)) == not is_sealed
+  expect is_allowed(box, state => lift(edit state)) == not is_sealed
+  expect is_allowed(box, state => state.rulings.put(("b1", 2), :accepted([0]))) == not is_sealed
+  expect is_allowed(box, state => state.unruled.put(("b1", 2), "blank")) == not is_sealed
+  expect is_allowed(box, state => { state.phase = :entry }) == not is_sealed
+}
+
+test "some things never change once the box is open" {
+  box = filled_box(each(false, true))
+  forged = Batch { clerk: "carl", papers: [:ranked([1]), :doubtful("blank")] }
+  expect not is_allowed(box, state => state.batches.put("b1", forged))
+  expect not is_allowed(box, state => { state.paper_count += 1 })
+  expect not is_allowed(box, state => state.candidates.remove("ann"))
+  expect not is_allowed(box, state => {
+    state.election = Election { title: "Executive", seats: 2 }
+  })
+
+  expect not is_allowed(box, state => { state.phase = :setup })
+  expect not is_allowed(box, state => state.record.remove(1))
+}
