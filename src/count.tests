@@ -1,3 +1,6 @@
+import random
+import ./model { Model }
+
 // Each group is a number of papers, and the ranking on all of them.
 fn papers_of(groups: [(Int, List<u8>)]) -> List<Ranking> {
   groups.flat_map(
@@ -63,4 +66,74 @@ test "an uncontested election ends in the first round, even for someone with no 
   rankings = papers_of([(4, [0])])
   (_, first) = start(rankings, 2, 2)
   expect winners(first) == [true, true] and first.next == :finished
+}
+
+fn random_ranking(edit rng: random.Rng, candidate_count: Size) -> Ranking {
+  var choices = List.filled_by(candidate_count, at => u8(at))
+  rng.shuffle(edit choices)
+
+  // A favorite makes for large surpluses.
+  if rng.below(3) == 0 {
+    choices.swap(0, choices.find(0) else panic("everyone is ranked"))
+  }
+
+  choices.truncate(1 + rng.below(candidate_count))
+  Ranking.of(choices) else panic("it's a ranking")
+}
+
+fn expect_same(sheet: Sheet, plain: Model) {
+  expect sheet.after.totals() == plain.totals()
+  expect sheet.after.exhausted == plain.held_by(none)
+  expect winners(sheet) == plain.states.map(state => state is :won)
+  match sheet.next {
+    :finished => expect plain.due().is_empty()
+    :ready(chosen) => expect plain.due() == [chosen.candidate]
+    :tied(_, tied) => expect tied.size > 1 and plain.due() == tied
+  }
+}
+
+// Someone who adds up the bundles gets each change on the sheet.
+fn expect_working_adds_up(sheet: Sheet) {
+  for candidate, row in sheet.after.rows {
+    if sheet.choice?.candidate == some(candidate) { continue }
+    expect row.votes == sheet.before.rows[candidate].votes + received(sheet, candidate)
+  }
+
+  expect sheet.after.exhausted == sheet.before.exhausted + received(sheet, none)
+  if sheet.choice is some(chosen) {
+    expect sheet.bundles.sum(bundle => bundle.papers * bundle.was)
+      == sheet.before.rows[chosen.candidate].votes
+  }
+}
+
+fn received(sheet: Sheet, to: Size?) -> Int {
+  sheet.bundles.filter(bundle => bundle.to == to).sum(bundle => bundle.papers * bundle.now)
+}
+
+test "every round of 3,000 elections agrees with a plain count" {
+  var rng = random.new(2027), lots = 0, lookbacks = 0, losses = 0
+  for _ in 0..3_000 {
+    candidate_count = 1 + rng.below(8)
+    seats = 1 + rng.below(candidate_count)
+    var rankings = List<Ranking>()
+    for _ in 0..=rng.below(60) { rankings.push(random_ranking(edit rng, candidate_count)) }
+
+    var (count, sheet) = start(rankings, candidate_count, seats)
+    var plain = Model(rankings.map(ranking => copy ranking[..]), candidate_count, seats)
+    loop {
+      expect_same(sheet, plain)
+      expect_working_adds_up(sheet)
+      due = plain.due()
+      mover = rng.choice(due) else break
+      plain.move_votes_of(mover)
+      sheet = count.advance(if due.size > 1 { mover } else { none })
+
+      if due.size > 1 { lots += 1 }
+      if sheet.choice?.grounds is some(:earlier_round(_, _)) { lookbacks += 1 }
+      if sheet.after.lost > sheet.before.lost { losses += 1 }
+    }
+  }
+
+  // The elections have to reach the hard cases.
+  expect lots > 100 and lookbacks > 100 and losses > 100
 }
