@@ -1,9 +1,9 @@
 // The count by single transferable vote, a round at a time. NOTES.md says which variant it is.
-import ./choice { Choice, Next, Totals }
+import ./choice { Choice, Next, Task, Totals }
 import ./papers { Ranking }
 import ./piles { Pile }
 import ./sheet { Bundle, Sheet }
-import ./tally { Row, Tally }
+import ./tally { one_vote, Row, Tally }
 import ./terms { Seats }
 
 // Why the count can't go on as it was asked to.
@@ -17,10 +17,24 @@ pub type Count {
   piles: List<Pile>,
   earlier: List<Totals>,  // the rounds before the one that `tally` shows
 }
+  claim @tally.all_votes() == @rankings.size * one_vote < (@seats + 1) * @quota
+  claim @tally.is_declared(@quota, @seats)
+
+  // A total is what the candidate's papers are worth, until those are passed on.
+  claim @piles.size == @tally.rows.size and every candidate, row in @tally.rows {
+    if row.standing is :continuing or row.votes > @quota {
+      row.votes == piles.worth(@piles[candidate])
+    }
+  }
 
 // Counts the first preferences.
 pub fn start(rankings: [Ranking], candidate_count: Size, seats: Seats) -> (Count, Sheet) {
   require seats <= candidate_count
+
+  claim result.1.after == result.0.tally and result.1.after.lost == 0
+  claim result.1.after.all_votes() == rankings.size * one_vote
+  claim result.1.next == result.0.next() and result.0.earlier.is_empty()
+  claim result.0.seats == seats and result.0.quota == tally.quota_for(rankings.size, seats)
 
   quota = tally.quota_for(rankings.size, seats)
   before = Tally { rows: List.filled(candidate_count, Row {}) }
@@ -35,6 +49,53 @@ pub fn start(rankings: [Ranking], candidate_count: Size, seats: Seats) -> (Count
 
 // Counts the next round. `drawn` is the result of a drawing of lots, if there was one.
 pub fn Count.advance(edit self, drawn: Size?) -> Sheet {
+  // The sheet shows the count as it was and as it is. A round that's refused changes nothing.
+  claim if succeeds {
+    result.before == old @tally and result.after == @tally
+  } else {
+    identical(self, old self)
+  }
+
+  claim if succeeds { @earlier == (old self).rounds() and result.next == @next() }
+
+  claim @seats == old @seats and @quota == old @quota and @rankings == old @rankings
+
+  // A tie stops the count until one of the tied is drawn, and nothing else holds it up.
+  claim if (old self).next() is :tied(_, tied) {
+    succeeds == (drawn is some(candidate) and tied.has(candidate))
+  }
+
+  claim if (old self).next() is :ready(_) { succeeds == (drawn is none) }
+
+  // No vote is made or mislaid, and the rounding losses only grow.
+  claim if succeeds {
+    result.after.all_votes() == @rankings.size * one_vote
+      and result.after.lost >= result.before.lost
+  }
+
+  // The count ends exactly when the seats are filled.
+  claim if succeeds {
+    (result.next is :finished) == (result.after.elected() == @seats)
+  }
+
+  // A winner stays elected and keeps the quota, and nobody comes back from exclusion.
+  claim every candidate, was in old @tally.rows {
+    if was.standing is not :continuing { @tally.rows[candidate].standing == was.standing }
+  }
+
+  claim every candidate, was in old @tally.rows {
+    if was.votes >= @quota { @tally.rows[candidate].votes >= @quota }
+  }
+
+  // Nobody is excluded while a surplus is waiting, or while a rival has fewer votes.
+  claim every candidate, was in old @tally.rows {
+    if was.standing is :continuing and @tally.rows[candidate].standing is :excluded(_) {
+      every rival in old @tally.rows {
+        rival.votes <= @quota and if rival.standing is :continuing { rival.votes >= was.votes }
+      }
+    }
+  }
+
   chosen = decide(@next(), drawn)
   before = copy @tally
   @earlier.push(before.totals())
@@ -50,6 +111,19 @@ pub fn Count.advance(edit self, drawn: Size?) -> Sheet {
 
 // Lots settle a tie, and nothing else does. Nor do they settle anything else.
 pub fn decide(next: Next, drawn: Size?) -> Choice {
+  claim if next is :tied(task, tied) {
+    succeeds == (drawn is some(candidate) and tied.has(candidate))
+      and if succeeds {
+        result.task == task and some(result.candidate) == drawn and result.grounds == :lot(tied)
+      }
+  }
+
+  claim if next is :ready(chosen) {
+    succeeds == (drawn is none) and if succeeds { result == chosen }
+  }
+
+  claim if next is :finished { fails }
+
   match (next, drawn) {
     (:finished, _) => fail Halt.finished
     (:ready(chosen), none) => chosen
@@ -62,19 +136,58 @@ pub fn decide(next: Next, drawn: Size?) -> Choice {
   }
 }
 
-fn Count.next(self) -> Next {
-  if @tally.elected_count() == @seats { return :finished }
-
-  rounds = @earlier + [@tally.totals()]
-  with_surplus = @candidates_where(row => row.votes > @quota)
-  if not with_surplus.is_empty() { return choice.choose(:surplus, with_surplus, rounds) }
-  choice.choose(:exclusion, @candidates_where(row => row.is_continuing()), rounds)
+// Whether the task calls for this candidate, on the latest totals.
+spec fn Count.is_due(self, task: Task, candidate: Size) -> Bool {
+  @tally.rows.get(candidate) is some(row) and match task {
+    :surplus => row.votes > @quota and every other in @tally.rows { other.votes <= row.votes }
+    :exclusion => row.standing is :continuing and every other in @tally.rows {
+      other.votes <= @quota and if other.standing is :continuing { other.votes >= row.votes }
+    }
+  }
 }
 
-fn Count.candidates_where(self, test: fn(Row) -> Bool) -> List<Size> {
+spec fn Count.rounds(self) -> [Totals] { @earlier + [@tally.rows.map(row => row.votes)] }
+
+fn Count.next(self) -> Next {
+  claim (result is :finished) == (@tally.elected() == @seats)
+  claim if result is :ready(chosen) { @is_due(chosen.task, chosen.candidate) }
+  claim if result is :tied(task, tied) {
+    every candidate in tied { @is_due(task, candidate) }
+  }
+
+  // The count never picks between two whom no round separates, and asks for lots only then.
+  claim if result is :ready(chosen) {
+    every other, row in @tally.rows {
+      if other != chosen.candidate and is_eligible(row, chosen.task, @quota) {
+        choice.goes_before(chosen.task, chosen.candidate, other, @rounds())
+      }
+    }
+  }
+
+  claim if result is :tied(_, tied) {
+    every first in tied {
+      every second in tied { choice.always_level(first, second, @rounds()) }
+    }
+  }
+
+  if @tally.elected_count() == @seats { return :finished }
+
+  task: Task = if @tally.rows.any(row => row.votes > @quota) { :surplus } else { :exclusion }
+  choice.choose(task, eligible(@tally.rows, task, @quota), @earlier + [@tally.totals()])
+}
+
+spec fn is_eligible(row: Row, task: Task, quota: Int) -> Bool {
+  if task is :surplus { row.votes > quota } else { row.standing is :continuing }
+}
+
+fn eligible(rows: [Row], task: Task, quota: Size) -> List<Size> {
+  claim every candidate in result { candidate < rows.size }
+  claim every candidate, row in rows { result.has(candidate) == is_eligible(row, task, quota) }
+
   var found = List<Size>()
-  for candidate, row in @tally.rows {
-    if test(row) { found.push(candidate) }
+  for candidate, row in rows {
+    qualifies = if task is :surplus { row.votes > quota } else { row.is_continuing() }
+    if qualifies { found.push(candidate) }
   }
 
   found

@@ -26,19 +26,67 @@ pub fn Row.is_elected(self) -> Bool { @standing is :elected(_) }
 
 pub spec fn Tally.all_votes(self) -> Int { @rows.sum(row => row.votes) + @exhausted + @lost }
 
-pub fn Tally.elected_count(self) -> Size { @rows.count(row => row.is_elected()) }
-pub fn Tally.continuing_count(self) -> Size { @rows.count(row => row.is_continuing()) }
+pub spec fn Tally.elected(self) -> Int { @rows.count(row => row.standing is :elected(_)) }
+pub spec fn Tally.continuing(self) -> Int { @rows.count(row => row.standing is :continuing) }
+
+// Nobody with the quota is left unelected, and no seat is given twice. While one is vacant, there
+// are more candidates than vacancies, and every winner so far has the quota.
+pub spec fn Tally.is_declared(self, quota: Int, seats: Int) -> Bool {
+  (every row in @rows {
+    if row.votes >= quota { row.standing is :elected(_) }
+  })
+    and (@elected() == seats
+      or (@elected() < seats < @elected() + @continuing() and @winners_have(quota)))
+}
+
+pub spec fn Tally.winners_have(self, quota: Int) -> Bool {
+  every row in @rows {
+    if row.standing is :elected(_) { row.votes >= quota }
+  }
+}
+
+pub fn Tally.elected_count(self) -> Size {
+  claim result == @elected()
+
+  @rows.count(row => row.standing is :elected(_))
+}
+
+fn Tally.continuing_count(self) -> Size {
+  claim result == @continuing()
+
+  @rows.count(row => row.standing is :continuing)
+}
 
 pub fn Tally.totals(self) -> Totals { @rows.map(row => row.votes) }
 
 // Elects whoever has reached the quota. Then, if there are only as many candidates left as seats,
 // it elects them too.
 pub fn Tally.declare(edit self, quota: Size, seats: Seats, round: Int) {
+  proved require @all_votes() < (seats + 1) * quota and @winners_have(quota)
+  proved require @elected() + @continuing() >= seats
+  proved require every row in @rows {
+    if row.standing is :excluded(_) { row.votes < quota }
+  }
+
+  claim @is_declared(quota, seats)
+  claim @all_votes() == (old self).all_votes() and @lost == old @lost
+  claim @rows.size == old @rows.size
+  claim every at, was in old @rows {
+    @rows[at] == was
+      or (was.standing is :continuing
+        and @rows[at] == Row { standing: :elected(round), votes: was.votes })
+  }
+
   @elect_from(quota, round)
+  proof winners_hold_their_quotas(@rows, quota)
+  prove @elected() <= seats
   if @elected_count() + @continuing_count() == seats { @elect_from(0, round) }
 }
 
 fn Tally.elect_from(edit self, least_votes: Size, round: Int) {
+  claim @all_votes() == (old self).all_votes()
+  claim @elected() + @continuing() == (old self).elected() + (old self).continuing()
+
   @rows = @rows.map(row => {
     if row.is_continuing() and row.votes >= least_votes {
       Row { ..row, standing: :elected(round) }
@@ -46,6 +94,14 @@ fn Tally.elect_from(edit self, least_votes: Size, round: Int) {
       row
     }
   })
+}
+
+proof fn winners_hold_their_quotas(rows: [Row], quota: Int) {
+  require every row in rows {
+    if row.standing is :elected(_) { row.votes >= quota }
+  }
+
+  claim rows.count(row => row.standing is :elected(_)) * quota <= rows.sum(row => row.votes)
 }
 
 pub fn format_votes(votes: Size) -> Text { "{votes / one_vote}.{(votes % one_vote).zero_pad(5)}" }
