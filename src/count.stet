@@ -202,6 +202,7 @@ fn Count.sheet(
   Sheet {
     round: @earlier.size + 1,
     valid_papers: @rankings.size,
+    seats: @seats,
     quota: @quota,
     choice: chosen,
     bundles,

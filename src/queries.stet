@@ -1,8 +1,7 @@
 // The commands that only read.
-import unicode
 import ./papers
 import ./protocol { Query, Verb }
-import ./reply { Reply }
+import ./reply { Reply, table_lines }
 import ./state { Event, State }
 import ./terms { Code }
 
@@ -95,7 +94,3 @@ fn record(state: State, first: Int) -> Reply {
 }
 
 fn event_line(number: Int, event: Event) -> Text { "#{number} {event.at} {event.by} {event.what}" }
-
-fn table_lines(rows: [List<Text>], alignments: [unicode.Align]) -> List<Text> {
-  unicode.format_table(rows, alignments).lines().map(line => "{line}")
-}

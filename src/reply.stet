@@ -1,5 +1,6 @@
 // What the server answers. A reply is any number of indented lines, and then one that begins with
 // OK or ERR.
+import unicode
 
 pub data Reply { lines: List<Text> = [], summary: Text }
 
@@ -27,4 +28,8 @@ fn indented(lines: [Text]) -> Text {
   var text = ""
   for line in lines { text.add("  {line}\n") }
   text
+}
+
+pub fn table_lines(rows: [List<Text>], alignments: [unicode.Align]) -> List<Text> {
+  unicode.format_table(rows, alignments).lines().map(line => "{line}")
 }

@@ -1,6 +1,7 @@
 // What one round of the count did. Amounts are in hundred-thousandths of a vote.
 import ./choice { Choice, Next }
 import ./tally { one_vote, Tally }
+import ./terms { Seats }
 
 // What one paper is worth.
 pub type Value = Size where it <= one_vote
@@ -12,6 +13,7 @@ pub data Bundle { to: Size?, was: Value, now: Value, papers: Size }
 pub data Sheet {
   round: Int,
   valid_papers: Size,
+  seats: Seats,
   quota: Size,
   choice: Choice?,  // This is none in the first round, which sorts the papers by first preference.
   bundles: List<Bundle>,

@@ -1,0 +1,165 @@
+// Puts a round's sheet into words and figures that an observer can check by hand.
+import ./choice { Choice, Next }
+import ./reply { table_lines }
+import ./sheet { Bundle, Sheet }
+import ./tally { format_votes, Row, Tally }
+import ./terms { Candidate, Remark }
+
+// More working than this would bury the totals, so it's left to the WORKING command.
+const max_bundles_on_sheet = 24
+
+// `draw` is the officer's account of the drawing of lots, if the round had one.
+pub fn sheet_lines(sheet: Sheet, draw: Remark?, slate: [Candidate]) -> List<Text> {
+  var lines = explanation(sheet, slate)
+  if draw is some(how) { lines.push("The drawing of lots: {how}") }
+  lines.push("")
+  lines.append(totals_table(sheet, slate))
+  lines.push("")
+
+  if sheet.round > 1 and not sheet.bundles.is_empty() {
+    if sheet.bundles.size <= max_bundles_on_sheet {
+      lines.append(working_table(sheet.bundles, slate))
+    } else {
+      lines.push(
+        "WORKING {sheet.round} lists the {sheet.bundles.size} bundles of papers that moved."
+      )
+    }
+
+    lines.push("")
+  }
+
+  lines + declarations(sheet, slate) + [outlook(sheet, slate)]
+}
+
+fn explanation(sheet: Sheet, slate: [Candidate]) -> List<Text> {
+  quota = format_votes(sheet.quota)
+  chosen = sheet.choice else return [
+    "ROUND 1: first preferences",
+    "The quota is {quota}: {sheet.valid_papers} valid / ({sheet.seats} to elect + 1), rounded down, plus 1.",
+  ]
+
+  name = slate[chosen.candidate].name
+  total = sheet.before.rows[chosen.candidate].votes
+  match chosen.task {
+    :surplus => {
+      surplus = format_votes(total - sheet.quota)
+      [
+        "ROUND {sheet.round}: surplus of {name}",
+        grounds(chosen, slate),
+        "{name} keeps the quota of {quota}, and passes on {surplus}.",
+        "Each paper's value is multiplied by {surplus} / {format_votes(total)}, and cut to five places.",
+      ]
+    }
+    :exclusion => [
+      "ROUND {sheet.round}: exclusion of {name}",
+      grounds(chosen, slate),
+      "Each paper moves on at its present value. The quota is {quota}.",
+    ]
+  }
+}
+
+fn grounds(chosen: Choice, slate: [Candidate]) -> Text {
+  name = slate[chosen.candidate].name
+  (extreme, comparison) = match chosen.task {
+    :surplus => ("the largest surplus", "more")
+    :exclusion => ("the fewest votes", "fewer")
+  }
+
+  match chosen.grounds {
+    :outright => "{name} has {extreme}."
+    // Later rounds may have taken some of these out of the tie, whatever they had in this one.
+    :earlier_round(round, tied) if tied.size > 2 => "{names(tied, slate)} tie for {extreme}. Going back a round at a time leaves {name}, in round {round}."
+    :earlier_round(round, tied) => "{names(tied, slate)} tie for {extreme}. Looking back, {name} had {comparison} in round {round}."
+    :lot(tied) => "{names(tied, slate)} were level in every round, and {name} was drawn by lot."
+  }
+}
+
+fn totals_table(sheet: Sheet, slate: [Candidate]) -> List<Text> {
+  (before, after) = (sheet.before, sheet.after)
+  var rows: List<List<Text>> = [["Candidate", "Before", "Change", "Total"]]
+  for at, row in after.rows {
+    rows.push(
+      figures(slate[at].name, before.rows[at].votes, row.votes) + [standing(row, sheet.next)]
+    )
+  }
+
+  rows.push(figures("Exhausted", before.exhausted, after.exhausted))
+  rows.push(figures("Rounding loss", before.lost, after.lost))
+  rows.push(figures("Valid vote", column_sum(before), column_sum(after)))
+  table_lines(rows, [:left, :right, :right, :right])
+}
+
+fn column_sum(column: Tally) -> Size { column.totals().sum() + column.exhausted + column.lost }
+
+fn figures(label: Str, before: Size, after: Size) -> List<Text> {
+  sign = if after > before { "+" } else { "-" }
+  change: Text = if after == before { "" } else { "{sign}{format_votes((after - before).abs())}" }
+  [label, format_votes(before), change, format_votes(after)]
+}
+
+fn standing(row: Row, next: Next) -> Text {
+  match row.standing {
+    :elected(round) => "elected in round {round}"
+    :excluded(round) => "excluded in round {round}"
+    :continuing => if next is :finished { "not elected" } else { "" }
+  }
+}
+
+pub fn working_table(bundles: [Bundle], slate: [Candidate]) -> List<Text> {
+  var rows: List<List<Text>> = [["Moved to", "Papers", "Old value", "New value", "Votes"]]
+  for Bundle { to, was, now, papers } in bundles {
+    receiver: Text = if to is some(candidate) { slate[candidate].name } else { "Exhausted" }
+    rows.push([
+      receiver,
+      "{papers}",
+      format_votes(was),
+      format_votes(now),
+      format_votes(papers * now),
+    ])
+  }
+
+  table_lines(rows, [:left, :right, :right, :right, :right])
+}
+
+fn declarations(sheet: Sheet, slate: [Candidate]) -> List<Text> {
+  var lines = List<Text>()
+  for at, row in sheet.after.rows {
+    if row.standing != :elected(sheet.round) { continue }
+    why = if row.votes >= sheet.quota {
+      "having reached the quota"
+    } else {
+      "as no more candidates remain than seats"
+    }
+
+    lines.push("{slate[at].name} is elected, {why}.")
+  }
+
+  lines
+}
+
+// Says what comes after this sheet.
+pub fn outlook(sheet: Sheet, slate: [Candidate]) -> Text {
+  match sheet.next {
+    :ready(Choice { task: :surplus, candidate, .. }) =>
+      "Next: the surplus of {slate[candidate].name}."
+    :ready(Choice { task: :exclusion, candidate, .. }) =>
+      "Next: the exclusion of {slate[candidate].name}."
+    :tied(task, tied) => {
+      stake = if task is :surplus { "whose surplus goes first" } else { "who is excluded" }
+      codes = tied.map(candidate => slate[candidate].code).join(", ")
+      "STOPPED for lots. The officer draws {stake}, from: {codes}."
+    }
+    :finished => {
+      winners =
+        List.filled_by(slate.size, at => Size(at)).filter(at => sheet.after.rows[at].is_elected())
+      "The count is complete. Elected: {names(winners, slate)}."
+    }
+  }
+}
+
+// As in "Ann, Bob and Cy".
+fn names(candidates: [Size], slate: [Candidate]) -> Text {
+  var all = candidates.map(candidate => slate[candidate].name)
+  last = all.pop() else panic("there's nobody to name")
+  if all.is_empty() { last } else { "{all.join(", ")} and {last}" }
+}
