@@ -5,6 +5,7 @@ import ./papers { Batch }
 import ./protocol
 import ./queries
 import ./reply { Reply }
+import ./rounds
 import ./state { State }
 
 pub type Desk { pub state: State = State(), keying: Keying = Keying() }
@@ -21,6 +22,15 @@ pub fn opened(seats: Int) -> Desk {
   var desk = after(["ELECTION {seats}: Executive"])
   for name in ["Ann", "Bob", "Cy", "Di"] { desk.accept(["CANDIDATE {name}: {name}"]) }
   desk.accept(["OPEN"])
+  desk
+}
+
+// Returns a desk whose box is sealed with these rankings in it.
+pub fn sealed(seats: Int, rankings: [Str]) -> Desk {
+  var desk = opened(seats)
+  desk.accept(["BATCH b1 {rankings.size}"])
+  for ranking in rankings { desk.accept(["PAPER {ranking}"]) }
+  desk.accept(["END b1", "SEAL {rankings.size}"])
   desk
 }
 
@@ -50,6 +60,11 @@ fn respond(edit state: State, edit keying: Keying, line: Str) -> Reply {
       summary = state.add_batch(label, Batch { clerk: "carl", papers: keying.finished(label) })
       keying = Keying()
       Reply { summary }
+    }
+    :count(draw) => {
+      round = rounds.next_round(state, draw)
+      summary = rounds.save(edit state, round)
+      Reply { ..queries.sheet(state, round.sheet.round), summary }
     }
     :login(_, _) | :quit => panic("that needs a connection")
   }

@@ -61,9 +61,13 @@ test "a candidate is kept through a power failure, and the record says who added
 }
 
 test "each command is open to just those it's meant for" {
-  for_anyone = ["help", "login", "quit", "record", "status", "doubts", "batches"]
+  for_anyone = [
+    "help", "login", "quit", "record", "status", "doubts", "batches", "sheet", "working",
+  ]
   for_clerks = ["batch", "paper", "doubt", "undo", "cancel", "end"]
-  for_officer = ["election", "candidate", "strike", "open", "accept", "reject", "void", "seal"]
+  for_officer = [
+    "election", "candidate", "strike", "open", "accept", "reject", "void", "seal", "count", "lot",
+  ]
   with_server(() => {
     for name in ["olga", "carl"] { sign_in(name) }
     for verb in Verb.all {
@@ -166,5 +170,50 @@ test "a batch that races the seal either stops it or stays out" {
       expect sealed == "ERR mismatch: you expected 1 and the box holds 2"
       expect ended.starts_with("OK")
     }
+  })
+}
+
+// Counts the first round of an election in which Bob and Cy are level, and whoever stays wins.
+fn count_to_a_tie() {
+  open_box()
+  papers =
+    ["ann", "ann", "ann", "bob cy", "bob cy", "cy bob", "cy bob"].map(ranking => "PAPER {ranking}")
+  accept("carl", ["BATCH b1 7", "{papers.join("\n")}", "END b1"].join("\n").lines())
+  accept("olga", ["SEAL 7", "COUNT"])
+}
+
+test "of two lots that are entered at once, only one stands" {
+  with_server(() => {
+    count_to_a_tie()
+    accept("laptop", ["LOGIN officer olga-0123456789abcdef"])
+    (for_bob, for_cy) = simulate(
+      only: [],
+      () => tasks.all(
+        () => send("olga", "LOT bob: a coin"),
+        () => send("laptop", "LOT cy: a coin"),
+      ),
+    )
+    expect for_bob.starts_with("ERR") != for_cy.starts_with("ERR")
+    winner = if for_bob.starts_with("ERR") { "Bob" } else { "Cy" }
+    expect send("observer", "STATUS")
+      .contains("counted: 2\n  The count is complete. Elected: {winner}.")
+  })
+}
+
+test "whatever fails, a tie waits for its lot, and a confirmed lot can't be drawn again" {
+  with_server(() => {
+    count_to_a_tie()
+    first_sheet = send("early", "SHEET 1").cut_text("OK").0
+    reply = simulate(() => send("olga", "LOT bob: a coin"))
+
+    accept("laptop", ["LOGIN officer olga-0123456789abcdef"])
+    was_saved =
+      send("observer", "RECORD").contains("olga drew bob by lot (a coin), and counted round 2")
+    expect was_saved or not reply.contains("OK drew")
+    expect send("laptop", "COUNT").starts_with(if was_saved { "ERR phase" } else { "ERR tie" })
+    expect send("laptop", "LOT cy: another coin").starts_with("ERR") == was_saved
+    expect send("observer", "SHEET")
+      .contains(if was_saved { "Elected: Cy." } else { "Elected: Bob." })
+    expect send("observer", "SHEET 1").starts_with(first_sheet)
   })
 }

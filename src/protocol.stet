@@ -25,6 +25,8 @@ pub table Verb | access: Access | usage: Str                             | purpo
   status       | :anyone        | "STATUS"                               | "where the election stands"
   doubts       | :anyone        | "DOUBTS"                               | "the papers that await a ruling"
   batches      | :anyone        | "BATCHES [label]"                      | "the batches in the box"
+  sheet        | :anyone        | "SHEET [round]"                        | "a round's sheet, or the latest"
+  working      | :anyone        | "WORKING round [line]"                 | "the papers that moved in a round"
   election     | :officer       | "ELECTION seats: title"                | "say what's being elected"
   candidate    | :officer       | "CANDIDATE code: full name"            | "add a candidate"
   strike       | :officer       | "STRIKE code"                          | "remove a candidate"
@@ -40,6 +42,8 @@ pub table Verb | access: Access | usage: Str                             | purpo
   accept       | :officer       | "ACCEPT label/n code code ...: reason" | "rule how a doubtful paper reads"
   reject       | :officer       | "REJECT label/n: reason"               | "rule a doubtful paper invalid"
   seal         | :officer       | "SEAL papers"                          | "seal the box, giving the total you expect"
+  count        | :officer       | "COUNT"                                | "count the next round"
+  lot          | :officer       | "LOT code: how it was drawn"           | "enter who was drawn, and count on"
 }
 
 pub type Request =
@@ -49,6 +53,10 @@ pub type Request =
   | order(Order)
   | key(Keystroke)
   | end_batch(label: Code)
+  | count(draw: Draw?)
+
+// The result of a drawing of lots.
+pub data Draw { candidate: Code, how: Remark }
 
 // These only read.
 pub type Query =
@@ -58,6 +66,8 @@ pub type Query =
   | doubts
   | batches(first: Text)
   | show(label: Code)
+  | sheet(round: Int?)
+  | working(round: Int, first: Int)
 
 // These are the officer's changes to the election.
 pub type Order =
@@ -113,6 +123,13 @@ pub fn parse(verb: Verb, line: Str) -> Request {
       :order(:accept(parse_paper_id(paper), parse_codes(words[2..]), parse_remark(reason)))
     (:reject, [paper], some(reason)) => :order(:reject(parse_paper_id(paper), parse_remark(reason)))
     (:seal, [expected], none) => :order(:seal(parse_number(expected)))
+    (:count, [], none) => :count(none)
+    (:lot, [code], some(how)) =>
+      :count(Draw { candidate: parse_code(code), how: parse_remark(how) })
+    (:sheet, [], none) => :query(:sheet(none))
+    (:sheet, [round], none) => :query(:sheet(parse_number(round)))
+    (:working, [round], none) => :query(:working(parse_number(round), 1))
+    (:working, [round, first], none) => :query(:working(parse_number(round), parse_number(first)))
     else => fail Refusal(:usage, "write {verb.usage}")
   }
 }

@@ -1,7 +1,8 @@
 // The commands that only read.
 import ./papers
 import ./protocol { Query, Verb }
-import ./reply { Reply, table_lines }
+import ./reply { Refusal, Reply, table_lines }
+import ./report
 import ./state { Event, State }
 import ./terms { Code }
 
@@ -15,6 +16,8 @@ pub fn run(state: State, query: Query) -> Reply {
     :doubts => doubts(state)
     :batches(first) => batches(state, first)
     :show(label) => show(state, label)
+    :sheet(number) => sheet(state, number else state.rounds.size())
+    :working(number, first) => working(state, number, first)
   }
 }
 
@@ -24,15 +27,21 @@ fn help() -> Reply {
 }
 
 fn status(state: State) -> Reply {
+  slate = state.slate()
   var lines = List<Text>()
   if state.election is some(election) {
     lines.push("{election.title}, {election.seats.with_noun("seat", "seats")}")
   }
 
-  lines.append(table_lines(state.slate().map(candidate => [candidate.code, candidate.name]), []))
+  lines.append(table_lines(slate.map(candidate => [candidate.code, candidate.name]), []))
   if state.phase is not :setup {
     lines.push("Papers in the box: {state.paper_count}")
     lines.push("Doubtful papers: {state.rulings.size()} ruled on, {state.unruled.size()} waiting")
+  }
+
+  latest = state.rounds.size()
+  if state.rounds.read(latest, round => report.outlook(round.sheet, slate)) is some(outlook) {
+    lines.append(["Rounds counted: {latest}", outlook])
   }
 
   Reply { lines, summary: state.phase.description }
@@ -79,6 +88,32 @@ fn show(state: State, label: Code) -> Reply {
 
   place = if state.voided.has(label) { "was voided" } else { "is in the box" }
   Reply { lines, summary: "batch {label}, entered by {batch.clerk}, {place}" }
+}
+
+pub fn sheet(state: State, number: Int) -> Reply {
+  slate = state.slate()
+  lines = state.rounds.read(number, round => report.sheet_lines(round.sheet, round.draw, slate))
+    else fail not_counted(state)
+  Reply { lines, summary: "round {number} of {state.rounds.size()} so far" }
+}
+
+fn working(state: State, number: Int, first: Int) -> Reply {
+  slate = state.slate()
+  state.rounds.read(number, round => {
+    bundles = round.sheet.bundles
+    rest = bundles[min(first - 1, bundles.size)..]
+    summary: Text = if rest.size > lines_per_page {
+      "for more, write WORKING {number} {first + lines_per_page}"
+    } else {
+      "end of the working"
+    }
+
+    Reply { lines: report.working_table(rest.first_items(lines_per_page), slate), summary }
+  }) else fail not_counted(state)
+}
+
+fn not_counted(state: State) -> Refusal {
+  Refusal(:missing, "there's no such round, with {state.rounds.size()} counted")
 }
 
 fn record(state: State, first: Int) -> Reply {

@@ -1,4 +1,6 @@
 import ./console
+import ./rounds
+import ./sheet { Bundle }
 
 test "long lists come 200 lines at a time" {
   var desk = console.opened(1)
@@ -14,4 +16,22 @@ test "long lists come 200 lines at a time" {
   expect desk.send("RECORD").ends_with("entered b299\nOK for more, write RECORD 201")
   expect desk.send("RECORD 201")
     == "  #201 1970-01-01T00:00:00.000Z carl entered b300\nOK end of the record"
+}
+
+test "long working is left off the sheet, and comes in pages" {
+  var desk = console.sealed(1, ["ann", "ann bob", "bob", "cy", "cy", "cy"])
+  desk.accept(["COUNT"])
+  expect desk.send("WORKING 1 3") == """
+      Moved to  Papers  Old value  New value    Votes
+      Cy             3    1.00000    1.00000  3.00000
+    OK end of the working
+    """
+
+  var round = rounds.next_round(desk.state, none)
+  round.sheet.bundles = List.filled_by(201, at => Bundle { to: none, was: at, now: at, papers: 1 })
+  desk.state.add_round(round)
+  expect desk.send("SHEET").contains("WORKING 2 lists the 201 bundles of papers that moved.")
+  expect desk.send("WORKING 2").ends_with("0.00199\nOK for more, write WORKING 2 201")
+  expect desk.send("WORKING 2 201").ends_with("0.00200\nOK end of the working")
+  expect desk.send("WORKING 2 9223372036854775807").ends_with("Votes\nOK end of the working")
 }

@@ -13,6 +13,8 @@ pub type RefusalKind =
   | missing   // What it names or needs isn't there.
   | exists    // That code is taken.
   | mismatch  // It doesn't agree with what was entered.
+  | tie       // The count is stopped for a drawing of lots.
+  | busy      // Something else got in the way, so look again and retry.
   | full      // A limit on size has been reached.
 
 // A refused command changes nothing.

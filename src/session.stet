@@ -1,12 +1,14 @@
 // One client's side of the console: who they are, and what their lines do.
+import cores
 import net
 import server/rules
 import ./keying { Keying }
 import ./orders
 import ./papers { Batch }
-import ./protocol { Verb }
+import ./protocol { Draw, Verb }
 import ./queries
 import ./reply { Refusal, Reply }
+import ./rounds
 import ./staff { Staff, User }
 import ./state { database, Event, State }
 
@@ -41,7 +43,18 @@ pub fn Session.respond(edit self, staff: Staff, socket: net.Conn, bytes: [u8]) -
       @keying = Keying()
       Reply { summary }
     }
+    :count(draw) => @count(draw)
   }
+}
+
+// The round is worked out before the change, so that observers are served meanwhile. The papers are
+// sealed, so all that can go stale is the round's number, which the change checks.
+fn Session.count(self, draw: Draw?) -> Reply {
+  snapshot = database.state()
+  round = cores.compute(() => rounds.next_round(snapshot, draw))
+    else fail Refusal(:busy, "the round was interrupted")
+  summary = @change(state => rounds.save(edit state, round))
+  Reply { ..queries.sheet(database.state(), round.sheet.round), summary }
 }
 
 fn Session.check_access(self, verb: Verb) {

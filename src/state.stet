@@ -3,6 +3,7 @@ import server/saved_state
 import server/store
 import ./papers { Batch, PaperId, Ranking, Ruling }
 import ./reply { Refusal }
+import ./sheet { Sheet }
 import ./terms { Candidate, Code, max_candidates, max_papers, Remark, Seats }
 
 pub table Phase | description: Str {
@@ -12,6 +13,9 @@ pub table Phase | description: Str {
 }
 
 pub data Election { title: Remark, seats: Seats }
+
+// `draw` is the officer's account of the drawing of lots, if the round had one.
+pub data Round { sheet: Sheet, draw: Remark? }
 
 // A line of the record, which anyone may read.
 pub data Event { at: Moment, by: Text, what: Text }
@@ -27,6 +31,7 @@ pub type State {
   pub readonly rulings: store.Table<PaperId, Ruling> = store.Table(),
   // A voided batch is kept as evidence, and so that its label never means two things.
   pub readonly voided: store.Table<Code, Batch> = store.Table(),
+  pub readonly rounds: store.Table<Int, Round> = store.Table(),  // numbered from 1
   pub readonly record: store.Table<Int, Event> = store.Table(),  // numbered from 1
 }
 
@@ -41,6 +46,9 @@ pub State is saved_state.Stored {
   fn rules(before: State, after: State, edit tx: saved_state.Tx) {
     record_is_kept = after.record.all_old_rows(before.record, _ => false)
     tx.guard_rule("a line of the record is never changed or removed", record_is_kept)
+
+    rounds_are_kept = after.rounds.all_old_rows(before.rounds, _ => false)
+    tx.guard_rule("a round's sheet is never changed or removed", rounds_are_kept)
 
     setup_is_kept = before.phase is :setup
       or (after.phase is not :setup
@@ -219,4 +227,13 @@ pub fn State.valid_rankings(self) -> List<Ranking> {
   }
 
   rankings
+}
+
+// ## Counting
+
+pub fn State.add_round(edit self, take round: Round) {
+  @check_phase(:sealed)
+  number = round.sheet.round
+  if number != @rounds.size() + 1 { fail Refusal(:busy, "round {number} has just been counted") }
+  @rounds.insert(number, round)
 }

@@ -50,3 +50,12 @@ test "some things never change once the box is open" {
   expect not is_allowed(box, state => { state.phase = :setup })
   expect not is_allowed(box, state => state.record.remove(1))
 }
+
+test "a sheet can't be changed or removed" {
+  var desk = console.sealed(1, ["ann"])
+  desk.accept(["COUNT"])
+  expect not is_allowed(desk.state, state => state.rounds.remove(1))
+  expect not is_allowed(desk.state, state => {
+    _ = state.rounds.update(1, round => { round.draw = "a coin" })
+  })
+}

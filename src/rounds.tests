@@ -1,0 +1,38 @@
+import ./console
+
+test "nothing is counted before the seal" {
+  var desk = console.opened(1)
+  expect desk.send("COUNT") == "ERR phase: the box is open"
+  expect desk.send("SHEET") == "ERR missing: there's no such round, with 0 counted"
+}
+
+test "the count goes a round at a time, and takes lots only for a tie" {
+  var desk = console.sealed(1, ["ann", "ann", "ann", "bob", "bob", "cy bob", "di cy"])
+  for (line, ending) in [
+    ("LOT cy: a hat", "ERR phase: there's no tie that needs lots"),
+    ("COUNT", "from: cy, di.\nOK counted round 1"),
+    ("COUNT", "ERR tie: draw lots among those named in STATUS, and enter the result with LOT"),
+    ("STATUS", "from: cy, di.\nOK the box is sealed"),
+    ("LOT bob: a hat", "ERR mismatch: that candidate isn't in the tie"),
+    ("LOT zed: a hat", "ERR missing: there's no candidate zed"),
+    ("LOT di", "ERR usage: write LOT code: how it was drawn"),
+    ("LOT di: a hat", "Next: the exclusion of Cy.\nOK drew di by lot (a hat), and counted round 2"),
+    ("LOT bob: a hat", "ERR phase: there's no tie that needs lots"),
+    ("COUNT", "Next: the exclusion of Bob.\nOK counted round 3"),
+    ("COUNT", "Elected: Ann.\nOK counted round 4"),
+    ("COUNT", "ERR phase: the count is complete"),
+    ("SHEET 3", "Next: the exclusion of Bob.\nOK round 3 of 4 so far"),
+    ("SHEET 5", "ERR missing: there's no such round, with 4 counted"),
+  ] {
+    expect desk.send(line).ends_with(ending)
+  }
+
+  expect desk.send("SHEET 2").contains("The drawing of lots: a hat\n")
+}
+
+test "a round that was worked out twice is saved once" {
+  var state = console.sealed(1, ["ann", "bob"]).state
+  round = next_round(state, none)
+  expect save(edit state, round) == "counted round 1"
+  expect save(edit state, round) fails Refusal { kind: :busy, .. }
+}
