@@ -66,6 +66,6 @@ fn respond(edit state: State, edit keying: Keying, line: Str) -> Reply {
       summary = rounds.save(edit state, round)
       Reply { ..queries.sheet(state, round.sheet.round), summary }
     }
-    :login(_, _) | :quit => panic("that needs a connection")
+    :login(_, _) | :quit | :watch(_) => panic("that needs a connection")
   }
 }

@@ -62,7 +62,7 @@ test "a candidate is kept through a power failure, and the record says who added
 
 test "each command is open to just those it's meant for" {
   for_anyone = [
-    "help", "login", "quit", "record", "status", "doubts", "batches", "sheet", "working",
+    "help", "login", "quit", "record", "status", "doubts", "batches", "sheet", "working", "watch",
   ]
   for_clerks = ["batch", "paper", "doubt", "undo", "cancel", "end"]
   for_officer = [
@@ -215,5 +215,53 @@ test "whatever fails, a tie waits for its lot, and a confirmed lot can't be draw
     expect send("observer", "SHEET")
       .contains(if was_saved { "Elected: Cy." } else { "Elected: Bob." })
     expect send("observer", "SHEET 1").starts_with(first_sheet)
+  })
+}
+
+// Returns what has arrived on the connection.
+fn receive(connection: Str) -> Text { write_bytes(connection, "", 1s).bytes().utf8_lossy() }
+
+test "a watcher is sent each sheet as it's counted, however long the wait, and can still ask" {
+  with_server(() => {
+    count_to_a_tie()
+    expect send("observer", "WATCH") == "OK watching from line 9 of the record"
+    scenarios.wait(2h, jumps: 4)
+    expect receive("observer") == ""
+
+    accept("laptop", ["LOGIN officer olga-0123456789abcdef"])
+    sheet = send("laptop", "LOT bob: a coin")
+      .lines()
+      .filter_map(line => line.strip_prefix("  "))
+      .map(line => "* {line}")
+    news = receive("observer").lines().map(line => "{line}")
+    expect news[0].starts_with("* #9 ")
+      and news[0].ends_with("olga drew bob by lot (a coin), and counted round 2")
+    expect news[1..] == sheet and sheet[0] == "* ROUND 2: exclusion of Bob"
+    expect send("observer", "STATUS").contains("Elected: Cy.")
+  })
+}
+
+test "a watcher who catches up while clerks are at work gets each line once, in order" {
+  with_server(() => {
+    open_box()
+    replies = simulate(only: [], () => tasks.map(["carl", "observer", "cora"], name => {
+      send(
+        name,
+        if name == "observer" { "WATCH 2" } else { "BATCH {name} 1\nPAPER ann\nEND {name}" },
+      )
+    }))
+
+    news = "{replies[1]}\n{receive("observer")}"
+    expect news.words().filter(word => word.starts_with("#")).join(" ") == "#2 #3 #4 #5 #6 #7"
+  })
+}
+
+test "a shutdown doesn't wait for a watcher" {
+  with_server(() => {
+    expect send("observer", "WATCH").starts_with("OK")
+    since = checkpoint()
+    scenarios.send_sigterm()
+    expect since.exit_codes() == [0]
+    expect checkpoint().at - since.at < 1_000
   })
 }

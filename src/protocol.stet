@@ -27,6 +27,7 @@ pub table Verb | access: Access | usage: Str                             | purpo
   batches      | :anyone        | "BATCHES [label]"                      | "the batches in the box"
   sheet        | :anyone        | "SHEET [round]"                        | "a round's sheet, or the latest"
   working      | :anyone        | "WORKING round [line]"                 | "the papers that moved in a round"
+  watch        | :anyone        | "WATCH [line]"                         | "get the record and sheets as they come"
   election     | :officer       | "ELECTION seats: title"                | "say what's being elected"
   candidate    | :officer       | "CANDIDATE code: full name"            | "add a candidate"
   strike       | :officer       | "STRIKE code"                          | "remove a candidate"
@@ -49,6 +50,7 @@ pub table Verb | access: Access | usage: Str                             | purpo
 pub type Request =
   | login(role: Role, token: Text)
   | quit
+  | watch(first: Int?)
   | query(Query)
   | order(Order)
   | key(Keystroke)
@@ -103,6 +105,8 @@ pub fn parse(verb: Verb, line: Str) -> Request {
     (:quit, [], none) => :quit
     (:record, [], none) => :query(:record(1))
     (:record, [first], none) => :query(:record(parse_number(first)))
+    (:watch, [], none) => :watch(none)
+    (:watch, [first], none) => :watch(parse_number(first))
     (:status, [], none) => :query(:status)
     (:election, [seats], some(title)) => :order(:describe(parse_seats(seats), parse_remark(title)))
     (:candidate, [code], some(name)) => :order(:add_candidate(parse_code(code), parse_remark(name)))

@@ -91,10 +91,13 @@ fn show(state: State, label: Code) -> Reply {
 }
 
 pub fn sheet(state: State, number: Int) -> Reply {
-  slate = state.slate()
-  lines = state.rounds.read(number, round => report.sheet_lines(round.sheet, round.draw, slate))
-    else fail not_counted(state)
+  lines = sheet_lines(state, number) else fail not_counted(state)
   Reply { lines, summary: "round {number} of {state.rounds.size()} so far" }
+}
+
+fn sheet_lines(state: State, number: Int) -> List<Text>? {
+  slate = state.slate()
+  state.rounds.read(number, round => report.sheet_lines(round.sheet, round.draw, slate))
 }
 
 fn working(state: State, number: Int, first: Int) -> Reply {
@@ -126,6 +129,19 @@ fn record(state: State, first: Int) -> Reply {
   }
 
   Reply { lines, summary }
+}
+
+// What a watcher is sent for a line of the record, or none if there's no such line yet.
+pub fn news(state: State, number: Int) -> List<Text>? {
+  event = try state.record.get(number)
+  var lines: List<Text> = [event_line(number, event)]
+  if event.round is some(round) {
+    lines.append(
+      sheet_lines(state, round) else panic("a round is saved with its line of the record")
+    )
+  }
+
+  lines
 }
 
 fn event_line(number: Int, event: Event) -> Text { "#{number} {event.at} {event.by} {event.what}" }

@@ -1,5 +1,5 @@
 // What the server answers. A reply is any number of indented lines, and then one that begins with
-// OK or ERR.
+// OK or ERR. News for a watcher comes between replies, in lines that begin with a star.
 import unicode
 
 pub data Reply { lines: List<Text> = [], summary: Text }
@@ -24,11 +24,13 @@ pub fn Refusal.new(kind: RefusalKind, take reason: Text) -> Refusal { Refusal { 
 
 pub fn Refusal.on_wire(self) -> Text { "ERR {@kind.name}: {@reason}\n" }
 
-pub fn Reply.on_wire(self) -> Text { "{indented(@lines)}OK {@summary}\n" }
+pub fn Reply.on_wire(self) -> Text { "{prefixed("  ", @lines)}OK {@summary}\n" }
 
-fn indented(lines: [Text]) -> Text {
+pub fn news_on_wire(lines: [Text]) -> Text { prefixed("* ", lines) }
+
+fn prefixed(prefix: Str, lines: [Text]) -> Text {
   var text = ""
-  for line in lines { text.add("  {line}\n") }
+  for line in lines { text.add("{prefix}{line}\n") }
   text
 }
 

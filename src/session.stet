@@ -15,6 +15,7 @@ import ./state { database, Event, State }
 pub type Session {
   pub readonly user: User? = none,
   pub readonly has_quit: Bool = false,
+  pub readonly next_news: Int? = none,  // the line of the record that a watcher gets next
   keying: Keying = Keying(),
 }
 
@@ -34,6 +35,11 @@ pub fn Session.respond(edit self, staff: Staff, socket: net.Conn, bytes: [u8]) -
       @has_quit = true
       Reply { summary: "goodbye" }
     }
+    :watch(first) => {
+      next = first else (database.state().record.size() + 1)
+      @next_news = next
+      Reply { summary: "watching from line {next} of the record" }
+    }
     :query(query) => queries.run(database.state(), query)
     :order(order) => Reply { summary: @change(state => orders.run(edit state, order)) }
     :key(keystroke) => Reply { summary: @keying.run(database.state(), keystroke) }
@@ -47,13 +53,21 @@ pub fn Session.respond(edit self, staff: Staff, socket: net.Conn, bytes: [u8]) -
   }
 }
 
+// Returns the next piece of news, if the client is watching and there is any.
+pub fn Session.take_news(edit self) -> List<Text>? {
+  number = try @next_news
+  lines = try queries.news(database.state(), number)
+  @next_news = number + 1
+  lines
+}
+
 // The round is worked out before the change, so that observers are served meanwhile. The papers are
 // sealed, so all that can go stale is the round's number, which the change checks.
 fn Session.count(self, draw: Draw?) -> Reply {
   snapshot = database.state()
   round = cores.compute(() => rounds.next_round(snapshot, draw))
     else fail Refusal(:busy, "the round was interrupted")
-  summary = @change(state => rounds.save(edit state, round))
+  summary = @change(state => rounds.save(edit state, round), round: round.sheet.round)
   Reply { ..queries.sheet(database.state(), round.sheet.round), summary }
 }
 
@@ -69,11 +83,15 @@ fn Session.name(self) -> Text {
 
 // Runs `apply` on a draft of the election, and saves it along with a line of the record, which has
 // the words that `apply` returns. If it fails, nothing is saved.
-fn Session.change(self, apply: pure fn(edit State) -> Text fails Refusal uses nothing) -> Text {
+fn Session.change(
+  self,
+  apply: pure fn(edit State) -> Text fails Refusal uses nothing,
+  round: Int? = none,
+) -> Text {
   by = @name()
   database.change(rules.no_caller(), (state, tx) => {
     what = apply(edit state)
-    state.add_to_record(Event { at: tx.now, by, what })
+    state.add_to_record(Event { at: tx.now, by, what, round })
     what
   })
 }

@@ -17,8 +17,8 @@ pub data Election { title: Remark, seats: Seats }
 // `draw` is the officer's account of the drawing of lots, if the round had one.
 pub data Round { sheet: Sheet, draw: Remark? }
 
-// A line of the record, which anyone may read.
-pub data Event { at: Moment, by: Text, what: Text }
+// A line of the record, which anyone may read. `round` is the round that it counted, if any.
+pub data Event { at: Moment, by: Text, what: Text, round: Int? = none }
 
 pub type State {
   pub readonly phase: Phase = :setup,

@@ -6,6 +6,7 @@ import server/listener
 import ./reply { Refusal }
 import ./session { Session }
 import ./staff { Staff }
+import ./state { database }
 
 // A ranking of every candidate fits, with a remark.
 const max_line_size = 4_096
@@ -20,8 +21,9 @@ pub const options: listener.Options = listener.Options {
 pub fn handle_connection(edit connection: listener.Connection, staff: Staff) {
   var session = Session()
   while not session.has_quit {
+    if session.take_news() is some(lines) { connection.send(reply.news_on_wire(lines)) }
     connection.mark_idle()  // A shutdown doesn't wait for a connection that is between requests.
-    line = connection.read_line(max_line_size)
+    line = read_line_or_news(edit connection, session) else continue
     if line.trim().is_empty() { continue }
 
     answer = session.respond(staff, connection.socket, line).on_wire() catch e {
@@ -40,6 +42,18 @@ pub fn handle_connection(edit connection: listener.Connection, staff: Staff) {
 
     connection.send(answer)
   }
+}
+
+// Returns none if there's news first. A watcher reads it from the record at their own pace, so a
+// slow one misses nothing and holds nobody up.
+fn read_line_or_news(edit connection: listener.Connection, session: Session) -> List<u8>? {
+  awaited = session.next_news else return connection.read_line(max_line_size)
+  connection.idle_timeout = forever  // A watcher may only listen. TCP keepalive drops a dead one.
+  news = database.watch(state => state.record.has(awaited)) catch _ {
+    fail listener.EndReason.aborted
+  }
+
+  connection.read_line_or(max_line_size, news.key, () => news.is_due())
 }
 
 // A stranger whose line isn't a command may be speaking another protocol, so their later lines
