@@ -59,3 +59,10 @@ test "a sheet can't be changed or removed" {
     _ = state.rounds.update(1, round => { round.draw = "a coin" })
   })
 }
+
+test "the box can't be sealed around a paper that awaits a ruling" {
+  var box = filled_box(false)
+  expect is_allowed(box, state => { state.phase = :sealed })
+  box.unruled.put(("b1", 2), "blank")
+  expect not is_allowed(box, state => { state.phase = :sealed })
+}
