@@ -35,7 +35,7 @@ test "a malformed order is refused" {
 
 test "there's room for 100 candidates and as many seats" {
   var desk = console.after(["ELECTION 100: Congress"])
-  for number in 1..=100 { desk.accept(["CANDIDATE c{number}: Delegate"]) }
+  for number in 1..=100 { desk.accept(["CANDIDATE c{number}: Delegate {number}"]) }
   expect desk.send("CANDIDATE late: Late") == "ERR full: there can be at most 100 candidates"
   expect desk.send("ELECTION 101: Congress") == "ERR full: there can be at most 100 seats"
   desk.accept(["OPEN"])
@@ -108,4 +108,10 @@ test "the box is sealed only when every doubt is ruled on and the totals agree, 
   }
 
   expect desk.state.valid_rankings() == [[1, 2], [3]]
+}
+
+test "two candidates can't have the same name" {
+  var desk = console.after(["CANDIDATE js1: John Smith"])
+  expect desk.send("CANDIDATE js2: JOHN SMITH").starts_with("ERR exists: another candidate")
+  desk.accept(["CANDIDATE js2: John Smith (Leeds)"])
 }

@@ -1,4 +1,5 @@
 // The saved election, and the rules that every change to it has to follow.
+import unicode
 import server/saved_state
 import server/store
 import ./papers { Batch, PaperId, Ranking, Ruling }
@@ -116,6 +117,12 @@ pub fn State.describe(edit self, take election: Election) {
 pub fn State.add_candidate(edit self, code: Code, name: Remark) {
   @check_phase(:setup)
   if @candidates.has(code) { fail Refusal(:exists, "there's already a candidate {code}") }
+
+  // The sheets show names, so two that read alike would make the result unclear.
+  if @slate().any(other => unicode.name_key(other.name) == unicode.name_key(name)) {
+    fail Refusal(:exists, "another candidate has that name, so add a branch or an initial")
+  }
+
   if @candidates.size() >= max_candidates {
     fail Refusal(:full, "there can be at most {max_candidates} candidates")
   }
