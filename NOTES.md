@@ -6,6 +6,7 @@ SPEC.md is silent on these, and each answer can change who wins. The owner shoul
 - **Which single transferable vote?** We use the weighted inclusive Gregory method, as Scottish councils do. The quota is the valid papers divided by one more than the seats, rounded down, plus one. All of a winner's papers share the surplus, and each one's new value is cut to five decimal places. The largest surplus goes first, every surplus goes before any exclusion, and candidates are excluded one at a time.
 - **Which earlier round breaks a tie?** The most recent one in which the tied candidates differed. (Some rule books use the earliest.) If it separates only some of three or more, the rounds before it are tried on those who are left, and lots are drawn among those who were level in every round.
 - **Are lots needed when they can't matter,** as between two candidates who have no votes? Yes: SPEC.md makes no exception.
+- **May a repeated preference be read up to the repeat,** or a paper with no clear first choice be counted? We leave each such paper to the officer's ruling.
 
 ## Rules that must always hold
 1. No vote is made or mislaid. On every sheet, the candidates' totals, the exhausted votes and the rounding losses add up to the valid vote exactly.
@@ -15,3 +16,18 @@ SPEC.md is silent on these, and each answer can change who wins. The owner shoul
 5. Each paper that a clerk was told is saved is counted once, unless the officer voids its batch or rejects it. No doubtful paper is counted or dropped without a ruling.
 6. Only clerks enter papers, and only the officer rules, seals, counts and enters lots.
 7. What observers have been shown stays as it was, even after a crash: no sheet, and no line of the record, ever changes.
+
+## Other rules
+- When no more candidates remain than seats, they're elected without the quota. An uncontested election ends in round 1. The round that fills the last seat still completes its transfer, and later surpluses stay where they are.
+- A surplus passes only to candidates who are still in the running. A paper with none left takes its share of the surplus to the exhausted votes.
+- The box can't be opened with fewer candidates than seats, or sealed with no valid paper. Nobody can withdraw once it's open.
+- A ranking that repeats a candidate or names an unknown one is refused as a keying slip. If the paper really says that, the clerk keys it as doubtful. Nothing is invalid until the officer rejects it.
+- The officer may change a ruling until the seal, and the record keeps both. A lot can't be changed.
+- A voided batch can still be read back, and its label can't be used again.
+- An unfinished batch is lost when its connection ends, as it does after an hour of silence. A batch is recorded under the clerk who ends it.
+- Observers don't sign in. They see doubtful papers' notes and rulings, but no other paper's ranking, and no totals before the count.
+- The officer and the clerks can't share a name or a token. If OFFICERS lists deputies, each has all of the officer's powers.
+- Verbs, codes and labels ignore case. A code or a label is 1 to 16 letters, digits or hyphens, and text after a colon is 1 to 200 bytes with no control characters. Two candidates can't have the same name. Candidates are listed in the order of their codes.
+- Lists come 200 lines at a time. A sheet leaves its working to `WORKING` if there are more than 24 bundles.
+- A wrong token or a line over 4,096 bytes closes the connection. So does an unknown command from someone who hasn't signed in.
+- Every `COUNT` counts one more round, even if it's sent again after a lost reply. If two overlap, one may get `ERR busy`.

@@ -1,3 +1,87 @@
 # Union ballot count console
 
-A TCP console that takes a union election from ballot entry to a count by single transferable vote.
+A TCP console for one union election. Clerks key batches of anonymous ranked papers, and the officer rules on the doubtful ones and seals the box. The server then counts by single transferable vote, a round at a time, and prints a sheet for each that observers can check by hand. A tie that earlier rounds can't resolve stops it until the officer enters a drawing of lots.
+
+**Hold the counting rules at the top of NOTES.md against your rule book before a real election.**
+
+## Running it
+
+    stet build
+    OFFICERS=olga:demo-officer-token CLERKS=carl:demo-clerk-token tmp/main --listen 127.0.0.1:7400 --data demo
+
+In another terminal, play a small election from start to finish:
+
+    bash -c 'exec 3<>/dev/tcp/127.0.0.1/7400; cat example.txt >&3; cat <&3'
+
+Its second sheet is:
+
+    ROUND 2: surplus of Ann Okafor
+    Ann Okafor has the largest surplus.
+    Ann Okafor keeps the quota of 5.00000, and passes on 2.00000.
+    Each paper's value is multiplied by 2.00000 / 7.00000, and cut to five places.
+
+    Candidate        Before    Change     Total
+    Ann Okafor      7.00000  -2.00000   5.00000  elected in round 1
+    Bob Díaz        2.00000  +1.14284   3.14284
+    Cy Lindqvist    2.00000  +0.28571   2.28571
+    Di Mehta        2.00000  +0.28571   2.28571
+    Exhausted       0.00000  +0.28571   0.28571
+    Rounding loss   0.00000  +0.00003   0.00003
+    Valid vote     13.00000            13.00000
+
+    Moved to      Papers  Old value  New value    Votes
+    Bob Díaz           4    1.00000    0.28571  1.14284
+    Cy Lindqvist       1    1.00000    0.28571  0.28571
+    Di Mehta           1    1.00000    0.28571  0.28571
+    Exhausted          1    1.00000    0.28571  0.28571
+
+    STOPPED for lots. The officer draws who is excluded, from: cy, di.
+
+To work by hand, connect with any line client, such as netcat, and type `HELP`.
+
+OFFICERS and CLERKS are lists of `name:token`, with commas between. Make real tokens from 16 random bytes. The connection isn't encrypted, so beyond one machine use a tunnel. The `--data` folder holds one election, and the next needs a new folder.
+
+## Commands
+
+| Who | Command | What it does |
+|-|-|-|
+| anyone | `HELP`, `QUIT`, `LOGIN officer token`, `LOGIN clerk token` | |
+| | `STATUS`, `BATCHES [label]`, `DOUBTS` | Show where things stand, the batches, and the papers that await a ruling |
+| | `SHEET [round]`, `WORKING round [line]` | Show a round's sheet, and every bundle of papers that it moved |
+| | `RECORD [line]`, `WATCH [line]` | Show who did what and when, or follow that and the sheets live |
+| officer | `ELECTION seats: title`, `CANDIDATE code: full name`, `STRIKE code`, `OPEN` | Set up, and open the box |
+| clerk | `BATCH label papers` | Begin a batch, giving a hand count of its papers |
+| | `PAPER code code ...`, `DOUBT: what's on it` | Key a ranking, or a doubtful or blank paper |
+| | `UNDO`, `CANCEL`, `END label` | Take back a paper, drop the batch, or put it in the box if it matches the hand count |
+| either | `SHOW label` | Read a batch back |
+| officer | `ACCEPT label/n code code ...: reason`, `REJECT label/n: reason` | Rule on a doubtful paper |
+| | `VOID label: reason` | Take a wrongly keyed batch out of the box |
+| | `SEAL papers` | Seal the box, if it holds that many papers and none awaits a ruling |
+| | `COUNT` | Count the next round |
+| | `LOT code: how it was drawn` | Enter who was drawn, and count that round. They're excluded, or their surplus goes first |
+
+A reply is any number of indented lines, and then `OK …` or `ERR kind: reason`. A watcher's news comes between replies, in lines that begin with `*`. A change gets its `OK` once it's on disk. After `ERR down` or a lost connection, see `RECORD` for whether it was saved. Any other `ERR` changes nothing.
+
+The box holds a million papers, in batches of up to 1,000, for up to 100 candidates. With every paper ranking all 100, a round took under 2 seconds, and the server used about 400 MB.
+
+## What's proved
+
+- In every round, the candidates' totals, the exhausted votes and the rounding losses add up exactly to the number of papers being counted. An exclusion loses nothing to rounding, and a surplus at most 0.00001 for each paper.
+- The quota is the least whole number of votes that too many candidates can't all reach.
+- Whoever reaches the quota is elected and stays elected. No more are elected than there are seats, and the count is complete exactly when the seats are filled.
+- The largest surplus goes first. Nobody is excluded while a surplus is waiting, or while a rival in the running has fewer votes.
+- The count picks between level candidates only by the latest round in which they differed. If there's none, it goes no further until it's given one of the tied, and it takes a lot at no other time.
+- No command changes a paper or a ruling after the seal, or seals the box while a paper is listed as awaiting a ruling. None changes the seats or candidates once the box is open, or a saved sheet or line of the record. This takes the store library on trust, and is also checked at each save.
+
+These are about calls that return. They don't rule out a panic, which would end that connection and save nothing.
+
+**Checked as it runs:** a batch is never edited, only voided; the batches add up to the box's total; and each round begins with a recount from the sealed papers, which has to match every earlier sheet.
+
+**Only tested:** gathering the valid papers for the count, and listing the doubtful ones; that each paper reaches the right pile at the right value, for which 3,000 random elections are compared with a separate plain count; that the count comes to an end; the printed sheets and their working; who may use each command; watching; and races, crashes and disk failures.
+
+## The code
+
+- **The count** is in src/count.stet, with choice.stet (ties), piles.stet (transfers), tally.stet and sheet.stet. report.stet prints a sheet, and rounds.stet runs the count on the saved election.
+- **The saved election** and its rules are in state.stet, with papers.stet and terms.stet.
+- **A line** goes from talk.stet through session.stet and protocol.stet to queries.stet, orders.stet or keying.stet.
+- test/ drives the built server, and slow/largest.sh does so at the largest size.
