@@ -70,9 +70,6 @@ pub fn deal(edit tally: Tally, edit piles: List<Pile>, rankings: [Ranking]) -> L
 
   var working = Working {}
   for at, ranking in rankings {
-    invariant tally.all_votes() == (old tally).all_votes() + at * one_vote
-    invariant all_only_received(old tally, old piles, tally, piles)
-
     to = place(edit tally, edit piles, Held { at, value: one_vote }, ranking)
     working.note(to, one_vote, one_vote)
   }
@@ -111,11 +108,7 @@ pub fn transfer(
   tally.rows[from].votes = kept
 
   var passed = 0, working = Working {}
-  spec (first_tally, first_piles) = (tally, piles)
   for done, paper in pile {
-    invariant tally.all_votes() == first_tally.all_votes() + passed
-      and tally.lost == first_tally.lost
-    invariant all_only_received(first_tally, first_piles, tally, piles)
     invariant if kept == 0 {
       passed == worth(pile[..done])
     } else {

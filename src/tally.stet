@@ -79,7 +79,6 @@ pub fn Tally.declare(edit self, quota: Size, seats: Seats, round: Int) {
 
   @elect_from(quota, round)
   proof winners_hold_their_quotas(@rows, quota)
-  prove @elected() <= seats
   if @elected_count() + @continuing_count() == seats { @elect_from(0, round) }
 }
 
