@@ -68,7 +68,7 @@ The box holds a million papers, in batches of up to 1,000, for up to 100 candida
 
 - In every round, the candidates' totals, the exhausted votes and the rounding losses add up exactly to the number of papers being counted. An exclusion loses nothing to rounding, and a surplus at most 0.00001 for each paper.
 - The quota is the least whole number of votes that too many candidates can't all reach.
-- Whoever reaches the quota is elected and stays elected. No more are elected than there are seats, and the count is complete exactly when the seats are filled.
+- Whoever reaches the quota is elected and stays elected, and nobody wins without it while a rival is still in the running. No more are elected than there are seats, and the count is complete exactly when the seats are filled.
 - The largest surplus goes first. Nobody is excluded while a surplus is waiting, or while a rival in the running has fewer votes.
 - The count picks between level candidates only by the latest round in which they differed. If there's none, it goes no further until it's given one of the tied, and it takes a lot at no other time.
 - No command changes a paper or a ruling after the seal, or seals the box while a paper is listed as awaiting a ruling. None changes the seats or candidates once the box is open, or a saved sheet or line of the record. This takes the store library on trust, and is also checked at each save.

@@ -66,6 +66,25 @@ pub fn Count.advance(edit self, drawn: Size?) -> Sheet {
   }
 
   claim if (old self).next() is :ready(_) { succeeds == (drawn is none) }
+  claim if (old self).next() is :finished { fails }
+
+  // The votes that move are those of the candidate who was due, or drawn, as the sheet says.
+  claim if succeeds {
+    result.choice is some(moved)
+      and (old self).is_due(moved.task, moved.candidate)
+      and (if (old self).next() is :ready(due) {
+        moved == due
+      } else {
+        drawn == some(moved.candidate)
+      })
+      and match moved.task {
+        :surplus => @tally.rows[moved.candidate].votes == @quota
+          and @tally.lost - old @tally.lost <= (old @piles)[moved.candidate].size
+        :exclusion => @tally.rows[moved.candidate]
+            == Row { standing: :excluded(result.round), votes: 0 }
+          and @tally.lost == old @tally.lost
+      }
+  }
 
   // No vote is made or mislaid, and the rounding losses only grow.
   claim if succeeds {

@@ -30,12 +30,13 @@ pub spec fn Tally.elected(self) -> Int { @rows.count(row => row.standing is :ele
 pub spec fn Tally.continuing(self) -> Int { @rows.count(row => row.standing is :continuing) }
 
 // Nobody with the quota is left unelected, and no seat is given twice. While one is vacant, there
-// are more candidates than vacancies, and every winner so far has the quota.
+// are more candidates than vacancies, and every winner so far has the quota. Nobody wins without
+// the quota while a rival is still in the running.
 pub spec fn Tally.is_declared(self, quota: Int, seats: Int) -> Bool {
   (every row in @rows {
     if row.votes >= quota { row.standing is :elected(_) }
   })
-    and (@elected() == seats
+    and ((@elected() == seats and (@winners_have(quota) or @continuing() == 0))
       or (@elected() < seats < @elected() + @continuing() and @winners_have(quota)))
 }
 
