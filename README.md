@@ -82,6 +82,6 @@ These are about calls that return. They don't rule out a panic, which would end 
 ## The code
 
 - **The count** is in src/count.stet, with choice.stet (ties), piles.stet (transfers), tally.stet and sheet.stet. report.stet prints a sheet, and rounds.stet runs the count on the saved election.
-- **The saved election** and its rules are in state.stet, with papers.stet and terms.stet.
+- **The saved election** is in state.stet, with papers.stet and terms.stet. state_rules.stet has the rules for every save.
 - **A line** goes from talk.stet through session.stet and protocol.stet to queries.stet, orders.stet or keying.stet.
 - test/ drives the built server, and slow/largest.sh does so at the largest size.
