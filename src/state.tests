@@ -4,6 +4,7 @@ import ./console
 fn filled_box(is_sealed: Bool) -> State {
   var desk = console.opened(1)
   desk.accept(["BATCH b1 2", "PAPER ann", "DOUBT: blank", "END b1", "REJECT b1/2: blank"])
+  desk.accept(["BATCH v1 1", "PAPER bob", "END v1", "VOID v1: a copy"])
   if is_sealed { desk.accept(["SEAL 2"]) }
   desk.state.add_to_record(Event { at: Moment.epoch(), by: "olga", what: "rejected b1/2" })
   desk.state
@@ -49,6 +50,41 @@ test "some things never change once the box is open" {
 
   expect not is_allowed(box, state => { state.phase = :setup })
   expect not is_allowed(box, state => state.record.remove(1))
+}
+
+test "a voided batch stays as it was, and out of the box, before and after the seal" {
+  box = filled_box(each(false, true))
+  kept = box.voided.get("v1") else panic("it was voided")
+  expect not is_allowed(box, state => state.voided.remove("v1"))
+  expect not is_allowed(box, state => state.voided.put("v1", Batch { ..kept, clerk: "cora" }))
+  expect not is_allowed(box, state => {
+    state.voided.put("v1", Batch { ..kept, papers: [:ranked([0])] })
+  })
+
+  expect not is_allowed(box, state => {
+    state.batches.insert("v1", kept)
+    state.paper_count += 1
+  })
+}
+
+test "a batch is voided only by moving it, whole, from the box" {
+  box = filled_box(each(false, true))
+  entered = box.batch("b1")
+  expect not is_allowed(box, state => state.voided.insert("b9", entered))
+  expect not is_allowed(box, state => state.voided.insert("b1", entered))
+  expect not is_allowed(box, state => {
+    lift(edit state)
+    state.voided.remove("b1")
+  })
+
+  expect not is_allowed(box, state => {
+    lift(edit state)
+    state.voided.put("b1", Batch { ..entered, papers: [] })
+  })
+}
+
+test "no batch goes in before the box is open" {
+  expect not is_allowed(State(), state => stuff(edit state))
 }
 
 test "a sheet can't be changed or removed" {

@@ -14,10 +14,14 @@ pub State is saved_state.Stored {
     history = tx.keeps_rule("sheets and the record only grow", keeps_history(before, after))
     proved require history
 
-    tx.guard_rule("a batch stays as it was entered, or is voided", keeps_batches(before, after))
+    batches = tx.keeps_rule("a batch stays as it was, or is voided", keeps_batches(before, after))
+    proved require batches
 
-    added = after.batches.total_change(before.batches, batch => batch.papers.size)
-    tx.guard_rule("the batches add up to the box", after.paper_count == before.paper_count + added)
+    voided = tx.keeps_rule("a voided batch is kept as it left the box", keeps_voided(before, after))
+    proved require voided
+
+    total = tx.keeps_rule("the batches add up to the box", keeps_total(before, after))
+    proved require total
   }
 }
 
@@ -36,6 +40,7 @@ fn keeps_seal(before: State, after: State) -> Bool {
 
   after.phase is :sealed
     and is_unchanged(before.batches, after.batches)
+    and is_unchanged(before.voided, after.voided)
     and is_unchanged(before.unruled, after.unruled)
     and is_unchanged(before.rulings, after.rulings)
 }
@@ -45,10 +50,28 @@ fn keeps_history(before: State, after: State) -> Bool {
     and after.record.all_old_rows(before.record, _ => false)
 }
 
+// A batch goes only into an open box, under a label that has never been used.
 fn keeps_batches(before: State, after: State) -> Bool {
-  after.batches.all_changes(before.batches, (label, was, now) => {
-    was is none or now == was or (now is none and after.voided.get(label) == was)
+  after.batches.all_changes(before.batches, (label, was, now) => match (was, now) {
+    (none, _) => before.phase is :entry and not after.voided.has(label)
+    (_, none) => after.voided.get(label) == was
+    else => now == was
   })
+}
+
+fn keeps_voided(before: State, after: State) -> Bool {
+  after.voided.all_changes(before.voided, (label, was, now) => {
+    if was is none {
+      now == before.batches.get(label) and not after.batches.has(label)
+    } else {
+      now == was
+    }
+  })
+}
+
+fn keeps_total(before: State, after: State) -> Bool {
+  added = after.batches.total_change(before.batches, batch => batch.papers.size)
+  after.paper_count == before.paper_count + added
 }
 
 fn is_unchanged<K: store.SavedKey, V: Copy + Owned + Equal, By: store.Indexes<K, V>>(
