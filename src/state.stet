@@ -4,7 +4,7 @@ part state_rules
 import unicode
 import server/saved_state
 import server/store
-import ./papers { Batch, PaperId, Ranking, Ruling }
+import ./papers { Batch, Paper, PaperId, Ranking, Ruling }
 import ./reply { Refusal }
 import ./sheet { Sheet }
 import ./terms { Candidate, Code, max_candidates, max_papers, Remark, Seats }
@@ -29,7 +29,7 @@ pub type State {
   pub readonly candidates: store.Table<Code, Remark> = store.Table(),
   pub readonly batches: store.Table<Code, Batch> = store.Table(),
   pub readonly paper_count: Size = 0,
-  // Each doubtful paper in `batches` is in just one of these two.
+  // `tracks_doubts` says how these two follow `batches`.
   pub readonly unruled: store.Table<PaperId, Remark> = store.Table(),
   pub readonly rulings: store.Table<PaperId, Ruling> = store.Table(),
   // A voided batch is kept as evidence, and so that its label never means two things.
@@ -43,6 +43,11 @@ pub State is store.Tables
 pub const database = saved_state.Database<State>.new()
 
 pub fn State.new() -> State { State {} }
+
+// The paper that's in the box under this name, if any.
+pub spec fn State.paper(self, id: PaperId) -> Paper? {
+  (try @batches.row(id.0)).papers.get(id.1 - 1)
+}
 
 pub fn State.check_phase(self, needed: Phase) {
   if @phase != needed { fail Refusal(:phase, @phase.description) }
@@ -115,10 +120,20 @@ pub fn State.check_can_add_batch(self, label: Code, size: Size) {
 
 // Returns what was done.
 pub fn State.add_batch(edit self, label: Code, batch: Batch) -> Text {
+  claim if succeeds and (old self).tracks_doubts() { @tracks_doubts() }
+
   @check_can_add_batch(label, batch.papers.size)
   @batches.insert(label, batch)
   @paper_count += batch.papers.size
   for at, paper in batch.papers {
+    invariant every id: PaperId {
+      if id.0 == label and 1 <= id.1 <= at and batch.papers[id.1 - 1] is :doubtful(note) {
+        @unruled.row(id) == some(note)
+      } else {
+        @unruled.row(id) == (old @unruled).row(id)
+      }
+    }
+
     if paper is :doubtful(note) { @unruled.insert((label, at + 1), note) }
   }
 
@@ -132,10 +147,12 @@ pub fn State.batch(self, label: Code) -> Batch {
 
 // Takes a batch out of the box, with its doubts and rulings, and returns how many papers it had.
 pub fn State.void(edit self, label: Code) -> Size {
+  claim if succeeds and (old self).tracks_doubts() { @tracks_doubts() }
+
   @check_phase(:entry)
   batch = @batch(label)
-  for id in @unruled.all().under(label).keys() { @unruled.remove(id) }
-  for id in @rulings.all().under(label).keys() { @rulings.remove(id) }
+  _ = @unruled.remove_range(:under(label))
+  _ = @rulings.remove_range(:under(label))
   @batches.remove(label)
   @voided.insert(label, batch)
   @paper_count -= batch.papers.size
@@ -144,6 +161,8 @@ pub fn State.void(edit self, label: Code) -> Size {
 
 // A ruling replaces any earlier one on the same paper. Returns the clerk's note on the paper.
 pub fn State.rule(edit self, id: PaperId, take ruling: Ruling) -> Remark {
+  claim if succeeds and (old self).tracks_doubts() { @tracks_doubts() }
+
   @check_phase(:entry)
   (label, number) = id
   batch = @batch(label)

@@ -25,7 +25,13 @@ fn stuff(edit state: State) {
 fn lift(edit state: State) {
   state.voided.insert("b1", state.batches.get("b1") else panic("it was entered"))
   state.batches.remove("b1")
+  state.rulings.remove(("b1", 2))
   state.paper_count -= 2
+}
+
+fn reopen_doubt(edit state: State) {
+  state.rulings.remove(("b1", 2))
+  state.unruled.put(("b1", 2), "blank")
 }
 
 test "what may change in an open box may not in a sealed one" {
@@ -34,7 +40,7 @@ test "what may change in an open box may not in a sealed one" {
   expect is_allowed(box, state => stuff(edit state)) == not is_sealed
   expect is_allowed(box, state => lift(edit state)) == not is_sealed
   expect is_allowed(box, state => state.rulings.put(("b1", 2), :accepted([0]))) == not is_sealed
-  expect is_allowed(box, state => state.unruled.put(("b1", 2), "blank")) == not is_sealed
+  expect is_allowed(box, state => reopen_doubt(edit state)) == not is_sealed
   expect is_allowed(box, state => { state.phase = :entry }) == not is_sealed
 }
 
@@ -99,6 +105,34 @@ test "a sheet can't be changed or removed" {
 test "the box can't be sealed around a paper that awaits a ruling" {
   var box = filled_box(false)
   expect is_allowed(box, state => { state.phase = :sealed })
-  box.unruled.put(("b1", 2), "blank")
+  reopen_doubt(edit box)
   expect not is_allowed(box, state => { state.phase = :sealed })
+}
+
+test "a doubtful paper is always either waiting or ruled on" {
+  box = filled_box(false)
+  expect not is_allowed(box, state => state.rulings.remove(("b1", 2)))
+  expect not is_allowed(box, state => state.unruled.put(("b1", 2), "blank"))
+  expect not is_allowed(box, state => {
+    reopen_doubt(edit state)
+    state.unruled.put(("b1", 2), "not what the clerk wrote")
+  })
+
+  is_listed = each(false, true)
+  expect is_listed == is_allowed(box, state => {
+    state.batches.insert("b2", Batch { clerk: "carl", papers: [:doubtful("torn")] })
+    state.paper_count += 1
+    if is_listed { state.unruled.insert(("b2", 1), "torn") }
+  })
+}
+
+test "nothing but a doubtful paper in the box is waiting or ruled on" {
+  box = filled_box(false)
+  id: PaperId = each(("b1", 0), ("b1", 1), ("b1", 3), ("v1", 1), ("b9", 1))
+  expect not is_allowed(box, state => state.unruled.put(id, "blank"))
+  expect not is_allowed(box, state => state.rulings.put(id, :rejected))
+  expect not is_allowed(box, state => {
+    lift(edit state)
+    state.rulings.put(("b1", 2), :rejected)
+  })
 }

@@ -22,6 +22,11 @@ pub State is saved_state.Stored {
 
     total = tx.keeps_rule("the batches add up to the box", keeps_total(before, after))
     proved require total
+
+    tx.guard_rule("just the doubtful papers are waiting or ruled on", keeps_doubts(before, after))
+    if not tx.skips_proof {
+      proved require if before.tracks_doubts() { after.tracks_doubts() }
+    }
   }
 }
 
@@ -72,6 +77,50 @@ fn keeps_voided(before: State, after: State) -> Bool {
 fn keeps_total(before: State, after: State) -> Bool {
   added = after.batches.total_change(before.batches, batch => batch.papers.size)
   after.paper_count == before.paper_count + added
+}
+
+// Each doubtful paper in the box is either waiting, with its note, or ruled on. Nothing else is.
+spec fn State.tracks_doubts(self) -> Bool {
+  every id: PaperId {
+    if @paper(id) is some(:doubtful(note)) {
+      @unruled.row(id) == if @rulings.row(id) is none { some(note) } else { none }
+    } else {
+      @unruled.row(id) is none and @rulings.row(id) is none
+    }
+  }
+}
+
+pub proof fn a_new_election_tracks_doubts() { claim State().tracks_doubts() }
+
+// The seal only looks at the list of those that are waiting. This is why that's enough.
+pub proof fn a_sealed_box_has_every_ruling(before: State, after: State, id: PaperId) {
+  require before.phase is not :sealed and after.phase is :sealed
+  require keeps_seal(before, after) and after.tracks_doubts()
+
+  claim (after.paper(id) is some(:doubtful(_))) == (after.rulings.row(id) is not none)
+}
+
+// Checks `tracks_doubts` for the papers that a change touched.
+fn keeps_doubts(before: State, after: State) -> Bool {
+  after.unruled.all_changes(before.unruled, (id, _, _) => after.is_tracked(id))
+    and after.rulings.all_changes(before.rulings, (id, _, _) => after.is_tracked(id))
+    and after.batches.all_changes(before.batches, (label, was, now) => {
+      after.tracks_doubts_in(label, was) and after.tracks_doubts_in(label, now)
+    })
+}
+
+fn State.tracks_doubts_in(self, label: Code, batch: Batch?) -> Bool {
+  some(Batch { papers: keyed, .. }) = batch else return true
+  every at, paper in keyed { paper is :ranked(_) or @is_tracked((label, at + 1)) }
+}
+
+fn State.is_tracked(self, id: PaperId) -> Bool {
+  paper = @batches.read(id.0, batch => batch.papers.get(id.1 - 1)) else none
+  match (paper, @unruled.get(id), @rulings.has(id)) {
+    (some(:doubtful(note)), some(listed), false) => listed == note
+    (some(:doubtful(_)), none, is_ruled) => is_ruled
+    (_, listed, is_ruled) => listed is none and not is_ruled
+  }
 }
 
 fn is_unchanged<K: store.SavedKey, V: Copy + Owned + Equal, By: store.Indexes<K, V>>(
