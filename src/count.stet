@@ -27,6 +27,8 @@ pub type Count {
     }
   }
 
+  claim piles.respect_voters(@piles, @rankings, @tally.rows)
+
 // Counts the first preferences.
 pub fn start(rankings: [Ranking], candidate_count: Size, seats: Seats) -> (Count, Sheet) {
   require seats <= candidate_count
@@ -35,12 +37,21 @@ pub fn start(rankings: [Ranking], candidate_count: Size, seats: Seats) -> (Count
   claim result.1.after.all_votes() == rankings.size * one_vote
   claim result.1.next == result.0.next() and result.0.earlier.is_empty()
   claim result.0.seats == seats and result.0.quota == tally.quota_for(rankings.size, seats)
+  claim result.0.rankings == rankings and result.1.after.rows.size == candidate_count
+
+  // Each paper is a whole vote for its first preference.
+  claim every candidate, row in result.1.after.rows {
+    row.votes == piles.first_preferences(candidate, rankings) * one_vote
+      and piles.holds_firsts(result.0.piles[candidate], candidate, rankings)
+  }
 
   quota = tally.quota_for(rankings.size, seats)
   before = Tally { rows: List.filled(candidate_count, Row {}) }
   var after = copy before, dealt = List.filled(candidate_count, Pile())
   bundles = piles.deal(edit after, edit dealt, rankings)
+  spec undeclared = after.rows
   after.declare(quota, seats, 1)
+  proof piles.respect_lasts(dealt, rankings, undeclared, after.rows)
 
   count = Count { rankings, seats, quota, tally: after, piles: dealt, earlier: [] }
   first = count.sheet(none, bundles, before)
@@ -86,6 +97,11 @@ pub fn Count.advance(edit self, drawn: Size?) -> Sheet {
       }
   }
 
+  // Each of their papers goes to its next preference, and the totals rise by what arrives.
+  claim if succeeds {
+    result.choice is some(moved) and @has_passed_on(old self, moved)
+  }
+
   // No vote is made or mislaid, and the rounding losses only grow.
   claim if succeeds {
     result.after.all_votes() == @rankings.size * one_vote
@@ -122,8 +138,23 @@ pub fn Count.advance(edit self, drawn: Size?) -> Sheet {
 
   if chosen.task is :exclusion { @tally.rows[chosen.candidate].standing = :excluded(round) }
   kept = if chosen.task is :surplus { @quota } else { 0 }
+  prove every choice: u8 {
+    (choice != chosen.candidate and piles.is_running(@tally.rows, choice))
+      == (choice != chosen.candidate and piles.is_running(before.rows, choice))
+  }
+
+  prove every ranking in @rankings {
+    piles.heir(ranking, @tally.rows, chosen.candidate)
+      == piles.heir(ranking, before.rows, chosen.candidate)
+  }
+
+  prove piles.moves(@piles[chosen.candidate], @rankings, @tally.rows, chosen.candidate, kept)
+    == piles.moves(@piles[chosen.candidate], @rankings, before.rows, chosen.candidate, kept)
+  proof piles.respect_lasts(@piles, @rankings, before.rows, @tally.rows)
   bundles = piles.transfer(edit @tally, edit @piles, @rankings, chosen.candidate, kept)
+  spec undeclared = @tally.rows
   @tally.declare(@quota, @seats, round)
+  proof piles.respect_lasts(@piles, @rankings, undeclared, @tally.rows)
 
   @sheet(chosen, bundles, before)
 }
@@ -163,6 +194,23 @@ spec fn Count.is_due(self, task: Task, candidate: Size) -> Bool {
       other.votes <= @quota and if other.standing is :continuing { other.votes >= row.votes }
     }
   }
+}
+
+// Whether the piles and totals are those of `was`, with the chosen candidate's papers passed on.
+spec fn Count.has_passed_on(self, was: Count, chosen: Choice) -> Bool {
+  from = chosen.candidate
+  pile = was.piles.get(from) else return false
+  kept = if chosen.task is :surplus { @quota } else { 0 }
+  moved = piles.moves(pile, @rankings, was.tally.rows, from, kept)
+  @piles.size == was.piles.size
+    and @piles[from].is_empty()
+    and @tally.exhausted == was.tally.exhausted + piles.votes_for(none, moved)
+    and every other in 0..@piles.size {
+      other == from
+        or (piles.has_gained(was.piles[other], @piles[other], other, moved)
+          and @tally.rows[other].votes
+            == was.tally.rows[other].votes + piles.votes_for(other, moved))
+    }
 }
 
 spec fn Count.rounds(self) -> [Totals] { @earlier + [@tally.rows.map(row => row.votes)] }

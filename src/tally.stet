@@ -71,6 +71,7 @@ pub fn Tally.declare(edit self, quota: Size, seats: Seats, round: Int) {
 
   claim @is_declared(quota, seats)
   claim @all_votes() == (old self).all_votes() and @lost == old @lost
+  claim @exhausted == old @exhausted
   claim @rows.size == old @rows.size
   claim every at, was in old @rows {
     @rows[at] == was
