@@ -37,6 +37,7 @@ pub fn start(rankings: [Ranking], candidate_count: Size, seats: Seats) -> (Count
   claim result.1.after.all_votes() == rankings.size * one_vote
   claim result.1.next == result.0.next() and result.0.earlier.is_empty()
   claim result.0.seats == seats and result.0.quota == tally.quota_for(rankings.size, seats)
+  claim result.1.valid_papers == rankings.size
   claim result.0.rankings == rankings and result.1.after.rows.size == candidate_count
 
   // Each paper is a whole vote for its first preference.
@@ -69,6 +70,7 @@ pub fn Count.advance(edit self, drawn: Size?) -> Sheet {
 
   claim if succeeds { @earlier == (old self).rounds() and result.next == @next() }
 
+  claim if succeeds { result.valid_papers == @rankings.size }
   claim @seats == old @seats and @quota == old @quota and @rankings == old @rankings
 
   // A tie stops the count until one of the tied is drawn, and nothing else holds it up.

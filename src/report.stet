@@ -2,7 +2,7 @@
 import ./choice { Choice, Next }
 import ./reply { table_lines }
 import ./sheet { Bundle, Sheet }
-import ./tally { format_votes, Row, Tally }
+import ./tally { format_votes, one_vote, Row }
 import ./terms { Candidate, Remark }
 
 // More working than this would bury the totals, so it's left to the WORKING command.
@@ -85,11 +85,12 @@ fn totals_table(sheet: Sheet, slate: [Candidate]) -> List<Text> {
 
   rows.push(figures("Exhausted", before.exhausted, after.exhausted))
   rows.push(figures("Rounding loss", before.lost, after.lost))
-  rows.push(figures("Valid vote", column_sum(before), column_sum(after)))
+
+  // This isn't the sum of the column, so an observer who adds that up is checking something.
+  valid_vote = sheet.valid_papers * one_vote
+  rows.push(figures("Valid vote", if sheet.round == 1 { 0 } else { valid_vote }, valid_vote))
   table_lines(rows, [:left, :right, :right, :right])
 }
-
-fn column_sum(column: Tally) -> Size { column.totals().sum() + column.exhausted + column.lost }
 
 fn figures(label: Str, before: Size, after: Size) -> List<Text> {
   sign = if after > before { "+" } else { "-" }

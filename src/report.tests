@@ -30,6 +30,7 @@ test "a surplus sheet shows all of its arithmetic" {
   expect printed[0].ends_with(
     "Ann Okafor is elected, having reached the quota.\nNext: the surplus of Ann Okafor."
   )
+  expect printed[0].contains("Valid vote     0.00000  +12.00000  12.00000\n")
   expect printed[1] == """
     ROUND 2: surplus of Ann Okafor
     Ann Okafor has the largest surplus.

@@ -2,11 +2,36 @@
 // each round begins with a recount from the sealed papers, which also checks the earlier sheets.
 import ./count { Halt }
 import ./papers
+import ./piles
 import ./protocol { Draw }
 import ./reply { Refusal }
 import ./state { Round, State }
+import ./tally { one_vote }
 
 pub fn next_round(state: State, draw: Draw?) -> Round {
+  // The sheet is the latest from one count, which is of the sealed box's valid papers.
+  claim count.start.calls.size <= 1
+  claim before count.start(rankings, candidate_count, seats) {
+    rankings == state.valid_papers()
+      and candidate_count == state.candidates.size()
+      and some(seats) == state.election?.seats
+  }
+
+  claim if succeeds {
+    if state.rounds.size() == 0 {
+      last count.start returned (_, first) and first == result.sheet
+    } else {
+      last count.Count.advance returned latest and latest == result.sheet
+    }
+  }
+
+  claim if succeeds { result.sheet.valid_papers == state.valid_papers().size }
+  claim if succeeds and state.rounds.size() == 0 {
+    every candidate, row in result.sheet.after.rows {
+      row.votes == piles.first_preferences(candidate, state.valid_papers()) * one_vote
+    }
+  }
+
   state.check_phase(:sealed)
   slate = state.slate()
   drawn: Size? = if draw is some(lot) { papers.position_of(lot.candidate, slate) } else { none }

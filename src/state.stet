@@ -192,19 +192,60 @@ pub fn State.rejected_count(self) -> Size {
   @rulings.all().values().count(ruling => ruling is :rejected)
 }
 
+// What there is to count: the box's papers in order, each once, less those that were rejected.
+pub spec fn State.valid_papers(self) -> [Ranking] {
+  @batches.entries().flat_map(((label, batch)) => @valid_papers_in(label, batch.papers))
+}
+
+spec fn State.valid_papers_in(self, label: Code, keyed: [Paper]) -> [Ranking] {
+  last = keyed.last() else return []
+  earlier = @valid_papers_in(label, keyed[..keyed.size - 1])
+  match (last, @ruling_on(label, keyed.size)) {
+    (:ranked(as_keyed), _) => earlier + [as_keyed]
+    (:doubtful(_), some(:accepted(as_ruled))) => earlier + [as_ruled]
+    (:doubtful(_), some(:rejected) | none) => earlier
+  }
+}
+
+spec fn State.ruling_on(self, label: Code, number: Int) -> Ruling? {
+  if 1 <= number <= Int.max_value() { @rulings.row((label, number)) } else { none }
+}
+
 // Returns the ranking on each valid paper in a sealed box.
 pub fn State.valid_rankings(self) -> List<Ranking> {
   require @phase is :sealed
 
+  claim result == @valid_papers()
+
   var rankings = List<Ranking>()
-  for row in @batches.all() {
-    for at, paper in row.value().papers {
-      match paper {
-        :ranked(ranking) => rankings.push(ranking)
-        :doubtful(_) => {
-          ruling = @rulings.get((row.key(), at + 1)) else panic("the box was sealed with a doubt")
-          if ruling is :accepted(ranking) { rankings.push(ranking) }
-        }
+  labels = @batches.all().keys()
+  spec entries = @batches.entries()
+  prove labels.size == entries.size
+  prove every i in 0..labels.size { labels[i] == entries[i].0 }
+  for done, label in labels {
+    invariant rankings
+      == entries[..done].flat_map(((name, batch)) => @valid_papers_in(name, batch.papers))
+
+    batch = @batches.get(label) else panic("its label was just listed")
+    prove batch == entries[done].1
+    rankings.append(@valid_rankings_in(label, batch))
+  }
+
+  rankings
+}
+
+fn State.valid_rankings_in(self, label: Code, batch: Batch) -> List<Ranking> {
+  claim result == @valid_papers_in(label, batch.papers)
+
+  var rankings = List<Ranking>()
+  for at, paper in batch.papers {
+    invariant rankings == @valid_papers_in(label, batch.papers[..at])
+
+    match paper {
+      :ranked(ranking) => rankings.push(ranking)
+      :doubtful(_) => {
+        ruling = @rulings.get((label, at + 1)) else panic("the box was sealed with a doubt")
+        if ruling is :accepted(ranking) { rankings.push(ranking) }
       }
     }
   }

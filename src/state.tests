@@ -1,5 +1,6 @@
 // These tests break each rule in `State.rules` on purpose, which the commands never do.
 import ./console
+import ./rounds
 
 fn filled_box(is_sealed: Bool) -> State {
   var desk = console.opened(1)
@@ -135,4 +136,15 @@ test "nothing but a doubtful paper in the box is waiting or ruled on" {
     lift(edit state)
     state.rulings.put(("b1", 2), :rejected)
   })
+}
+
+test "a sheet is refused if it counts more or fewer papers than the box has valid" {
+  box = filled_box(true)
+  var longer = copy box, shorter = copy box
+  longer.rulings.put(("b1", 2), :accepted([1]))
+  shorter.batches.remove("b1")
+  for (counted, is_right) in [(copy box, true), (longer, false), (shorter, false)] {
+    round = rounds.next_round(counted, none)
+    expect is_allowed(box, state => state.rounds.insert(1, round)) == is_right
+  }
 }

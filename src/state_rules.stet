@@ -23,6 +23,7 @@ pub State is saved_state.Stored {
     total = tx.keeps_rule("the batches add up to the box", keeps_total(before, after))
     proved require total
 
+    tx.guard_rule("the count is of the box, less what was rejected", counts_box(before, after))
     tx.guard_rule("just the doubtful papers are waiting or ruled on", keeps_doubts(before, after))
     if not tx.skips_proof {
       proved require if before.tracks_doubts() { after.tracks_doubts() }
@@ -77,6 +78,16 @@ fn keeps_voided(before: State, after: State) -> Bool {
 fn keeps_total(before: State, after: State) -> Bool {
   added = after.batches.total_change(before.batches, batch => batch.papers.size)
   after.paper_count == before.paper_count + added
+}
+
+// This goes by the box's own total, which the officer confirmed, and not by the gathered papers.
+fn counts_box(before: State, after: State) -> Bool {
+  after.rounds.all_new_values(
+    before.rounds,
+    round => round.sheet.valid_papers,
+    valid => valid
+      == after.paper_count - after.rulings.all().values().count(ruling => ruling is :rejected),
+  )
 }
 
 // Each doubtful paper in the box is either waiting, with its note, or ruled on. Nothing else is.
