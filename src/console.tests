@@ -62,9 +62,9 @@ fn respond(edit state: State, edit keying: Keying, line: Str) -> Reply {
       Reply { summary }
     }
     :count(draw) => {
-      round = rounds.next_round(state, draw)
-      summary = rounds.save(edit state, round)
-      Reply { ..queries.sheet(state, round.sheet.round), summary }
+      counted = rounds.next_round(state, draw)
+      summary = rounds.save(edit state, counted)
+      Reply { ..queries.sheet(state, counted.round.sheet.round), summary }
     }
     :login(_, _) | :quit | :watch(_) => panic("that needs a connection")
   }

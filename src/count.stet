@@ -37,7 +37,7 @@ pub fn start(rankings: [Ranking], candidate_count: Size, seats: Seats) -> (Count
   claim result.1.after.all_votes() == rankings.size * one_vote
   claim result.1.next == result.0.next() and result.0.earlier.is_empty()
   claim result.0.seats == seats and result.0.quota == tally.quota_for(rankings.size, seats)
-  claim result.1.valid_papers == rankings.size
+  claim result.0.ends_with(result.1) and result.1.choice is none
   claim result.0.rankings == rankings and result.1.after.rows.size == candidate_count
 
   // Each paper is a whole vote for its first preference.
@@ -70,7 +70,7 @@ pub fn Count.advance(edit self, drawn: Size?) -> Sheet {
 
   claim if succeeds { @earlier == (old self).rounds() and result.next == @next() }
 
-  claim if succeeds { result.valid_papers == @rankings.size }
+  claim if succeeds { @ends_with(result) }
   claim @seats == old @seats and @quota == old @quota and @rankings == old @rankings
 
   // A tie stops the count until one of the tied is drawn, and nothing else holds it up.
@@ -96,6 +96,16 @@ pub fn Count.advance(edit self, drawn: Size?) -> Sheet {
         :exclusion => @tally.rows[moved.candidate]
             == Row { standing: :excluded(result.round), votes: 0 }
           and @tally.lost == old @tally.lost
+      }
+  }
+
+  // The sheet says that lots were drawn just when they were, and among whom.
+  claim if succeeds {
+    result.choice is some(moved)
+      and if (old self).next() is :tied(task, tied) {
+        moved.task == task and moved.grounds == :lot(tied)
+      } else {
+        moved.grounds is not :lot(_)
       }
   }
 
@@ -188,6 +198,16 @@ pub fn decide(next: Next, drawn: Size?) -> Choice {
   }
 }
 
+// Whether this is the sheet of the latest round.
+pub spec fn Count.ends_with(self, latest: Sheet) -> Bool {
+  latest.round == @earlier.size + 1
+    and latest.valid_papers == @rankings.size
+    and latest.seats == @seats
+    and latest.quota == @quota
+    and latest.after == @tally
+    and latest.next == @next()
+}
+
 // Whether the task calls for this candidate, on the latest totals.
 spec fn Count.is_due(self, task: Task, candidate: Size) -> Bool {
   @tally.rows.get(candidate) is some(row) and match task {
@@ -219,7 +239,10 @@ spec fn Count.rounds(self) -> [Totals] { @earlier + [@tally.rows.map(row => row.
 
 fn Count.next(self) -> Next {
   claim (result is :finished) == (@tally.elected() == @seats)
-  claim if result is :ready(chosen) { @is_due(chosen.task, chosen.candidate) }
+  claim if result is :ready(chosen) {
+    @is_due(chosen.task, chosen.candidate) and chosen.grounds is not :lot(_)
+  }
+
   claim if result is :tied(task, tied) {
     every candidate in tied { @is_due(task, candidate) }
   }

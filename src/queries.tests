@@ -27,9 +27,9 @@ test "long working is left off the sheet, and comes in pages" {
     OK end of the working
     """
 
-  var round = rounds.next_round(desk.state, none)
+  var round = rounds.next_round(desk.state, none).round
   round.sheet.bundles = List.filled_by(201, at => Bundle { to: none, was: at, now: at, papers: 1 })
-  desk.state.add_round(round)
+  desk.state.add_round(desk.state.latest_round(), round)
   expect desk.send("SHEET").contains("WORKING 2 lists the 201 bundles of papers that moved.")
   expect desk.send("WORKING 2").ends_with("0.00199\nOK for more, write WORKING 2 201")
   expect desk.send("WORKING 2 201").ends_with("0.00200\nOK end of the working")

@@ -62,13 +62,14 @@ pub fn Session.take_news(edit self) -> List<Text>? {
 }
 
 // The round is worked out before the change, so that observers are served meanwhile. The papers are
-// sealed, so all that can go stale is the round's number, which the change checks.
+// sealed, so all that can go stale is the round that it follows, which the change checks.
 fn Session.count(self, draw: Draw?) -> Reply {
   snapshot = database.state()
-  round = cores.compute(() => rounds.next_round(snapshot, draw))
+  counted = cores.compute(() => rounds.next_round(snapshot, draw))
     else fail Refusal(:busy, "the round was interrupted")
-  summary = @change(state => rounds.save(edit state, round), round: round.sheet.round)
-  Reply { ..queries.sheet(database.state(), round.sheet.round), summary }
+  number = counted.round.sheet.round
+  summary = @change(state => rounds.save(edit state, counted))
+  Reply { ..queries.sheet(database.state(), number), summary }
 }
 
 fn Session.check_access(self, verb: Verb) {
@@ -83,14 +84,12 @@ fn Session.name(self) -> Text {
 
 // Runs `apply` on a draft of the election, and saves it along with a line of the record, which has
 // the words that `apply` returns. If it fails, nothing is saved.
-fn Session.change(
-  self,
-  apply: pure fn(edit State) -> Text fails Refusal uses nothing,
-  round: Int? = none,
-) -> Text {
+fn Session.change(self, apply: pure fn(edit State) -> Text fails Refusal uses nothing) -> Text {
   by = @name()
   database.change(rules.no_caller(), (state, tx) => {
+    rounds_before = state.rounds.size()
     what = apply(edit state)
+    round: Int? = if state.rounds.size() > rounds_before { state.rounds.size() } else { none }
     state.add_to_record(Event { at: tx.now, by, what, round })
     what
   })

@@ -255,9 +255,15 @@ fn State.valid_rankings_in(self, label: Code, batch: Batch) -> List<Ranking> {
 
 // ## Counting
 
-pub fn State.add_round(edit self, take round: Round) {
+pub fn State.latest_round(self) -> Round? { @rounds.get(@rounds.size()) }
+
+// `previous` is the round that was the latest when this one was worked out.
+pub fn State.add_round(edit self, previous: Round?, take round: Round) {
   @check_phase(:sealed)
   number = round.sheet.round
-  if number != @rounds.size() + 1 { fail Refusal(:busy, "round {number} has just been counted") }
+  if number != @rounds.size() + 1 or previous != @latest_round() {
+    fail Refusal(:busy, "round {number} has just been counted")
+  }
+
   @rounds.insert(number, round)
 }

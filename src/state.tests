@@ -1,5 +1,7 @@
 // These tests break each rule in `State.rules` on purpose, which the commands never do.
+import ./choice { Choice }
 import ./console
+import ./protocol { Draw }
 import ./rounds
 
 fn filled_box(is_sealed: Bool) -> State {
@@ -33,6 +35,13 @@ fn lift(edit state: State) {
 fn reopen_doubt(edit state: State) {
   state.rulings.remove(("b1", 2))
   state.unruled.put(("b1", 2), "blank")
+}
+
+// Saves a round with its line of the record, and with none of the checks that commands make.
+fn file(edit state: State, round: Round) {
+  number = round.sheet.round
+  state.rounds.insert(number, round)
+  state.add_to_record(Event { at: Moment.epoch(), by: "olga", what: "counted", round: number })
 }
 
 test "what may change in an open box may not in a sealed one" {
@@ -143,8 +152,80 @@ test "a sheet is refused if it counts more or fewer papers than the box has vali
   var longer = copy box, shorter = copy box
   longer.rulings.put(("b1", 2), :accepted([1]))
   shorter.batches.remove("b1")
-  for (counted, is_right) in [(copy box, true), (longer, false), (shorter, false)] {
-    round = rounds.next_round(counted, none)
-    expect is_allowed(box, state => state.rounds.insert(1, round)) == is_right
+  for (gathered, is_right) in [(copy box, true), (longer, false), (shorter, false)] {
+    round = rounds.next_round(gathered, none).round
+    expect is_allowed(box, state => file(edit state, round)) == is_right
   }
+}
+
+test "the first sheet is saved only after the seal, and with its line of the record" {
+  box = filled_box(true)
+  first = rounds.next_round(box, none).round
+  expect is_allowed(box, state => file(edit state, first))
+  expect not is_allowed(box, state => file(edit state, Round { ..first, draw: "a coin" }))
+  expect not is_allowed(box, state => state.rounds.insert(1, first))
+  expect not is_allowed(box, state => {
+    file(edit state, first)
+    state.rounds.remove(1)
+  })
+
+  seals_too = each(false, true)
+  expect not is_allowed(filled_box(false), state => {
+    if seals_too { state.phase = :sealed }
+    file(edit state, first)
+  })
+}
+
+// Cy and Di tie in round 1. If Di is drawn, Cy goes in round 3, and Ann wins in round 4.
+fn counted(lines: [Str]) -> State {
+  var desk = console.sealed(1, ["ann", "ann", "ann", "bob", "bob", "cy bob", "di cy"])
+  desk.accept(lines)
+  desk.state
+}
+
+fn may_save(before: State, honest: Round, forge: fn(edit Round)) -> Bool {
+  var round = copy honest
+  forge(edit round)
+  is_allowed(before, state => file(edit state, round))
+}
+
+test "a sheet follows a tie only with a recorded drawing of one of the tied" {
+  tied = counted(["COUNT"])
+  drawn = rounds.next_round(tied, Draw { candidate: each("cy", "di"), how: "a hat" }).round
+  expect may_save(tied, drawn, _ => {})
+  expect not may_save(tied, drawn, round => { round.draw = none })
+
+  choices: List<Choice?> = [
+    none,
+    Choice { task: :exclusion, candidate: 3, grounds: :outright },
+    Choice { task: :exclusion, candidate: 1, grounds: :lot([2, 3]) },
+    Choice { task: :exclusion, candidate: 1, grounds: :lot([1, 3]) },
+    Choice { task: :surplus, candidate: 3, grounds: :lot([2, 3]) },
+  ]
+  for forged in choices {
+    expect not may_save(tied, drawn, round => { round.sheet.choice = forged })
+  }
+}
+
+test "a sheet begins where the last one ended, and does what that said was next" {
+  second = counted(["COUNT", "LOT di: a hat"])
+  third = rounds.next_round(second, none).round
+  expect may_save(second, third, _ => {})
+  expect not may_save(second, third, round => { round.draw = "a coin" })
+  expect not may_save(second, third, round => { round.sheet.round = 4 })
+  expect not may_save(second, third, round => { round.sheet.quota += 1 })
+  expect not may_save(second, third, round => { round.sheet.seats = 2 })
+  expect not may_save(second, third, round => { round.sheet.before.rows[0].votes += 1 })
+  expect not may_save(second, third, round => {
+    round.sheet.choice = Choice { task: :exclusion, candidate: 1, grounds: :outright }
+  })
+}
+
+test "no sheet follows the declaration" {
+  complete = counted(["COUNT", "LOT di: a hat", "COUNT", "COUNT"])
+  last = complete.latest_round() else panic("it was counted")
+  expect not may_save(complete, last, round => {
+    round.sheet.round = 5
+    round.sheet.before = last.sheet.after
+  })
 }

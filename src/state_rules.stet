@@ -23,6 +23,12 @@ pub State is saved_state.Stored {
     total = tx.keeps_rule("the batches add up to the box", keeps_total(before, after))
     proved require total
 
+    order = tx.keeps_rule("each sheet follows on from the last", keeps_order(before, after))
+    proved require order
+
+    recorded = tx.keeps_rule("a sheet has its line of the record", records_round(before, after))
+    proved require recorded
+
     tx.guard_rule("the count is of the box, less what was rejected", counts_box(before, after))
     tx.guard_rule("just the doubtful papers are waiting or ruled on", keeps_doubts(before, after))
     if not tx.skips_proof {
@@ -78,6 +84,44 @@ fn keeps_voided(before: State, after: State) -> Bool {
 fn keeps_total(before: State, after: State) -> Bool {
   added = after.batches.total_change(before.batches, batch => batch.papers.size)
   after.paper_count == before.paper_count + added
+}
+
+// Sheets are added one at a time, and only to a box that was already sealed.
+fn keeps_order(before: State, after: State) -> Bool {
+  after.rounds.all_changes(before.rounds, (number, was, now) => {
+    now == was
+      or (now is some(round)
+        and before.phase is :sealed
+        and number == before.rounds.size() + 1
+        and number == round.sheet.round
+        and round.follows(before.rounds.get(number - 1)))
+  })
+}
+
+// A round begins where the last one ended, and does what that one said was next. After a tie,
+// that's a drawing of one of the tied, with the officer's account of it.
+pub fn Round.follows(self, previous: Round?) -> Bool {
+  last = previous?.sheet else return @sheet.round == 1 and @sheet.choice is none and @draw is none
+
+  @sheet.round - 1 == last.round
+    and @sheet.before == last.after
+    and (@sheet.valid_papers, @sheet.seats, @sheet.quota)
+      == (last.valid_papers, last.seats, last.quota)
+    and @sheet.choice is some(chosen)
+    and match last.next {
+      :ready(due) => chosen == due and chosen.grounds is not :lot(_) and @draw is none
+      :tied(task, tied) => chosen.task == task
+        and chosen.grounds == :lot(tied)
+        and tied.has(chosen.candidate)
+        and @draw is not none
+      :finished => false
+    }
+}
+
+// Watchers are sent a sheet along with the line that names it.
+fn records_round(before: State, after: State) -> Bool {
+  added: Int? = if after.rounds.size() > before.rounds.size() { after.rounds.size() } else { none }
+  after.record.get(before.record.size() + 1)?.round == added
 }
 
 // This goes by the box's own total, which the officer confirmed, and not by the gathered papers.
