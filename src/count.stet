@@ -36,6 +36,7 @@ pub fn start(rankings: [Ranking], candidate_count: Size, seats: Seats) -> (Count
   claim result.1.after == result.0.tally and result.1.after.lost == 0
   claim result.1.after.all_votes() == rankings.size * one_vote
   claim result.1.next == result.0.next() and result.0.earlier.is_empty()
+  claim result.0.rounds() == [result.1.after.rows.map(row => row.votes)]
   claim result.0.seats == seats and result.0.quota == tally.quota_for(rankings.size, seats)
   claim result.0.ends_with(result.1) and result.1.choice is none
   claim result.0.rankings == rankings and result.1.after.rows.size == candidate_count
@@ -71,6 +72,10 @@ pub fn Count.advance(edit self, drawn: Size?) -> Sheet {
   claim if succeeds { @earlier == (old self).rounds() and result.next == @next() }
 
   claim if succeeds { @ends_with(result) }
+  claim if succeeds {
+    @rounds() == (old self).rounds() + [result.after.rows.map(row => row.votes)]
+  }
+
   claim @seats == old @seats and @quota == old @quota and @rankings == old @rankings
 
   // A tie stops the count until one of the tied is drawn, and nothing else holds it up.
@@ -107,6 +112,10 @@ pub fn Count.advance(edit self, drawn: Size?) -> Sheet {
       } else {
         moved.grounds is not :lot(_)
       }
+  }
+
+  claim if succeeds {
+    result.choice is some(moved) and is_fair(moved, result.before.rows, @quota, @earlier)
   }
 
   // Each of their papers goes to its next preference, and the totals rise by what arrives.
@@ -218,6 +227,20 @@ spec fn Count.is_due(self, task: Task, candidate: Size) -> Bool {
   }
 }
 
+// Whether the figures allow this choice. Everyone else who could have been chosen either lost on
+// the latest round in which they differed, or was level in every round and was in the draw.
+pub spec fn is_fair(chosen: Choice, rows: [Row], quota: Int, rounds: [Totals]) -> Bool {
+  every other, row in rows {
+    if other != chosen.candidate and is_eligible(row, chosen.task, quota) {
+      if chosen.grounds is :lot(tied) and tied.has(other) {
+        choice.always_level(chosen.candidate, other, rounds)
+      } else {
+        choice.goes_before(chosen.task, chosen.candidate, other, rounds)
+      }
+    }
+  }
+}
+
 // Whether the piles and totals are those of `was`, with the chosen candidate's papers passed on.
 spec fn Count.has_passed_on(self, was: Count, chosen: Choice) -> Bool {
   from = chosen.candidate
@@ -235,7 +258,7 @@ spec fn Count.has_passed_on(self, was: Count, chosen: Choice) -> Bool {
     }
 }
 
-spec fn Count.rounds(self) -> [Totals] { @earlier + [@tally.rows.map(row => row.votes)] }
+pub spec fn Count.rounds(self) -> [Totals] { @earlier + [@tally.rows.map(row => row.votes)] }
 
 fn Count.next(self) -> Next {
   claim (result is :finished) == (@tally.elected() == @seats)
@@ -259,6 +282,17 @@ fn Count.next(self) -> Next {
   claim if result is :tied(_, tied) {
     every first in tied {
       every second in tied { choice.always_level(first, second, @rounds()) }
+    }
+  }
+
+  // The draw is among two or more, and leaves out nobody who is level with them.
+  claim if result is :tied(task, tied) {
+    tied.size >= 2 and every first in tied {
+      every other, row in @tally.rows {
+        if not tied.has(other) and is_eligible(row, task, @quota) {
+          choice.goes_before(task, first, other, @rounds())
+        }
+      }
     }
   }
 

@@ -31,6 +31,12 @@ pub fn ranking_of(codes: [Code], slate: [Candidate]) -> Ranking {
 }
 
 pub fn position_of(code: Code, slate: [Candidate]) -> Size {
+  claim if slate.find_where(candidate => candidate.code == code) is some(at) {
+    succeeds and result == at
+  } else {
+    fails
+  }
+
   slate.find_where(candidate => candidate.code == code)
     else fail Refusal(:missing, "there's no candidate {code}")
 }

@@ -1,5 +1,6 @@
 // Works out the next round of a saved election. Only the sheets are saved, and not the piles, so
 // each round begins with a recount from the sealed papers, which also checks the earlier sheets.
+import ./choice { Totals }
 import ./count { Count, Halt }
 import ./papers
 import ./piles
@@ -37,14 +38,39 @@ pub fn next_round(state: State, draw: Draw?) -> Counted {
     }
   }
 
+  // Whose votes move is settled by the sheets that observers have seen, or else by the lot that the
+  // officer entered.
+  claim if succeeds and result.round.sheet.choice is some(chosen) {
+    shown = result.round.sheet
+    count.is_fair(chosen, shown.before.rows, shown.quota, totals_of(state.saved_rounds()))
+  }
+
+  claim if succeeds {
+    match draw {
+      none => result.round.draw is none
+      some(lot) => result.round.draw == some(lot.how)
+        and result.round.sheet.drawn() is some(candidate)
+        and state.slate().get(candidate)?.code == some(lot.candidate)
+    }
+  }
+
+  // Nothing else holds the count up.
+  claim if state.phase is :sealed and state.rounds.size() == 0 and draw is none { succeeds }
+  claim if state.phase is :sealed and state.saved_rounds().last() is some(latest) {
+    match (latest.sheet.next, draw) {
+      (:ready(_), none) => succeeds
+      (:tied(_, tied), some(lot)) => succeeds
+        == (state.slate().find_where(candidate => candidate.code == lot.candidate) is some(at)
+          and tied.has(at))
+      else => fails
+    }
+  }
+
   state.check_phase(:sealed)
   slate = state.slate()
   drawn: Size? = if draw is some(lot) { papers.position_of(lot.candidate, slate) } else { none }
   seats = state.election?.seats else panic("the box was opened with no election")
-  saved = List.filled_by(state.rounds.size(), at => {
-    state.rounds.get(at + 1) else panic("the rounds are numbered from 1")
-  })
-
+  saved = state.saved_rounds()
   if saved.is_empty() and drawn is not none { fail refusal_for(:needs_no_lot) }
 
   rankings = state.valid_rankings()
@@ -56,16 +82,21 @@ pub fn next_round(state: State, draw: Draw?) -> Counted {
   Counted { previous, round: Round { sheet, draw: draw?.how } }
 }
 
+spec fn totals_of(saved: [Round]) -> [Totals] {
+  saved.map(round => round.sheet.after.rows.map(row => row.votes))
+}
+
 // Takes a count that has just begun through the saved rounds, with the lots that were drawn then.
 fn catch_up(edit recount: Count, first: Sheet, saved: [Round]) {
   proved require recount.ends_with(first) and not saved.is_empty()
+  proved require recount.rounds() == [first.after.rows.map(row => row.votes)]
 
-  claim recount.ends_with(saved[saved.size - 1].sheet)
+  claim recount.ends_with(saved[saved.size - 1].sheet) and recount.rounds() == totals_of(saved)
   claim saved[saved.size - 1].sheet.valid_papers == first.valid_papers
 
   if first != saved[0].sheet { mismatch() }
   for at in 1..saved.size {
-    invariant recount.ends_with(saved[at - 1].sheet)
+    invariant recount.ends_with(saved[at - 1].sheet) and recount.rounds() == totals_of(saved[..at])
     invariant saved[at - 1].sheet.valid_papers == first.valid_papers
 
     sheet = recount.advance(saved[at].sheet.drawn()) catch _ { mismatch() }

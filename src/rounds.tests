@@ -1,3 +1,5 @@
+import sim
+import tasks
 import ./console
 
 test "nothing is counted before the seal" {
@@ -35,4 +37,19 @@ test "a round that was worked out twice is saved once" {
   round = next_round(state, none)
   expect save(edit state, round) == "counted round 1"
   expect save(edit state, round) fails Refusal { kind: :busy, .. }
+}
+
+test "the count doesn't go on from sheets that a recount of the box wouldn't give" {
+  var desk = console.sealed(1, ["ann", "ann", "ann", "bob", "bob", "cy bob", "di cy"])
+  desk.accept(["COUNT", "LOT di: a hat"])
+
+  // One of these boxes differs in a first preference, and the other only in a second.
+  var other = console.sealed(1, ["ann", "ann", "ann", "bob", "bob", "cy bob", each("cy", "di bob")])
+  for round in desk.state.saved_rounds() {
+    other.state.add_round(other.state.latest_round(), round)
+  }
+
+  expect next_round(desk.state, none) succeeds
+  sim.allow_panics(1)
+  expect tasks.isolated(() => { _ = next_round(other.state, none) }) fails tasks.StopReport { .. }
 }

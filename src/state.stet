@@ -255,6 +255,13 @@ fn State.valid_rankings_in(self, label: Code, batch: Batch) -> List<Ranking> {
 
 // ## Counting
 
+pub fn State.saved_rounds(self) -> List<Round> {
+  claim result.size == @rounds.size()
+  claim every at, round in result { @rounds.row(at + 1) == some(round) }
+
+  List.filled_by(@rounds.size(), at => @rounds.get(at + 1) else panic("rounds are numbered from 1"))
+}
+
 pub fn State.latest_round(self) -> Round? { @rounds.get(@rounds.size()) }
 
 // `previous` is the round that was the latest when this one was worked out.
