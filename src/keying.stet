@@ -16,6 +16,26 @@ pub fn Keying.new() -> Keying { Keying {} }
 
 // Returns what to tell the clerk.
 pub fn Keying.run(edit self, state: State, keystroke: Keystroke) -> Text {
+  // The draft has what the clerk was told it has, and a refused line leaves it alone.
+  claim if fails { self == old self }
+  claim if succeeds {
+    match keystroke {
+      :begin(label, expected) => old @draft is none
+        and @draft is some(draft)
+        and (draft.label, draft.expected, draft.slate) == (label, expected, state.slate())
+        and draft.papers.is_empty()
+      :paper(codes) => @draft is some(draft)
+        and old @draft == some(draft.without_last())
+        and draft.papers.last() is some(:ranked(ranking))
+        and papers.reads_as(ranking, codes, draft.slate)
+      :doubt(note) => @draft is some(draft)
+        and old @draft == some(draft.without_last())
+        and draft.papers.last() == some(:doubtful(note))
+      :undo => old @draft is some(was) and @draft == some(was.without_last())
+      :cancel => @draft is none
+    }
+  }
+
   match keystroke {
     :begin(label, expected) => {
       if @draft is some(draft) {
@@ -46,9 +66,19 @@ pub fn Keying.run(edit self, state: State, keystroke: Keystroke) -> Text {
   }
 }
 
+spec fn Draft.without_last(self) -> Draft {
+  Draft { ..self, papers: @papers[..max(@papers.size - 1, 0)] }
+}
+
 // Returns the papers of a batch that's ready for the box. The draft stays, in case it can't be
 // saved.
 pub fn Keying.finished(self, label: Code) -> List<Paper> {
+  claim if @draft is some(draft) and draft.label == label and draft.papers.size == draft.expected {
+    succeeds and result == draft.papers
+  } else {
+    fails
+  }
+
   draft = @draft else fail no_draft()
   if label != draft.label { fail Refusal(:mismatch, "you're keying batch {draft.label}") }
   if draft.papers.size != draft.expected {

@@ -1,10 +1,30 @@
 // Carries out the officer's orders.
-import ./papers
+import ./papers { PaperId }
 import ./protocol { Order }
 import ./state { Election, State }
+import ./terms { Code }
 
 // Returns what was done, in words that go both to the officer and into the record.
 pub fn run(edit state: State, order: Order) -> Text {
+  // A paper leaves the box only if the officer voids its batch.
+  claim every label: Code {
+    state.batches.row(label) == (old state).batches.row(label)
+      or (order is :void(voided, _) and voided == label)
+  }
+
+  // A ruling is what the officer last said about that paper.
+  claim if succeeds {
+    every id: PaperId {
+      match order {
+        :accept(ruled, codes, _) if ruled == id => state.rulings.row(id) is some(:accepted(ranking))
+          and papers.reads_as(ranking, codes, (old state).slate())
+        :reject(ruled, _) if ruled == id => state.rulings.row(id) is some(:rejected)
+        :void(label, _) if label == id.0 => state.rulings.row(id) is none
+        else => state.rulings.row(id) == (old state).rulings.row(id)
+      }
+    }
+  }
+
   match order {
     :describe(seats, title) => {
       state.describe(Election { title, seats })

@@ -25,7 +25,15 @@ fn is_ranking(choices: [u8]) -> Bool {
   not choices.is_empty()
 }
 
+// Whether the ranking has just these candidates, in this order.
+pub spec fn reads_as(ranking: [u8], codes: [Code], slate: [Candidate]) -> Bool {
+  ranking.size == codes.size
+    and every rank, choice in ranking { slate.get(choice)?.code == some(codes[rank]) }
+}
+
 pub fn ranking_of(codes: [Code], slate: [Candidate]) -> Ranking {
+  claim if succeeds { reads_as(result, codes, slate) }
+
   choices = codes.map(code => u8(position_of(code, slate)))
   Ranking.of(choices) else fail Refusal(:usage, "rank one or more candidates, each only once")
 }

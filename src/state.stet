@@ -120,6 +120,12 @@ pub fn State.check_can_add_batch(self, label: Code, size: Size) {
 
 // Returns what was done.
 pub fn State.add_batch(edit self, label: Code, batch: Batch) -> Text {
+  claim succeeds
+    == (old @phase is :entry
+      and old @batches.row(label) is none
+      and old @voided.row(label) is none
+      and old @paper_count + batch.papers.size <= max_papers)
+  claim if succeeds { @batches.row(label) == some(batch) }
   claim if succeeds and (old self).tracks_doubts() { @tracks_doubts() }
 
   @check_can_add_batch(label, batch.papers.size)
@@ -147,6 +153,16 @@ pub fn State.batch(self, label: Code) -> Batch {
 
 // Takes a batch out of the box, with its doubts and rulings, and returns how many papers it had.
 pub fn State.void(edit self, label: Code) -> Size {
+  claim if succeeds {
+    @batches.row(label) is none and @batches.differs_only_at(old @batches, label)
+  }
+
+  claim if succeeds {
+    every id: PaperId {
+      @rulings.row(id) == if id.0 == label { none } else { (old @rulings).row(id) }
+    }
+  }
+
   claim if succeeds and (old self).tracks_doubts() { @tracks_doubts() }
 
   @check_phase(:entry)
@@ -161,6 +177,11 @@ pub fn State.void(edit self, label: Code) -> Size {
 
 // A ruling replaces any earlier one on the same paper. Returns the clerk's note on the paper.
 pub fn State.rule(edit self, id: PaperId, take ruling: Ruling) -> Remark {
+  claim succeeds == (old @phase is :entry and (old self).paper(id) is some(:doubtful(_)))
+  claim if succeeds {
+    @rulings.row(id) == some(old ruling) and @rulings.differs_only_at(old @rulings, id)
+  }
+
   claim if succeeds and (old self).tracks_doubts() { @tracks_doubts() }
 
   @check_phase(:entry)
