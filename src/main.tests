@@ -1,5 +1,6 @@
 // These tests run the real main on a simulated network, disk and clock.
 import tasks
+import time
 import server/scenarios { checkpoint, close, power_loss, start, write_bytes }
 import ./protocol { Verb }
 
@@ -264,4 +265,56 @@ test "a shutdown doesn't wait for a watcher" {
     expect since.exit_codes() == [0]
     expect checkpoint().at - since.at < 1_000
   })
+}
+
+// Tries every verb as an observer, with each kind of argument.
+fn pry() -> Text {
+  var lines = List<Text>()
+  for verb in Verb.all {
+    if verb is :quit | :watch { continue }
+    for argument in ["", "1", "1 1", "b1", "b2", "ann"] { lines.push("{verb.name} {argument}") }
+  }
+
+  send("observer", lines.join("\n"))
+}
+
+// Returns all that observers are sent up to the count, and then the first sheet. The first of the
+// four rankings is in a batch that's voided.
+fn seen_by_observers(rankings: [Str]) -> (Text, Text) {
+  var seen = "", first_sheet = ""
+  with_server(() => {
+    seen.add(send("watcher", "WATCH 1"))
+    open_box()
+    papers = rankings.map(ranking => "PAPER {ranking}")
+    for (name, lines) in [
+      ("carl", "BATCH b1 2\n{papers[0]}\nDOUBT: torn\nEND b1"),
+      ("cora", "BATCH b2 4\n{papers[1]}\nDOUBT: a tick\n{papers[2]}\n{papers[3]}"),
+      ("cora", "END b2"),
+      ("olga", "REJECT b1/2: torn\nVOID b1: a copy\nACCEPT b2/2 bob: clear"),
+      ("olga", "SEAL 4"),
+    ] {
+      accept(name, lines.lines())
+      seen.add(pry() + receive("watcher"))
+    }
+
+    accept("olga", ["COUNT"])
+    first_sheet = send("observer", "SHEET")
+  })
+
+  (without_times(seen), first_sheet)
+}
+
+// The simulated network's delays differ from one run to the next, whatever is sent.
+fn without_times(text: Str) -> Text {
+  text.split(' ').map(word => if time.parse(word) is none { word } else { "TIME" }).join(" ")
+}
+
+test "until the count, observers are sent the same whatever the ordinary papers say" {
+  (seen, first_sheet) = seen_by_observers(["ann", "ann", "ann", "ann"])
+  expect seen.contains("b2/2 a tick") and seen.contains("olga sealed the box: 4 papers, 4 valid")
+
+  others = each(["cy bob ann", "bob", "cy ann", "ann cy bob"], ["bob", "cy bob", "cy", "cy ann"])
+  (seen_there, first_sheet_there) = seen_by_observers(others)
+  expect seen_there == seen
+  expect first_sheet_there != first_sheet
 }

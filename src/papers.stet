@@ -10,6 +10,24 @@ pub type Paper = ranked(Ranking) | doubtful(Remark)
 
 pub data Batch { clerk: Text, papers: List<Paper> }
 
+// The two batches differ at most in the rankings on their ordinary papers.
+pub spec fn Batch.looks_like(self, other: Batch) -> Bool {
+  @clerk == other.clerk and @papers.size == other.papers.size and every at, paper in @papers {
+    paper == other.papers[at] or (paper is :ranked(_) and other.papers[at] is :ranked(_))
+  }
+}
+
+// Returns the note on each doubtful paper, and none for each ordinary one.
+pub fn Batch.notes(self) -> List<Remark?> {
+  @papers.map(paper => if paper is :doubtful(note) { some(note) } else { none })
+}
+
+pub proof fn alike_in_doubts(one: Batch, other: Batch) {
+  require one.looks_like(other)
+
+  claim one.notes() == other.notes()
+}
+
 // A paper's batch, and its number there, from 1. It's written as b1/3.
 pub type PaperId = (Code, Int)
 

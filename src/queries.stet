@@ -56,17 +56,52 @@ fn doubts(state: State) -> Reply {
   }
 }
 
-fn batches(state: State, first: Str) -> Reply {
-  var rows: List<List<Text>> = [["Batch", "Papers", "Clerk"]]
-  var summary: Text = "{state.batches.size().with_noun("batch", "batches")} in the box"
-  for row in state.batches.all().from(first) {
-    if rows.size > lines_per_page {
-      summary = "for more, write BATCHES {row.key()}"
-      break
-    }
+// All that BATCHES says of a batch.
+data Listing { label: Code, size: Size, clerk: Text }
 
-    batch = row.value()
-    rows.push([row.key(), "{batch.papers.size}", batch.clerk])
+fn batches(state: State, first: Str) -> Reply {
+  listings = labels_from(state, first).map(label => {
+    state.batches.read(label, batch => Listing {
+      label,
+      size: batch.papers.size,
+      clerk: batch.clerk,
+    }) else panic("its label was just listed")
+  })
+
+  batch_page(listings, state.batches.size())
+}
+
+// The box's labels from `first` on, in order, up to the one that begins the next page.
+pub spec fn is_page(labels: [Code], state: State, first: Str) -> Bool {
+  labels.size <= lines_per_page + 1
+    and (every at, label in labels {
+      state.batches.row(label) is not none
+        and label >= first
+        and every earlier in 0..at { labels[earlier] < label }
+    })
+    and every label: Code {
+      if state.batches.row(label) is not none and label >= first and not labels.has(label) {
+        labels.size > lines_per_page and every shown in labels { shown < label }
+      }
+    }
+}
+
+pub fn labels_from(state: State, first: Str) -> List<Code> {
+  claim is_page(result, state, first)
+
+  state.batches.all().from(first).limit(lines_per_page + 1).keys()
+}
+
+fn batch_page(listings: [Listing], total: Size) -> Reply {
+  var rows: List<List<Text>> = [["Batch", "Papers", "Clerk"]]
+  for Listing { label, size, clerk } in listings.first_items(lines_per_page) {
+    rows.push([label, "{size}", clerk])
+  }
+
+  summary: Text = if listings.get(lines_per_page) is some(next) {
+    "for more, write BATCHES {next.label}"
+  } else {
+    "{total.with_noun("batch", "batches")} in the box"
   }
 
   Reply { lines: table_lines(rows, [:left, :right]), summary }

@@ -49,6 +49,18 @@ pub spec fn State.paper(self, id: PaperId) -> Paper? {
   (try @batches.row(id.0)).papers.get(id.1 - 1)
 }
 
+// The two elections differ at most in the rankings on their ordinary papers, voided or not.
+pub spec fn State.looks_like(self, other: State) -> Bool {
+  identical(self, State { ..other, batches: @batches, voided: @voided }) and every label: Code {
+    look_alike(@batches.row(label), other.batches.row(label))
+      and look_alike(@voided.row(label), other.voided.row(label))
+  }
+}
+
+spec fn look_alike(one: Batch?, other: Batch?) -> Bool {
+  if one is some(ours) { other is some(theirs) and ours.looks_like(theirs) } else { other is none }
+}
+
 pub fn State.check_phase(self, needed: Phase) {
   if @phase != needed { fail Refusal(:phase, @phase.description) }
 }
@@ -131,20 +143,33 @@ pub fn State.add_batch(edit self, label: Code, batch: Batch) -> Text {
   @check_can_add_batch(label, batch.papers.size)
   @batches.insert(label, batch)
   @paper_count += batch.papers.size
-  for at, paper in batch.papers {
-    invariant every id: PaperId {
-      if id.0 == label and 1 <= id.1 <= at and batch.papers[id.1 - 1] is :doubtful(note) {
-        @unruled.row(id) == some(note)
-      } else {
-        @unruled.row(id) == (old @unruled).row(id)
-      }
-    }
-
-    if paper is :doubtful(note) { @unruled.insert((label, at + 1), note) }
-  }
+  list_doubts(edit @unruled, label, batch.notes())
 
   doubtful = @unruled.count_under(label)
   "entered batch {label}: {batch.papers.size.with_noun("paper", "papers")}, {doubtful} doubtful"
+}
+
+// This isn't given the rankings, so what observers see in DOUBTS can't depend on them.
+fn list_doubts(edit unruled: store.Table<PaperId, Remark>, label: Code, notes: [Remark?]) {
+  claim every id: PaperId {
+    if id.0 == label and notes.get(id.1 - 1) is some(some(note)) {
+      unruled.row(id) == some(note)
+    } else {
+      unruled.row(id) == (old unruled).row(id)
+    }
+  }
+
+  for at, listed in notes {
+    invariant every id: PaperId {
+      if id.0 == label and 1 <= id.1 <= at and notes[id.1 - 1] is some(note) {
+        unruled.row(id) == some(note)
+      } else {
+        unruled.row(id) == (old unruled).row(id)
+      }
+    }
+
+    if listed is some(note) { unruled.insert((label, at + 1), note) }
+  }
 }
 
 pub fn State.batch(self, label: Code) -> Batch {

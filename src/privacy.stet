@@ -1,0 +1,98 @@
+// Proves that observers can't tell what the ordinary papers say, until a round is counted. Nothing
+// calls this code.
+//
+// Take two elections that differ only in those papers' rankings. The first two claims say that
+// observers are sent the same in both. The last two say that the elections still differ only in
+// that way after each batch and each order, and that those write the same words in the record.
+import ./orders
+import ./papers { Batch }
+import ./protocol { Order, Query }
+import ./queries
+import ./reply { Refusal, Reply }
+import ./state { State }
+import ./terms { Code }
+
+// A refusal could give something away too.
+type Outcome<T> = replied(T) | refused(Refusal)
+
+fn outcome<T>(command: fn() -> T fails Refusal) -> Outcome<T> {
+  :replied(command() catch refusal { return :refused(refusal) })
+}
+
+fn answer(state: State, query: Query) -> Outcome<Reply> { outcome(() => queries.run(state, query)) }
+
+// SHOW is for staff only.
+pub proof fn queries_show_no_ranking(one: State, other: State, query: Query) {
+  require one.looks_like(other) and query is not :show(_)
+
+  claim if answer(one, query) returns ours and answer(other, query) returns theirs {
+    ours == theirs
+  }
+
+  prove one.batches.size() == other.batches.size()
+
+  if query is :batches(first) { same_labels(one, other, first) }
+}
+
+pub proof fn news_shows_no_ranking(one: State, other: State, line: Int) {
+  require one.looks_like(other)
+
+  claim queries.news(one, line) == queries.news(other, line)
+}
+
+pub fn entering_shows_no_ranking(
+  edit one: State,
+  edit other: State,
+  label: Code,
+  ours: Batch,
+  theirs: Batch,
+) -> ProofOnly<Bool> fails nothing {
+  claim result
+
+  spec were_alike = one.looks_like(other) and ours.looks_like(theirs)
+  proof if were_alike { papers.alike_in_doubts(ours, theirs) }
+  said_here = outcome(() => one.add_batch(label, ours))
+  said_there = outcome(() => other.add_batch(label, theirs))
+  proof_only(if were_alike { said_here == said_there and one.looks_like(other) } else { true })
+}
+
+pub fn orders_show_no_ranking(edit one: State, edit other: State, order: Order) -> ProofOnly<Bool>
+    fails nothing {
+  claim result
+
+  spec were_alike = one.looks_like(other)
+  said_here = outcome(() => orders.run(edit one, order))
+  said_there = outcome(() => orders.run(edit other, order))
+  prove if were_alike and order is :void(_, _) { said_here == said_there }
+  prove if were_alike and order is :accept(_, _, _) | :reject(_, _) { said_here == said_there }
+  prove if were_alike { said_here == said_there }
+  prove if were_alike { one.looks_like(other) } by { cases order }
+  proof_only(if were_alike { said_here == said_there and one.looks_like(other) } else { true })
+}
+
+proof fn same_labels(one: State, other: State, first: Str) {
+  require one.looks_like(other)
+
+  claim queries.labels_from(one, first) == queries.labels_from(other, first)
+
+  (ours, theirs) = (queries.labels_from(one, first), queries.labels_from(other, first))
+  prove queries.is_page(theirs, one, first)
+  pages_agree(ours, theirs, one, first, ours.size)
+  pages_agree(theirs, ours, one, first, theirs.size)
+}
+
+proof fn pages_agree(ours: [Code], theirs: [Code], state: State, first: Str, size: Int) {
+  require queries.is_page(ours, state, first) and queries.is_page(theirs, state, first)
+  require 0 <= size <= ours.size
+
+  claim size <= theirs.size and every at in 0..size { ours[at] == theirs[at] }
+
+  if size > 0 {
+    pages_agree(ours, theirs, state, first, size - 1)
+    prove not theirs[..size - 1].has(ours[size - 1])
+    prove size <= theirs.size
+    prove not ours[..size - 1].has(theirs[size - 1])
+    prove theirs[size - 1] <= ours[size - 1]
+    prove ours[size - 1] <= theirs[size - 1]
+  }
+}
