@@ -134,6 +134,9 @@ pub fn Count.advance(edit self, drawn: Size?) -> Sheet {
     (result.next is :finished) == (result.after.elected() == @seats)
   }
 
+  // The count comes to an end, since each round leaves fewer candidates with votes to pass on.
+  claim if succeeds { @unsettled() < (old self).unsettled() }
+
   // A winner stays elected and keeps the quota, and nobody comes back from exclusion.
   claim every candidate, was in old @tally.rows {
     if was.standing is not :continuing { @tally.rows[candidate].standing == was.standing }
@@ -256,6 +259,10 @@ spec fn Count.has_passed_on(self, was: Count, chosen: Choice) -> Bool {
           and @tally.rows[other].votes
             == was.tally.rows[other].votes + piles.votes_for(other, moved))
     }
+}
+
+spec fn Count.unsettled(self) -> Int {
+  @tally.rows.count(row => row.standing is :continuing or row.votes > @quota)
 }
 
 pub spec fn Count.rounds(self) -> [Totals] { @earlier + [@tally.rows.map(row => row.votes)] }

@@ -95,6 +95,16 @@ pub fn parse_verb(line: Str) -> Verb? {
 }
 
 pub fn parse(verb: Verb, line: Str) -> Request {
+  // Access goes by the verb, so no verb may lead to a request that's meant for someone else.
+  claim if succeeds {
+    match result {
+      :order(_) | :count(_) => verb.access is :officer
+      :key(_) | :end_batch(_) => verb.access is :clerk
+      :query(:show(_)) => verb.access is :staff
+      :query(_) | :login(_, _) | :quit | :watch(_) => verb.access is :anyone
+    }
+  }
+
   // A token may have a colon in it.
   (head, remark) = if verb is :login { (line, none) } else { line.cut(':') }
   words = head.words().list()

@@ -22,14 +22,25 @@ pub type Session {
 pub fn Session.new() -> Session { Session {} }
 
 pub fn Session.respond(edit self, staff: Staff, socket: net.Conn, bytes: [u8]) -> Reply {
+  // Only the officer gives orders and counts, and only a clerk enters papers.
+  spec role = (old @user)?.role
+  claim before orders.run(_, _) { role is some(:officer) }
+  claim before Session.count(_, _) { role is some(:officer) }
+  claim before State.add_batch(_, _, _) { role is some(:clerk) }
+  claim before Keying.run(_, _, _) { role is some(:clerk) }
+
+  // An observer changes nothing, and isn't read a batch.
+  claim before Session.change(_, _) { role is not none }
+  claim before queries.run(_, query) { role is not none or query is not :show(_) }
+
   line = bytes.utf8() else fail Refusal(:unknown, "that isn't UTF-8 text")
   verb = protocol.parse_verb(line) else fail Refusal(:unknown, "no such command, see HELP")
   @check_access(verb)
   match protocol.parse(verb, line) {
-    :login(role, token) => {
-      user = staff.sign_in(socket, role, token)
+    :login(wanted, token) => {
+      user = staff.sign_in(socket, wanted, token)
       @user = user
-      Reply { summary: "signed in as {role.name} {user.name}" }
+      Reply { summary: "signed in as {wanted.name} {user.name}" }
     }
     :quit => {
       @has_quit = true
