@@ -318,3 +318,118 @@ test "until the count, observers are sent the same whatever the ordinary papers 
   expect seen_there == seen
   expect first_sheet_there != first_sheet
 }
+
+// With so few labels and places, steps often name the same paper. "b1" is a prefix of "b10".
+type Label = b1 | b10 | b2
+type Marked = ann | bob | cy
+type Place = Int where 1 <= it <= 3
+type Slips = List<Marked?> where 1 <= it.size <= 3  // A doubtful paper is none.
+type Step = enter(Label, Slips) | rule(Label, Place, Marked?) | void(Label) | lose_power
+type Steps = List<Step> where it.size <= 12
+
+type Fate = keyed(Marked) | waiting | accepted(Marked) | rejected
+data Slip { label: Label, place: Int, fate: Fate }
+
+// A plain list of the papers in the box, written from NOTES.md.
+type PlainBox { slips: List<Slip> = [], used: List<Label> = [] }
+
+// Returns whether the step is allowed.
+fn PlainBox.apply(edit self, step: Step) -> Bool {
+  match step {
+    :enter(label, slips) => {
+      if @used.has(label) { return false }
+      @used.push(label)
+      for at, marked in slips {
+        fate: Fate = if marked is some(first) { :keyed(first) } else { :waiting }
+        @slips.push(Slip { label, place: at + 1, fate })
+      }
+    }
+    :rule(label, place, marked) => {
+      at = @slips.find_where(slip => slip.label == label and slip.place == place) else return false
+      if @slips[at].fate is :keyed(_) { return false }
+      @slips[at].fate = if marked is some(first) { :accepted(first) } else { :rejected }
+    }
+    :void(label) => {
+      if not @slips.any(slip => slip.label == label) { return false }
+      @slips.retain(slip => slip.label != label)
+    }
+    :lose_power => {}
+  }
+
+  true
+}
+
+fn PlainBox.votes(self, marked: Marked) -> Int {
+  @slips.count(slip => slip.fate == :keyed(marked) or slip.fate == :accepted(marked))
+}
+
+// Returns whether the server accepted the step.
+fn play(step: Step) -> Bool {
+  reply = match step {
+    :enter(label, slips) => {
+      keyed: List<Text> = slips.map(marked => if marked is some(first) {
+        "PAPER {first.name}"
+      } else {
+        "DOUBT: torn"
+      })
+
+      send("carl", "BATCH {label.name} {slips.size}\n{keyed.join("\n")}\nEND {label.name}")
+    }
+    :rule(label, place, some(first)) =>
+      send("olga", "ACCEPT {label.name}/{place} {first.name}: clear")
+    :rule(label, place, none) => send("olga", "REJECT {label.name}/{place}: unclear")
+    :void(label) => send("olga", "VOID {label.name}: a copy")
+    :lose_power => {
+      for name in ["olga", "carl"] { close(name) }
+      power_loss()
+      start([])
+      for name in ["olga", "carl"] { sign_in(name) }
+      return true
+    }
+  }
+
+  expect not reply.contains("ERR down")  // That's how a broken rule of the saved election shows.
+  not reply.contains("ERR")
+}
+
+fn play_both(edit plain: PlainBox, step: Step) {
+  expect play(step) == plain.apply(step)
+  waiting = plain.slips
+    .filter(slip => slip.fate is :waiting)
+    .map(slip => "  {slip.label.name}/{slip.place} torn")
+  expect send("olga", "DOUBTS")
+      .lines()
+      .filter(line => line.starts_with("  "))
+      .map(line => "{line}")
+      .sorted()
+    == waiting.sorted()
+}
+
+test "whatever is keyed, ruled and voided, the first sheet counts what a plain list does" (
+  steps: Steps,
+  last_ruling: Marked?,
+) {
+  with_server(() => {
+    open_box()
+    var plain = PlainBox {}
+    for step in steps { play_both(edit plain, step) }
+
+    for slip in plain.slips.filter(slip => slip.fate is :waiting) {
+      expect send("olga", "SEAL {plain.slips.size}")
+        == "ERR phase: rule on every paper in DOUBTS first"
+      play_both(edit plain, :rule(slip.label, slip.place, last_ruling))
+    }
+
+    valid = Marked.all.sum(marked => plain.votes(marked))
+    expect send("olga", "SEAL {plain.slips.size}").starts_with("OK") == (valid > 0)
+    if valid == 0 { return }
+
+    rows = send("olga", "COUNT").lower_ascii().lines().map(line => line.words().list().join(" "))
+    expect rows.any(row => row.starts_with("valid vote 0.00000 +{valid}.00000 {valid}.00000"))
+    for marked in Marked.all {
+      votes = plain.votes(marked)
+      change: Text = if votes > 0 { " +{votes}.00000" } else { "" }
+      expect rows.any(row => row.starts_with("{marked.name} 0.00000{change} {votes}.00000"))
+    }
+  })
+}

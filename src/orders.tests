@@ -107,6 +107,8 @@ test "the box is sealed only when every doubt is ruled on and the totals agree, 
     expect desk.send(line) == "ERR phase: the box is sealed"
   }
 
+  expect desk.send("SHOW b1")
+    .starts_with("  1. doubtful: a tick => bob cy\n  2. doubtful: blank => rejected\n")
   expect desk.state.valid_rankings() == [[1, 2], [3]]
 }
 

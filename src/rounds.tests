@@ -53,3 +53,11 @@ test "the count doesn't go on from sheets that a recount of the box wouldn't giv
   sim.allow_panics(1)
   expect tasks.isolated(() => { _ = next_round(other.state, none) }) fails tasks.StopReport { .. }
 }
+
+test "equal surpluses stop the count too, and the one that's drawn goes first" {
+  var desk = console.sealed(3, ["ann cy", "ann", "ann", "bob di", "bob", "bob", "cy"])
+  expect desk.send("COUNT").contains("The officer draws whose surplus goes first, from: ann, bob.")
+  expect desk.send("COUNT").starts_with("ERR tie")
+  expect desk.send("LOT cy: a hat").starts_with("ERR mismatch")
+  expect desk.send("LOT bob: a hat").starts_with("  ROUND 2: surplus of Bob\n")
+}
