@@ -162,6 +162,8 @@ pub fn Count.advance(edit self, drawn: Size?) -> Sheet {
 
   if chosen.task is :exclusion { @tally.rows[chosen.candidate].standing = :excluded(round) }
   kept = if chosen.task is :surplus { @quota } else { 0 }
+
+  // The claims go by the standings before the round, which send each paper to the same place.
   prove every choice: u8 {
     (choice != chosen.candidate and piles.is_running(@tally.rows, choice))
       == (choice != chosen.candidate and piles.is_running(before.rows, choice))
@@ -175,6 +177,7 @@ pub fn Count.advance(edit self, drawn: Size?) -> Sheet {
   prove piles.moves(@piles[chosen.candidate], @rankings, @tally.rows, chosen.candidate, kept)
     == piles.moves(@piles[chosen.candidate], @rankings, before.rows, chosen.candidate, kept)
   proof piles.respect_lasts(@piles, @rankings, before.rows, @tally.rows)
+
   bundles = piles.transfer(edit @tally, edit @piles, @rankings, chosen.candidate, kept)
   spec undeclared = @tally.rows
   @tally.declare(@quota, @seats, round)

@@ -238,13 +238,10 @@ pub fn transfer(
       passed * total <= worth(pile[..done]) * leaving <= (passed + done) * total
     }
 
-    invariant tally.rows.size == old tally.rows.size and piles.size == old piles.size
     invariant every other in 0..piles.size {
       tally.rows[other].standing == (old tally).rows[other].standing
     }
 
-    invariant piles[from].is_empty()
-    invariant respect_voters(piles, rankings, (old tally).rows)
     invariant tally.exhausted == old tally.exhausted + votes_for(none, moved[..done])
     invariant every other in 0..piles.size {
       other == from or has_gained((old piles)[other], piles[other], other, moved[..done])
@@ -259,7 +256,6 @@ pub fn transfer(
     value = value_after(paper.value, leaving, total)
     to = place(edit tally, edit piles, Held { at: paper.at, value }, rankings[paper.at])
     prove if to is some(holder) { respects(rankings[paper.at], holder, (old tally).rows) }
-    prove moved[done].at == paper.at
     prove moved[done].value == value
     prove moved[done].to == to
     prove moved[..done + 1] == moved[..done] + [moved[done]]

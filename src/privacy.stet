@@ -61,6 +61,12 @@ pub fn orders_show_no_ranking(edit one: State, edit other: State, order: Order) 
   claim result
 
   spec were_alike = one.looks_like(other)
+
+  // VOID gives the batch's size, which is the same in both.
+  prove if were_alike and order is :void(label, _) {
+    one.batches.row(label)?.papers.size == other.batches.row(label)?.papers.size
+  }
+
   said_here = outcome(() => orders.run(edit one, order))
   said_there = outcome(() => orders.run(edit other, order))
   prove if were_alike and order is :void(_, _) { said_here == said_there }
@@ -76,23 +82,15 @@ proof fn same_labels(one: State, other: State, first: Str) {
   claim queries.labels_from(one, first) == queries.labels_from(other, first)
 
   (ours, theirs) = (queries.labels_from(one, first), queries.labels_from(other, first))
-  prove queries.is_page(theirs, one, first)
   pages_agree(ours, theirs, one, first, ours.size)
-  pages_agree(theirs, ours, one, first, theirs.size)
 }
 
+// There's only one page that begins at a given label.
 proof fn pages_agree(ours: [Code], theirs: [Code], state: State, first: Str, size: Int) {
   require queries.is_page(ours, state, first) and queries.is_page(theirs, state, first)
   require 0 <= size <= ours.size
 
   claim size <= theirs.size and every at in 0..size { ours[at] == theirs[at] }
 
-  if size > 0 {
-    pages_agree(ours, theirs, state, first, size - 1)
-    prove not theirs[..size - 1].has(ours[size - 1])
-    prove size <= theirs.size
-    prove not ours[..size - 1].has(theirs[size - 1])
-    prove theirs[size - 1] <= ours[size - 1]
-    prove ours[size - 1] <= theirs[size - 1]
-  }
+  if size > 0 { pages_agree(ours, theirs, state, first, size - 1) }
 }

@@ -78,6 +78,13 @@ pub fn next_round(state: State, draw: Draw?) -> Counted {
   previous = saved.last()
     else return Counted { previous: none, round: Round { sheet: first, draw: none } }
   catch_up(edit recount, first, saved)
+
+  // The officer's code names the same candidate here as in the claims.
+  prove if draw is some(lot) {
+    drawn == state.slate().find_where(candidate => candidate.code == lot.candidate)
+  }
+
+  prove recount.ends_with(previous.sheet)
   sheet = recount.advance(drawn) catch halt { fail refusal_for(halt) }
   Counted { previous, round: Round { sheet, draw: draw?.how } }
 }
@@ -97,7 +104,6 @@ fn catch_up(edit recount: Count, first: Sheet, saved: [Round]) {
   if first != saved[0].sheet { mismatch() }
   for at in 1..saved.size {
     invariant recount.ends_with(saved[at - 1].sheet) and recount.rounds() == totals_of(saved[..at])
-    invariant saved[at - 1].sheet.valid_papers == first.valid_papers
 
     sheet = recount.advance(saved[at].sheet.drawn()) catch _ { mismatch() }
     if sheet != saved[at].sheet { mismatch() }

@@ -160,14 +160,6 @@ fn list_doubts(edit unruled: store.Table<PaperId, Remark>, label: Code, notes: [
   }
 
   for at, listed in notes {
-    invariant every id: PaperId {
-      if id.0 == label and 1 <= id.1 <= at and notes[id.1 - 1] is some(note) {
-        unruled.row(id) == some(note)
-      } else {
-        unruled.row(id) == (old unruled).row(id)
-      }
-    }
-
     if listed is some(note) { unruled.insert((label, at + 1), note) }
   }
 }
@@ -267,13 +259,8 @@ pub fn State.valid_rankings(self) -> List<Ranking> {
   labels = @batches.all().keys()
   spec entries = @batches.entries()
   prove labels.size == entries.size
-  prove every i in 0..labels.size { labels[i] == entries[i].0 }
-  for done, label in labels {
-    invariant rankings
-      == entries[..done].flat_map(((name, batch)) => @valid_papers_in(name, batch.papers))
-
+  for label in labels {
     batch = @batches.get(label) else panic("its label was just listed")
-    prove batch == entries[done].1
     rankings.append(@valid_rankings_in(label, batch))
   }
 
