@@ -124,6 +124,14 @@ fn refusal_for(halt: Halt) -> Refusal {
 
 // Returns the words for the record.
 pub fn save(edit state: State, counted: Counted) -> Text {
+  // It's saved just as it was worked out, unless another round got there first.
+  spec number = counted.round.sheet.round
+  claim if succeeds { state.rounds.row(number) == some(counted.round) }
+  claim succeeds
+    == (old state.phase is :sealed
+      and number == (old state).rounds.size() + 1
+      and (old state).rounds.row(number - 1) == counted.previous)
+
   round = counted.round
   state.add_round(counted.previous, round)
   what: Text = "counted round {round.sheet.round}"
