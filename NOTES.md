@@ -11,11 +11,13 @@ SPEC.md is silent on these, and each answer can change who wins. The owner shoul
 ## Rules that must always hold
 1. No vote is made or mislaid. On every sheet, the candidates' totals, the exhausted votes and the rounding losses add up to the valid vote exactly.
 2. Once the box is sealed, no paper, ruling or candidate is added, changed or removed.
-3. A tie that earlier rounds can't resolve stops the count until the officer enters the result of a drawing of lots. The server never picks for them.
+3. A tie that earlier rounds can't resolve stops the count until the officer enters the result of a drawing of lots. The server never picks for them. Sheets come only after the seal, and each follows on from the last.
 4. The count fills exactly the seats there are. Whoever reaches the quota is elected and stays elected, and only a candidate with the fewest votes is excluded.
-5. Each paper that a clerk was told is saved is counted once, unless the officer voids its batch or rejects it. No doubtful paper is counted or dropped without a ruling.
+5. Each paper that a clerk was told is saved is counted once, as it was keyed or ruled, unless the officer voids its batch or rejects it. It only ever moves to its next preference who is still in the running. No doubtful paper is counted or dropped without a ruling.
 6. Only clerks enter papers, and only the officer rules, seals, counts and enters lots.
 7. What observers have been shown stays as it was, even after a crash: no sheet, and no line of the record, ever changes.
+8. A voided batch is kept as it was, and its label can't be used again.
+9. Observers are shown no ordinary paper's ranking, and no totals before the count.
 
 ## Other rules
 - When no more candidates remain than seats, they're elected without the quota. An uncontested election ends in round 1. The round that fills the last seat still completes its transfer, and later surpluses stay where they are.
@@ -23,9 +25,9 @@ SPEC.md is silent on these, and each answer can change who wins. The owner shoul
 - The box can't be opened with fewer candidates than seats, or sealed with no valid paper. Nobody can withdraw once it's open.
 - A ranking that repeats a candidate or names an unknown one is refused as a keying slip. If the paper really says that, the clerk keys it as doubtful. Nothing is invalid until the officer rejects it.
 - The officer may change a ruling until the seal, and the record keeps both. A lot can't be changed.
-- A voided batch can still be read back, and its label can't be used again.
+- A voided batch can still be read back. The rulings on its papers are then only in the record.
 - An unfinished batch is lost when its connection ends, as it does after an hour of silence. A batch is recorded under the clerk who ends it.
-- Observers don't sign in. They see doubtful papers' notes and rulings, but no other paper's ranking, and no totals before the count.
+- Observers don't sign in. They see doubtful papers' notes and rulings. A sheet's working shows where each bundle of papers went, even a bundle of one.
 - The officer and the clerks can't share a name or a token. If OFFICERS lists deputies, each has all of the officer's powers.
 - Verbs, codes and labels ignore case. A code or a label is 1 to 16 letters, digits or hyphens, and text after a colon is 1 to 200 bytes with no control characters. Two candidates can't have the same name. Candidates are listed in the order of their codes.
 - Lists come 200 lines at a time. A sheet leaves its working to `WORKING` if there are more than 24 bundles.

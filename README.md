@@ -66,22 +66,43 @@ The box holds a million papers, in batches of up to 1,000, for up to 100 candida
 
 ## What's proved
 
-- In every round, the candidates' totals, the exhausted votes and the rounding losses add up exactly to the number of papers being counted. An exclusion loses nothing to rounding, and a surplus at most 0.00001 for each paper.
+**The box**
+- A batch goes only into an open box, under a new label, and is never edited. It leaves only when the officer voids it, and is then kept just as it was, for good. The batches add up to the box's total.
+- A clerk's draft has each paper as it was keyed, and a batch is saved as it's handed in. A ruling is what the officer last said about that paper.
+- Each doubtful paper in the box is either waiting or ruled on, and nothing else is. The box is sealed only when every one has a ruling.
+- No command changes a paper or a ruling after the seal. None changes the seats or candidates once the box is open, or a saved sheet or line of the record.
+
+**The count**
+- What's counted is the sealed box's papers less the rejected ones, each once, with the ranking that was keyed or ruled.
+- Each paper begins as a whole vote for its first preference. When its holder's votes move, it goes to its next preference who is still in the running, or is exhausted, at its share of those votes rounded down. No paper counts for someone whom it leaves off, or ranks below a candidate in the running.
+- In every round, the candidates' totals, the exhausted votes and the rounding losses add up exactly to the number of valid papers. An exclusion loses nothing to rounding, and a surplus at most 0.00001 for each paper.
 - The quota is the least whole number of votes that too many candidates can't all reach.
-- Whoever reaches the quota is elected and stays elected, and nobody wins without it while a rival is still in the running. No more are elected than there are seats, and the count is complete exactly when the seats are filled.
+- Whoever reaches the quota is elected and stays elected, and nobody wins without it while a rival is still in the running. No more are elected than there are seats, and the count is complete exactly when the seats are filled. Each round leaves fewer candidates with votes to pass on, so the rounds come to an end.
 - The largest surplus goes first. Nobody is excluded while a surplus is waiting, or while a rival in the running has fewer votes.
-- The count picks between level candidates only by the latest round in which they differed. If there's none, it goes no further until it's given one of the tied, and it takes a lot at no other time.
-- No command changes a paper or a ruling after the seal, or seals the box while a paper is listed as awaiting a ruling. None changes the seats or candidates once the box is open, or a saved sheet or line of the record. This takes the store library on trust, and is also checked at each save.
 
-These are about calls that return. They don't rule out a panic, which would end that connection and save nothing.
+**Sheets and lots**
+- A sheet is saved only after the seal, along with a line of the record. It begins with the totals that the last one ended on, and does what that one said was next. None follows the declaration.
+- The count picks between level candidates only by the latest saved sheet on which they differed. If there's none, the next sheet is saved only with a drawing of one of the tied, who is the one that the officer named, and with the officer's account of it. The draw includes everyone who is level, and a lot is taken at no other time.
+- `COUNT` and `LOT` give the next round whenever the last sheet calls for them, and it's refused at the save only if another round got there first, or the store fails.
 
-**Checked as it runs:** a batch is never edited, only voided; the batches add up to the box's total; and each round begins with a recount from the sealed papers, which has to match every earlier sheet.
+**Who may do what**
+- Only someone signed in as the officer sets up, rules, voids, seals, counts and enters lots, and only a clerk enters papers. An observer changes nothing, and can't use `SHOW`.
+- Until the first round is counted, no ordinary paper's ranking makes any difference to an observer's queries, refusals or news, or to what a batch or an order writes in the record. So they see no totals either.
 
-**Only tested:** gathering the valid papers for the count, and listing the doubtful ones; that each paper reaches the right pile at the right value, for which 3,000 random elections are compared with a separate plain count; that the count comes to an end; the printed sheets and their working; who may use each command; watching; and races, crashes and disk failures.
+### Where the proofs stop
+- They're about calls that return. They don't rule out a panic, which would end that connection and save nothing.
+- They take the store library on trust, and a data folder that only this server has written.
+- They begin with a parsed line and a signed-in role, and end with the figures on a sheet, before it's put into words.
+- The proof about observers covers `queries.run`, `queries.news`, `State.add_batch` and `orders.run`, so add any new way to send or save to privacy.stet. It says nothing of timing, or of what can be worked out from the sheets.
+
+**Checked as it runs:** each save is checked against the rules in state_rules.stet, including those that are proved. Two things are only checked. A sheet's valid vote has to equal the box's total less the rejections. And each round begins with a recount from the sealed papers, which has to match every earlier sheet.
+
+**Only tested:** parsing and signing in; listing the candidates in the order of their codes; that session.stet hands each draft, lot and reply on unchanged; the words of the record; the printed sheets and their working; watching; and races, crashes and disk failures. Other tests compare 3,000 random elections with a separate plain count, the server's box with a plain list, and all that observers are sent when the papers differ.
 
 ## The code
 
 - **The count** is in src/count.stet, with choice.stet (ties), piles.stet (transfers), tally.stet and sheet.stet. report.stet prints a sheet, and rounds.stet runs the count on the saved election.
 - **The saved election** is in state.stet, with papers.stet and terms.stet. state_rules.stet has the rules for every save.
 - **A line** goes from talk.stet through session.stet and protocol.stet to queries.stet, orders.stet or keying.stet.
+- privacy.stet is only a proof, of what observers can't tell.
 - test/ drives the built server, and slow/largest.sh does so at the largest size.
