@@ -69,6 +69,14 @@ pub fn orders_show_no_ranking(edit one: State, edit other: State, order: Order) 
 
   said_here = outcome(() => orders.run(edit one, order))
   said_there = outcome(() => orders.run(edit other, order))
+  prove if were_alike and order is :void(_, _) {
+    (said_here is :replied(_)) == (said_there is :replied(_))
+  }
+
+  prove if were_alike and order is :void(_, _) and said_here is :replied(_) {
+    said_here == said_there
+  }
+
   prove if were_alike and order is :void(_, _) { said_here == said_there }
   prove if were_alike and order is :accept(_, _, _) | :reject(_, _) { said_here == said_there }
   prove if were_alike { said_here == said_there }

@@ -78,14 +78,7 @@ pub fn next_round(state: State, draw: Draw?) -> Counted {
   previous = saved.last()
     else return Counted { previous: none, round: Round { sheet: first, draw: none } }
   catch_up(edit recount, first, saved)
-
-  // The officer's code names the same candidate here as in the claims.
-  prove if draw is some(lot) {
-    drawn == state.slate().find_where(candidate => candidate.code == lot.candidate)
-  }
-
-  prove recount.ends_with(previous.sheet)
-  sheet = recount.advance(drawn) catch halt { fail refusal_for(halt) }
+  sheet = count_on(edit recount, previous.sheet, drawn)
   Counted { previous, round: Round { sheet, draw: draw?.how } }
 }
 
@@ -108,6 +101,19 @@ fn catch_up(edit recount: Count, first: Sheet, saved: [Round]) {
     sheet = recount.advance(saved[at].sheet.drawn()) catch _ { mismatch() }
     if sheet != saved[at].sheet { mismatch() }
   }
+}
+
+// Counts the round after `latest`.
+fn count_on(edit recount: Count, latest: Sheet, drawn: Size?) -> Sheet {
+  proved require recount.ends_with(latest)
+
+  claim succeeds == match (latest.next, drawn) {
+    (:ready(_), none) => true
+    (:tied(_, tied), some(candidate)) => tied.has(candidate)
+    else => false
+  }
+
+  recount.advance(drawn) catch halt { fail refusal_for(halt) }
 }
 
 fn mismatch() -> never { panic("a saved sheet doesn't match a recount of the papers") }

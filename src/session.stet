@@ -29,6 +29,16 @@ pub fn Session.respond(edit self, staff: Staff, socket: net.Conn, bytes: [u8]) -
   claim before State.add_batch(_, _, _) { role is some(:clerk) }
   claim before Keying.run(_, _, _) { role is some(:clerk) }
 
+  // There's no way round those.
+  claim never uses State.describe except [orders.run]
+  claim never uses State.add_candidate except [orders.run]
+  claim never uses State.strike except [orders.run]
+  claim never uses State.open except [orders.run]
+  claim never uses State.rule except [orders.run]
+  claim never uses State.void except [orders.run]
+  claim never uses State.seal except [orders.run]
+  claim never uses State.add_round except [Session.count]
+
   // An observer changes nothing, and isn't read a batch.
   claim before Session.change(_, _) { role is not none }
   claim before queries.run(_, query) { role is not none or query is not :show(_) }

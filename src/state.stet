@@ -138,6 +138,7 @@ pub fn State.add_batch(edit self, label: Code, batch: Batch) -> Text {
       and old @voided.row(label) is none
       and old @paper_count + batch.papers.size <= max_papers)
   claim if succeeds { @batches.row(label) == some(batch) }
+  claim @batches.differs_only_at(old @batches, label) and identical(@rulings, old @rulings)
   claim if succeeds and (old self).tracks_doubts() { @tracks_doubts() }
 
   @check_can_add_batch(label, batch.papers.size)
@@ -170,6 +171,12 @@ pub fn State.batch(self, label: Code) -> Batch {
 
 // Takes a batch out of the box, with its doubts and rulings, and returns how many papers it had.
 pub fn State.void(edit self, label: Code) -> Size {
+  claim if old @phase is :entry and (old @batches).row(label) is some(batch) {
+    succeeds and result == batch.papers.size
+  } else {
+    fails
+  }
+
   claim if succeeds {
     @batches.row(label) is none and @batches.differs_only_at(old @batches, label)
   }
