@@ -53,6 +53,12 @@ pub fn entering_shows_no_ranking(
   proof if were_alike { papers.alike_in_doubts(ours, theirs) }
   said_here = outcome(() => one.add_batch(label, ours))
   said_there = outcome(() => other.add_batch(label, theirs))
+
+  // Both take the batch or neither does, and then both list the same doubts.
+  prove if were_alike { (said_here is :replied(_)) == (said_there is :replied(_)) }
+  prove if were_alike { identical(one.unruled, other.unruled) }
+  prove if were_alike { said_here == said_there }
+  prove if were_alike { one.looks_like(other) }
   proof_only(if were_alike { said_here == said_there and one.looks_like(other) } else { true })
 }
 
