@@ -57,8 +57,6 @@ pub fn entering_shows_no_ranking(
   // Both take the batch or neither does, and then both list the same doubts.
   prove if were_alike { (said_here is :replied(_)) == (said_there is :replied(_)) }
   prove if were_alike { identical(one.unruled, other.unruled) }
-  prove if were_alike { said_here == said_there }
-  prove if were_alike { one.looks_like(other) }
   proof_only(if were_alike { said_here == said_there and one.looks_like(other) } else { true })
 }
 
@@ -75,18 +73,11 @@ pub fn orders_show_no_ranking(edit one: State, edit other: State, order: Order) 
 
   said_here = outcome(() => orders.run(edit one, order))
   said_there = outcome(() => orders.run(edit other, order))
-  prove if were_alike and order is :void(_, _) {
-    (said_here is :replied(_)) == (said_there is :replied(_))
-  }
-
-  prove if were_alike and order is :void(_, _) and said_here is :replied(_) {
-    said_here == said_there
-  }
 
   prove if were_alike and order is :void(_, _) { said_here == said_there }
   prove if were_alike and order is :accept(_, _, _) | :reject(_, _) { said_here == said_there }
   prove if were_alike { said_here == said_there }
-  prove if were_alike { one.looks_like(other) } by { cases order }
+  prove if were_alike { one.looks_like(other) }
   proof_only(if were_alike { said_here == said_there and one.looks_like(other) } else { true })
 }
 

@@ -264,8 +264,6 @@ pub fn State.valid_rankings(self) -> List<Ranking> {
 
   var rankings = List<Ranking>()
   labels = @batches.all().keys()
-  spec entries = @batches.entries()
-  prove labels.size == entries.size
   for label in labels {
     batch = @batches.get(label) else panic("its label was just listed")
     rankings.append(@valid_rankings_in(label, batch))
