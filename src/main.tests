@@ -38,11 +38,10 @@ fn accept(connection: Str, lines: [Str]) {
 }
 
 // Signs in the officer and both clerks, and opens an election for one seat.
-fn open_box() {
+fn open_box(candidates: [Str] = ["Ann", "Bob", "Cy"]) {
   for name in ["olga", "carl", "cora"] { sign_in(name) }
-  accept("olga", [
-    "ELECTION 1: Chair", "CANDIDATE ann: Ann", "CANDIDATE bob: Bob", "CANDIDATE cy: Cy", "OPEN",
-  ])
+  added = candidates.map(name => "CANDIDATE {name}: {name}").join("\n")
+  accept("olga", "ELECTION 1: Chair\n{added}\nOPEN".lines())
 }
 
 test "a candidate is kept through a power failure, and the record says who added them" {
@@ -174,13 +173,16 @@ test "a batch that races the seal either stops it or stays out" {
   })
 }
 
+fn count_first_round(rankings: [Str]) {
+  papers = rankings.map(ranking => "PAPER {ranking}").join("\n")
+  accept("carl", "BATCH b1 {rankings.size}\n{papers}\nEND b1".lines())
+  accept("olga", ["SEAL {rankings.size}", "COUNT"])
+}
+
 // Counts the first round of an election in which Bob and Cy are level, and whoever stays wins.
 fn count_to_a_tie() {
   open_box()
-  papers =
-    ["ann", "ann", "ann", "bob cy", "bob cy", "cy bob", "cy bob"].map(ranking => "PAPER {ranking}")
-  accept("carl", ["BATCH b1 7", "{papers.join("\n")}", "END b1"].join("\n").lines())
-  accept("olga", ["SEAL 7", "COUNT"])
+  count_first_round(["ann", "ann", "ann", "bob cy", "bob cy", "cy bob", "cy bob"])
 }
 
 test "of two lots that are entered at once, only one stands" {
@@ -198,6 +200,19 @@ test "of two lots that are entered at once, only one stands" {
     winner = if for_bob.starts_with("ERR") { "Bob" } else { "Cy" }
     expect send("observer", "STATUS")
       .contains("counted: 2\n  The count is complete. Elected: {winner}.")
+  })
+}
+
+test "a second lot for a tie of three doesn't settle the tie between the other two" {
+  with_server(() => {
+    open_box(["Ann", "Bob", "Cy", "Di"])
+    count_first_round(["ann", "ann", "ann", "bob", "bob", "cy di", "cy di", "di cy", "di cy"])
+    accept("laptop", ["LOGIN officer olga-0123456789abcdef"])
+    expect send("laptop", "STATUS").contains("from: bob, cy, di.")
+
+    expect send("olga", "LOT bob: a hat").contains("from: cy, di.")
+    expect send("laptop", "LOT cy: a hat").starts_with("ERR")
+    expect send("observer", "STATUS").contains("counted: 2\n  STOPPED for lots.")
   })
 }
 
