@@ -82,6 +82,25 @@ pub fn next_round(state: State, draw: Draw?) -> Counted {
   Counted { previous, round: Round { sheet, draw: draw?.how } }
 }
 
+// A lot that can settle one tie can't settle a later one, however late it arrives.
+pub proof fn a_lot_fits_one_tie(earlier: State, later: State, lot: Draw) {
+  require earlier.slate() == later.slate()
+
+  claim if earlier.saved_rounds() returns first
+      and later.saved_rounds() returns all
+      and first.size < all.size
+      and all[..first.size] == first
+      and takes(earlier, lot) returns was_taken
+      and takes(later, lot) returns is_taken {
+    not (was_taken and is_taken)
+  }
+}
+
+fn takes(state: State, lot: Draw) -> Bool {
+  _ = next_round(state, lot) catch _ { return false }
+  true
+}
+
 spec fn totals_of(saved: [Round]) -> [Totals] {
   saved.map(round => round.sheet.after.rows.map(row => row.votes))
 }
