@@ -11,7 +11,7 @@ SPEC.md is silent on these, and each answer can change who wins. The owner shoul
 ## Rules that must always hold
 1. No vote is made or mislaid. On every sheet, the candidates' totals, the exhausted votes and the rounding losses add up to the valid vote exactly.
 2. Once the box is sealed, no paper, ruling or candidate is added, changed or removed.
-3. A tie that earlier rounds can't resolve stops the count until the officer enters the result of a drawing of lots. The server never picks for them. Sheets come only after the seal, and each follows on from the last.
+3. A tie that earlier rounds can't resolve stops the count until the officer enters the result of a drawing of lots. The server never picks for them, and a lot for one tie never settles another. Sheets come only after the seal, and each follows on from the last.
 4. The count fills exactly the seats there are. Whoever reaches the quota is elected and stays elected, and only a candidate with the fewest votes is excluded.
 5. Each paper that a clerk was told is saved is counted once, as it was keyed or ruled, unless the officer voids its batch or rejects it. It only ever moves to its next preference who is still in the running. No doubtful paper is counted or dropped without a ruling.
 6. Only clerks enter papers, and only the officer rules, seals, counts and enters lots.

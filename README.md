@@ -58,7 +58,7 @@ OFFICERS and CLERKS are lists of `name:token`, with commas between. Make real to
 | | `VOID label: reason` | Take a wrongly keyed batch out of the box |
 | | `SEAL papers` | Seal the box, if it holds that many papers and none awaits a ruling |
 | | `COUNT` | Count the next round |
-| | `LOT code: how it was drawn` | Enter who was drawn, and count that round. They're excluded, or their surplus goes first |
+| | `LOT code [round]: how it was drawn` | Enter who was drawn, and count that round. They're excluded, or their surplus goes first. If they've been in a drawing before, give the number of the round that's about to be counted |
 
 A reply is any number of indented lines, and then `OK …` or `ERR kind: reason`. A watcher's news comes between replies, in lines that begin with `*`. A change gets its `OK` once it's on disk. After `ERR down` or a lost connection, see `RECORD` for whether it was saved. Any other `ERR` changes nothing.
 
@@ -83,7 +83,8 @@ The box holds a million papers, in batches of up to 1,000, for up to 100 candida
 **Sheets and lots**
 - A sheet is saved only after the seal, along with a line of the record. It begins with the totals that the last one ended on, and does what that one said was next. None follows the declaration.
 - The count picks between level candidates only by the latest saved sheet on which they differed. If there's none, the next sheet is saved only with a drawing of one of the tied, who is the one that the officer named, and with the officer's account of it. The draw includes everyone who is level, and a lot is taken at no other time.
-- `COUNT` and `LOT` give the next round whenever the last sheet calls for them, and it's refused at the save only if another round got there first, or the store fails.
+- A `LOT` that could settle one tie is refused for every later one, so a second result for the same drawing decides nothing.
+- `COUNT`, or a `LOT` that names its round, gives the next round whenever the last sheet calls for it, and it's refused at the save only if another round got there first, or the store fails.
 
 **Who may do what**
 - Only someone signed in as the officer sets up, rules, voids, seals, counts and enters lots, and only a clerk enters papers. An observer changes nothing, and can't use `SHOW`.

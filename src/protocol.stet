@@ -44,7 +44,7 @@ pub table Verb | access: Access | usage: Str                             | purpo
   reject       | :officer       | "REJECT label/n: reason"               | "rule a doubtful paper invalid"
   seal         | :officer       | "SEAL papers"                          | "seal the box, giving the total you expect"
   count        | :officer       | "COUNT"                                | "count the next round"
-  lot          | :officer       | "LOT code: how it was drawn"           | "enter who was drawn, and count on"
+  lot          | :officer       | "LOT code [round]: how it was drawn"   | "enter who was drawn, and count on"
 }
 
 pub type Request =
@@ -57,8 +57,8 @@ pub type Request =
   | end_batch(label: Code)
   | count(draw: Draw?)
 
-// The result of a drawing of lots.
-pub data Draw { candidate: Code, how: Remark }
+// The result of a drawing of lots. `round` is the round that it's to decide, if the officer said.
+pub data Draw { candidate: Code, round: Int? = none, how: Remark }
 
 // These only read.
 pub type Query =
@@ -140,6 +140,11 @@ pub fn parse(verb: Verb, line: Str) -> Request {
     (:count, [], none) => :count(none)
     (:lot, [code], some(how)) =>
       :count(Draw { candidate: parse_code(code), how: parse_remark(how) })
+    (:lot, [code, round], some(how)) => :count(Draw {
+      candidate: parse_code(code),
+      round: parse_number(round),
+      how: parse_remark(how),
+    })
     (:sheet, [], none) => :query(:sheet(none))
     (:sheet, [round], none) => :query(:sheet(parse_number(round)))
     (:working, [round], none) => :query(:working(parse_number(round), 1))

@@ -61,7 +61,8 @@ pub fn next_round(state: State, draw: Draw?) -> Counted {
       (:ready(_), none) => succeeds
       (:tied(_, tied), some(lot)) => succeeds
         == (state.slate().find_where(candidate => candidate.code == lot.candidate) is some(at)
-          and tied.has(at))
+          and tied.has(at)
+          and is_for_latest(lot, at, state.saved_rounds()))
       else => fails
     }
   }
@@ -79,7 +80,22 @@ pub fn next_round(state: State, draw: Draw?) -> Counted {
     else return Counted { previous: none, round: Round { sheet: first, draw: none } }
   catch_up(edit recount, first, saved)
   sheet = count_on(edit recount, previous.sheet, drawn)
+  if draw is some(lot) and drawn is some(candidate) and not is_for_latest(lot, candidate, saved) {
+    fail ask_for_round(lot, sheet.round)
+  }
+
   Counted { previous, round: Round { sheet, draw: draw?.how } }
+}
+
+// Whether the lot can only be meant for the latest sheet. When one of three is drawn, the other two
+// may still be level, and a second result for the first drawing would fit their tie as well.
+fn is_for_latest(lot: Draw, drawn: Size, saved: [Round]) -> Bool {
+  claim if lot.round == some(saved.size + 1) { result }
+
+  if lot.round is some(round) { return round - 1 == saved.size }
+  every at, round in saved {
+    at == saved.size - 1 or not (round.sheet.next is :tied(_, tied) and tied.has(drawn))
+  }
 }
 
 // A lot that can settle one tie can't settle a later one, however late it arrives.
@@ -145,6 +161,11 @@ fn refusal_for(halt: Halt) -> Refusal {
     :needs_no_lot => Refusal(:phase, "there's no tie that needs lots")
     :not_in_tie => Refusal(:mismatch, "that candidate isn't in the tie")
   }
+}
+
+fn ask_for_round(lot: Draw, due: Int) -> Refusal {
+  advice = "If you drew it for that round, write LOT {lot.candidate} {due}: how it was drawn"
+  Refusal(:tie, "that lot may be for another tie than round {due}'s. {advice}")
 }
 
 // Returns the words for the record.

@@ -17,7 +17,7 @@ test "the count goes a round at a time, and takes lots only for a tie" {
     ("STATUS", "from: cy, di.\nOK the box is sealed"),
     ("LOT bob: a hat", "ERR mismatch: that candidate isn't in the tie"),
     ("LOT zed: a hat", "ERR missing: there's no candidate zed"),
-    ("LOT di", "ERR usage: write LOT code: how it was drawn"),
+    ("LOT di", "ERR usage: write LOT code [round]: how it was drawn"),
     ("LOT di: a hat", "Next: the exclusion of Cy.\nOK drew di by lot (a hat), and counted round 2"),
     ("LOT bob: a hat", "ERR phase: there's no tie that needs lots"),
     ("COUNT", "Next: the exclusion of Bob.\nOK counted round 3"),
@@ -30,6 +30,24 @@ test "the count goes a round at a time, and takes lots only for a tie" {
   }
 
   expect desk.send("SHEET 2").contains("The drawing of lots: a hat\n")
+}
+
+test "a lot has to name its round if its candidate has been in a drawing before" {
+  // Cy and Di have no votes. Once they're out, Ann and Bob are level.
+  var desk = console.sealed(1, ["ann", "bob"])
+  desk.accept(["COUNT", "LOT cy 2: a hat", "COUNT", "LOT ann: their first drawing"])
+
+  // Here all but Ann are level.
+  desk = console.sealed(1, ["ann", "ann", "bob", "cy", "di"])
+  desk.accept(["COUNT", "LOT bob: a hat"])
+  for stale in ["LOT cy: a hat", "LOT cy 2: a hat", "LOT cy 4: a hat"] {
+    expect desk.send(stale)
+      == "ERR tie: that lot may be for another tie than round 3's. If you drew it for that round, write LOT cy 3: how it was drawn"
+  }
+
+  expect desk.send("LOT cy di: a hat").starts_with("ERR usage")
+  expect desk.send("LOT bob 3: a hat") == "ERR mismatch: that candidate isn't in the tie"
+  expect desk.send("LOT cy 3: a coin").ends_with("OK drew cy by lot (a coin), and counted round 3")
 }
 
 test "a round that was worked out twice is saved once" {
@@ -60,4 +78,14 @@ test "equal surpluses stop the count too, and the one that's drawn goes first" {
   expect desk.send("COUNT").starts_with("ERR tie")
   expect desk.send("LOT cy: a hat").starts_with("ERR mismatch")
   expect desk.send("LOT bob: a hat").starts_with("  ROUND 2: surplus of Bob\n")
+}
+
+test "each drawing among three equal surpluses needs its own lot" {
+  var desk = console.after(["ELECTION 4: Executive"])
+  for code in ["a", "b", "c", "d", "e"] { desk.accept(["CANDIDATE {code}: {code}"]) }
+  desk.accept(["OPEN", "BATCH b1 9"])
+  for at in 0..9 { desk.accept(["PAPER {["a", "b", "c"][at % 3]}"]) }
+  desk.accept(["END b1", "SEAL 9", "COUNT", "LOT a: a hat"])
+  expect desk.send("LOT b: a hat").starts_with("ERR tie")
+  expect desk.send("LOT b 3: a hat").starts_with("  ROUND 3: surplus of b\n")
 }

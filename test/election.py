@@ -131,7 +131,7 @@ try:
             while "The count is complete" not in sheet:
                 tie = re.search(r"STOPPED for lots.*from: (\w+)", sheet)
                 began = time.monotonic()
-                sheet = officer.accept(f"LOT {tie[1]}: from a hat" if tie else "COUNT")
+                sheet = officer.accept(f"LOT {tie[1]} {rounds + 1}: a hat" if tie else "COUNT")
                 rounds, slowest = rounds + 1, max(slowest, time.monotonic() - began)
                 check_sheet(sheet, PAPERS - 1)
                 officer.accept(f"WORKING {rounds}")
