@@ -117,3 +117,13 @@ test "two candidates can't have the same name" {
   expect desk.send("CANDIDATE js2: JOHN SMITH").starts_with("ERR exists: another candidate")
   desk.accept(["CANDIDATE js2: John Smith (Leeds)"])
 }
+
+test "a name that's pasted with a no-break space is still the same name" {
+  var desk = console.after(["CANDIDATE ann: Ann Okafor"])
+  expect desk.send("CANDIDATE ann2: Ann\u{a0}Okafor").starts_with("ERR exists")
+}
+
+test "a no-break space isn't a name" {
+  var desk = console.after([])
+  expect desk.send("CANDIDATE ann: \u{a0}").starts_with("ERR usage")
+}
