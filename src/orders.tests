@@ -1,3 +1,4 @@
+import unicode
 import ./console
 
 test "the setup can be corrected until the box is opened" {
@@ -126,4 +127,45 @@ test "a name that's pasted with a no-break space is still the same name" {
 test "a no-break space isn't a name" {
   var desk = console.after([])
   expect desk.send("CANDIDATE ann: \u{a0}").starts_with("ERR usage")
+}
+
+// Every character that has the Unicode property, less those that no remark may have.
+fn allowed_chars(property: Str) -> List<Char> {
+  ranges = unicode.property_ranges(property) else panic("there's no such property")
+  var chars = List<Char>()
+  for at in 0..ranges.size by 2 {
+    for code in ranges[at]..=ranges[at + 1] { chars.push(Char(u32(code))) }
+  }
+
+  chars.filter(char => not char.is_unsafe_to_print())
+}
+
+test "names that differ only in what can't be seen are the same name" {
+  var desk = console.after(["CANDIDATE bob: Bob Díaz"])
+  var disguises = List<Text>()
+  for space in allowed_chars("White_Space") {
+    disguises.append(["Bob{space}Díaz", "Bob {space}Díaz", "{space}Bob Díaz{space}"])
+  }
+
+  for unseen in allowed_chars("Default_Ignorable_Code_Point") {
+    disguises.append(["Bob Di{unseen}\u{301}az", "Bob {unseen} Díaz", "{unseen} Bob Díaz{unseen}"])
+  }
+
+  for name in disguises {
+    expect desk.send("CANDIDATE other: {name}").starts_with("ERR exists")
+  }
+
+  // What can be seen still counts, and a name may need a joiner.
+  desk.accept(["CANDIDATE a: Bob Diaz", "CANDIDATE b: Bo bDíaz", "CANDIDATE c: BobDíaz"])
+  expect desk.send("CANDIDATE d: علی\u{200c}رضا") == "OK added candidate d: علی\u{200c}رضا"
+}
+
+test "no command takes a remark in which nothing can be seen" {
+  blanks = allowed_chars("White_Space") + allowed_chars("Default_Ignorable_Code_Point")
+  command =
+    each("ELECTION 1", "CANDIDATE a", "DOUBT", "VOID b1", "ACCEPT b1/1 a", "REJECT b1/1", "LOT a")
+  var desk = console.after([])
+  for blank in blanks {
+    expect desk.send("{command}: {blank} {blank}").starts_with("ERR usage")
+  }
 }
