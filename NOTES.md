@@ -29,7 +29,7 @@ SPEC.md is silent on these, and each answer can change who wins. The owner shoul
 - An unfinished batch is lost when its connection ends, as it does after an hour of silence. A batch is recorded under the clerk who ends it.
 - Observers don't sign in. They see doubtful papers' notes and rulings. A sheet's working shows where each bundle of papers went, even a bundle of one.
 - The officer and the clerks can't share a name or a token. If OFFICERS lists deputies, each has all of the officer's powers.
-- Verbs, codes and labels ignore case. A code or a label is 1 to 16 letters, digits or hyphens, and text after a colon is 1 to 200 bytes with no control characters. Two candidates can't have the same name. Candidates are listed in the order of their codes.
+- Verbs, codes and labels ignore case. A code or a label is 1 to 16 letters, digits or hyphens, and text after a colon is 1 to 200 bytes with no control characters, and can't be blank. Two candidates can't have names that differ only in case, spacing or invisible characters. Candidates are listed in the order of their codes.
 - Lists come 200 lines at a time. A sheet leaves its working to `WORKING` if there are more than 24 bundles.
 - A wrong token or a line over 4,096 bytes closes the connection. So does an unknown command from someone who hasn't signed in.
 - Every `COUNT` counts one more round, even if it's sent again after a lost reply. If two overlap, one may get `ERR busy`.

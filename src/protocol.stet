@@ -182,6 +182,7 @@ fn parse_paper_id(word: Str) -> PaperId {
 }
 
 fn parse_remark(text: Str) -> Remark {
+  if terms.as_seen(text).is_empty() { fail Refusal(:usage, "write something after the colon") }
   Remark.of(text.trim())
     else fail Refusal(:usage, "write 1 to {max_remark_size} bytes of plain text after the colon")
 }

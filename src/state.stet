@@ -81,7 +81,7 @@ pub fn State.add_candidate(edit self, code: Code, name: Remark) {
   if @candidates.has(code) { fail Refusal(:exists, "there's already a candidate {code}") }
 
   // The sheets show names, so two that read alike would make the result unclear.
-  if @slate().any(other => unicode.name_key(other.name) == unicode.name_key(name)) {
+  if @slate().any(other => name_key(other.name) == name_key(name)) {
     fail Refusal(:exists, "another candidate has that name, so add a branch or an initial")
   }
 
@@ -91,6 +91,8 @@ pub fn State.add_candidate(edit self, code: Code, name: Remark) {
 
   @candidates.insert(code, name)
 }
+
+fn name_key(name: Remark) -> Text { unicode.name_key(terms.as_seen(name)) }
 
 pub fn State.strike(edit self, code: Code) {
   @check_phase(:setup)
