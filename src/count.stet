@@ -41,6 +41,9 @@ pub fn start(rankings: [Ranking], candidate_count: Size, seats: Seats) -> (Count
   claim result.0.ends_with(result.1) and result.1.choice is none
   claim result.0.rankings == rankings and result.1.after.rows.size == candidate_count
 
+  // Nobody is excluded in the first round.
+  claim every row in result.1.after.rows { row.standing is not :excluded(_) }
+
   // Each paper is a whole vote for its first preference.
   claim every candidate, row in result.1.after.rows {
     row.votes == piles.first_preferences(candidate, rankings) * one_vote
@@ -151,6 +154,15 @@ pub fn Count.advance(edit self, drawn: Size?) -> Sheet {
     if was.standing is :continuing and @tally.rows[candidate].standing is :excluded(_) {
       every rival in old @tally.rows {
         rival.votes <= @quota and if rival.standing is :continuing { rival.votes >= was.votes }
+      }
+    }
+  }
+
+  // Only the candidate who was due, or drawn, is excluded, and not others who are level with them.
+  claim if succeeds {
+    every candidate, was in old @tally.rows {
+      if was.standing is :continuing and @tally.rows[candidate].standing is :excluded(_) {
+        result.choice?.candidate == some(candidate)
       }
     }
   }
