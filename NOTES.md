@@ -8,6 +8,8 @@ SPEC.md is silent on these, and each answer can change who wins. The owner shoul
 - **Are lots needed when they can't matter,** as between two candidates who have no votes? Yes: SPEC.md makes no exception.
 - **May a repeated preference be read up to the repeat,** or a paper with no clear first choice be counted? We leave each such paper to the officer's ruling.
 
+REVIEWS.md has more for the owner to decide, about secrecy, access and running the server.
+
 ## Rules that must always hold
 1. No vote is made or mislaid. On every sheet, the candidates' totals, the exhausted votes and the rounding losses add up to the valid vote exactly.
 2. Once the box is sealed, no paper, ruling or candidate is added, changed or removed.
@@ -17,7 +19,7 @@ SPEC.md is silent on these, and each answer can change who wins. The owner shoul
 6. Only clerks enter papers, and only the officer rules, seals, counts and enters lots.
 7. What observers have been shown stays as it was, even after a crash: no sheet, and no line of the record, ever changes.
 8. A voided batch is kept as it was, and its label can't be used again.
-9. Observers are shown no ordinary paper's ranking, and no totals before the count.
+9. Before the count, observers are shown no totals and nothing of an ordinary paper's ranking. After that, they see only what the sheets and their working show.
 
 ## Other rules
 - When no more candidates remain than seats, they're elected without the quota. An uncontested election ends in round 1. The round that fills the last seat still completes its transfer, and later surpluses stay where they are.

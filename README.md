@@ -62,13 +62,13 @@ OFFICERS and CLERKS are lists of `name:token`, with commas between. Make real to
 
 A reply is any number of indented lines, and then `OK …` or `ERR kind: reason`. A watcher's news comes between replies, in lines that begin with `*`. A change gets its `OK` once it's on disk. After `ERR down` or a lost connection, see `RECORD` for whether it was saved. Any other `ERR` changes nothing.
 
-The box holds a million papers, in batches of up to 1,000, for up to 100 candidates. With every paper ranking all 100, a round took under 2 seconds, and the server used about 400 MB.
+The box holds a million papers, in batches of up to 1,000, for up to 100 candidates. With every paper ranking all 100, the server used about 400 MB. A round took under 2 seconds with mixed papers, and up to 7 when nearly all followed one slate for 99 seats.
 
 ## What's proved
 
 **The box**
 - A batch goes only into an open box, under a new label, and is never edited. It leaves only when the officer voids it, and is then kept just as it was, for good. The batches add up to the box's total.
-- A clerk's draft has each paper as it was keyed, and a batch is saved as it's handed in. A ruling is what the officer last said about that paper.
+- An unfinished batch has each paper as it was keyed, and a finished one is saved as it's handed in. A ruling is what the officer last said about that paper.
 - Each doubtful paper in the box is either waiting or ruled on, and nothing else is. The box is sealed only when every one has a ruling.
 - No command changes a paper or a ruling after the seal. None changes the seats or candidates once the box is open, or a saved sheet or line of the record.
 
@@ -76,34 +76,34 @@ The box holds a million papers, in batches of up to 1,000, for up to 100 candida
 - What's counted is the sealed box's papers less the rejected ones, each once, with the ranking that was keyed or ruled.
 - Each paper begins as a whole vote for its first preference. When its holder's votes move, it goes to its next preference who is still in the running, or is exhausted, at its share of those votes rounded down. No paper counts for someone whom it leaves off, or ranks below a candidate in the running.
 - In every round, the candidates' totals, the exhausted votes and the rounding losses add up exactly to the number of valid papers. An exclusion loses nothing to rounding, and a surplus at most 0.00001 for each paper.
-- The quota is the least whole number of votes that too many candidates can't all reach.
-- Whoever reaches the quota is elected and stays elected, and nobody wins without it while a rival is still in the running. No more are elected than there are seats, and the count is complete exactly when the seats are filled. Each round leaves fewer candidates with votes to pass on, so the rounds come to an end.
-- The largest surplus goes first. Nobody is excluded while a surplus is waiting, or while a rival in the running has fewer votes.
+- The quota is the smallest whole number of votes that no more candidates can reach than there are seats.
+- Whoever reaches the quota is elected and stays elected, and nobody wins without it while a rival is still in the running. No more are elected than there are seats, and the count is complete exactly when the seats are filled. The rounds always come to an end.
+- The largest surplus goes first. Candidates are excluded one at a time, and never while a surplus is waiting or a rival in the running has fewer votes.
 
 **Sheets and lots**
 - A sheet is saved only after the seal, along with a line of the record. It begins with the totals that the last one ended on, and does what that one said was next. None follows the declaration.
-- The count picks between level candidates only by the latest saved sheet on which they differed. If there's none, the next sheet is saved only with a drawing of one of the tied, who is the one that the officer named, and with the officer's account of it. The draw includes everyone who is level, and a lot is taken at no other time.
+- A tie is broken by the latest sheet on which the candidates differed. If there's none, the count stops for lots among all who were level on every sheet. It goes on only with the one of them whom the officer names, and saves how they were drawn. A lot is taken at no other time.
 - A `LOT` that could settle one tie is refused for every later one, so a second result for the same drawing decides nothing.
-- `COUNT`, or a `LOT` that names its round, gives the next round whenever the last sheet calls for it, and it's refused at the save only if another round got there first, or the store fails.
+- `COUNT`, or a `LOT` that names its round, gives the next round whenever the last sheet calls for it. That round is saved unless another got there first, or the save itself fails.
 
 **Who may do what**
 - Only someone signed in as the officer sets up, rules, voids, seals, counts and enters lots, and only a clerk enters papers. An observer changes nothing, and can't use `SHOW`.
-- Until the first round is counted, no ordinary paper's ranking makes any difference to an observer's queries, refusals or news, or to what a batch or an order writes in the record. So they see no totals either.
+- Until the first round is counted, nothing that observers are sent depends on the rankings that clerks keyed, so they see no totals. They do see each doubtful paper's note and ruling.
 
 ### Where the proofs stop
-- They're about calls that return. They don't rule out a panic, which would end that connection and save nothing.
-- They take the store library on trust, and a data folder that only this server has written.
-- They begin with a parsed line and a signed-in role, and end with the figures on a sheet, before it's put into words.
-- The proof about observers covers `queries.run`, `queries.news`, `State.add_batch` and `orders.run`, so add any new way to send or save to privacy.stet. It says nothing of timing, or of what can be worked out from the sheets.
+- They're about calls that return. They don't rule out a panic or running out of memory, which would end that connection with no reply.
+- They take the store library on trust, and a data folder that only this server has written. If a data file loses its end, the server may start from an earlier point, even before the seal, and say so only in its log.
+- They begin with a parsed line and a signed-in role, and end with a sheet's totals and who is elected or excluded, before those are put into words.
+- The proof about observers ends at the first sheet, and says nothing of timing. When a candidate has very few papers, a sheet can show part of one voter's ranking. Any clerk or officer can read every paper.
 
 **Checked as it runs:** each save is checked against the rules in state_rules.stet, including those that are proved. Two things are only checked. A sheet's valid vote has to equal the box's total less the rejections. And each round begins with a recount from the sealed papers, which has to match every earlier sheet.
 
-**Only tested:** parsing and signing in; listing the candidates in the order of their codes; that session.stet hands each draft, lot and reply on unchanged; the words of the record; the printed sheets and their working; watching; and races, crashes and disk failures. Other tests compare 3,000 random elections with a separate plain count, the server's box with a plain list, and all that observers are sent when the papers differ.
+**Only tested:** parsing and signing in; refusing a name that's taken; taking a `LOT` that names no round; listing the candidates in the order of their codes; that session.stet hands each draft, lot and reply on unchanged; the words of the record; the printed sheets, their working, and the round that they cite for breaking a tie; watching; and races, crashes and disk failures. Other tests compare 3,000 random elections with a separate plain count, the server's box with a plain list, and all that observers are sent when the papers differ.
 
 ## The code
 
 - **The count** is in src/count.stet, with choice.stet (ties), piles.stet (transfers), tally.stet and sheet.stet. report.stet prints a sheet, and rounds.stet runs the count on the saved election.
 - **The saved election** is in state.stet, with papers.stet and terms.stet. state_rules.stet has the rules for every save.
 - **A line** goes from talk.stet through session.stet and protocol.stet to queries.stet, orders.stet or keying.stet.
-- privacy.stet is only a proof, of what observers can't tell.
+- privacy.stet is only a proof, of what observers can't tell. It covers `queries.run`, `queries.news`, `State.add_batch` and `orders.run`, so add any new way to send or save to it.
 - test/ drives the built server, and slow/largest.sh does so at the largest size.

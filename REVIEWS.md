@@ -4,7 +4,7 @@
 
 Tried on the built server: 600 random elections against a separate count, with every printed total and tie compared. Two deputies at once, repeated commands, the largest numbers, odd names, lines cut short, and watchers who half type or half close. A million papers that all follow one slate, 30,000 batches and 60,000 rulings. Full connection slots, too little memory, kills, a second server on the same folder, and a data folder that's deleted or cut short. I found no fault in the arithmetic.
 
-### Bugs
+### Bugs, both now fixed
 
 1. **A lot that was drawn for one tie settles the next.** For one seat, key `ann` three times, and `bob`, `cy di` and `di cy` twice each. Round 1 stops for lots among bob, cy and di. The officer sends `LOT bob: a hat`, and 5 ms later a deputy sends `LOT cy: a hat` for the same tie. An officer who tries to correct a mistyped lot sends the same two lines.
    - Right: one lot stands, and the count stops for a drawing between cy and di, which decides the seat. SPEC.md says that a tie stops the count until its result is entered, and NOTES.md that a lot can't be changed.
