@@ -117,6 +117,30 @@ test "a line that isn't a command closes a stranger's connection, but not a cler
   })
 }
 
+test "nobody can sign in over an unfinished batch, so it's recorded under the clerk who keyed it" {
+  with_server(() => {
+    open_box()
+    accept("carl", ["BATCH b3 1", "PAPER ann"])
+    for login in [
+      "clerk cora-0123456789abcdef",
+      "officer olga-0123456789abcdef",
+      "clerk wrong",
+      "clerk carl-0123456789abcdef",
+    ] {
+      expect send("carl", "LOGIN {login}") == "ERR phase: END or CANCEL batch b3 first"
+    }
+
+    expect send("carl", "LOGIN clerk").starts_with("ERR usage")
+    expect send("carl", "END b3") == "OK entered batch b3: 1 paper, 0 doubtful"
+    expect send("observer", "BATCHES").contains("b3          1  carl\n")
+    expect send("carl", "LOGIN clerk cora-0123456789abcdef") == "OK signed in as clerk cora"
+
+    accept("carl", ["BATCH b4 1"])
+    expect send("carl", "LOGIN clerk carl-0123456789abcdef").starts_with("ERR phase")
+    accept("carl", ["CANCEL", "LOGIN clerk carl-0123456789abcdef"])
+  })
+}
+
 test "when two clerks enter the same batch at once, it goes in only once" {
   with_server(() => {
     open_box()
