@@ -14,6 +14,8 @@ pub type Keying { draft: Draft? = none }
 
 pub fn Keying.new() -> Keying { Keying {} }
 
+pub spec fn Keying.has_draft(self) -> Bool { @draft is not none }
+
 // Returns what to tell the clerk.
 pub fn Keying.run(edit self, state: State, keystroke: Keystroke) -> Text {
   // The draft has what the clerk was told it has, and a refused line leaves it alone.

@@ -29,6 +29,11 @@ pub fn Session.respond(edit self, staff: Staff, socket: net.Conn, bytes: [u8]) -
   claim before State.add_batch(_, _, _) { role is some(:clerk) }
   claim before Keying.run(_, _, _) { role is some(:clerk) }
 
+  // A batch has one clerk from its first line to its last, and is recorded under their name.
+  spec signed_in = old @user
+  claim if (old @keying).has_draft() or @keying.has_draft() { @user == signed_in }
+  claim before State.add_batch(_, _, handed_in) { some(handed_in.clerk) == signed_in?.name }
+
   // There's no way round those.
   claim never uses State.describe except [orders.run]
   claim never uses State.add_candidate except [orders.run]
