@@ -20,6 +20,7 @@ REVIEWS.md has more for the owner to decide, about secrecy, access and running t
 7. What observers have been shown stays as it was, even after a crash: no sheet, and no line of the record, ever changes.
 8. A voided batch is kept as it was, and its label can't be used again.
 9. Before the count, observers are shown no totals and nothing of an ordinary paper's ranking. After that, they see only what the sheets and their working show.
+10. A batch is recorded under the clerk who keyed it.
 
 ## Other rules
 - When no more candidates remain than seats, they're elected without the quota. An uncontested election ends in round 1. The round that fills the last seat still completes its transfer, and later surpluses stay where they are.
@@ -28,7 +29,7 @@ REVIEWS.md has more for the owner to decide, about secrecy, access and running t
 - A ranking that repeats a candidate or names an unknown one is refused as a keying slip. If the paper really says that, the clerk keys it as doubtful. Nothing is invalid until the officer rejects it.
 - The officer may change a ruling until the seal, and the record keeps both. A lot can't be changed.
 - A voided batch can still be read back. The rulings on its papers are then only in the record.
-- An unfinished batch is lost when its connection ends, as it does after an hour of silence. A batch is recorded under the clerk who ends it.
+- An unfinished batch is lost when its connection ends, as it does after an hour of silence. Until it's ended or cancelled, any well-formed `LOGIN` on that connection gets `ERR phase`, whatever its token, and changes nothing.
 - Observers don't sign in. They see doubtful papers' notes and rulings. A sheet's working shows where each bundle of papers went, even a bundle of one.
 - The officer and the clerks can't share a name or a token. If OFFICERS lists deputies, each has all of the officer's powers.
 - Verbs, codes and labels ignore case. A code or a label is 1 to 16 letters, digits or hyphens, and text after a colon is 1 to 200 bytes with no control characters, and can't be blank. Two candidates can't have names that differ only in case, spacing or invisible characters. Candidates are listed in the order of their codes.

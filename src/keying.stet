@@ -16,6 +16,14 @@ pub fn Keying.new() -> Keying { Keying {} }
 
 pub spec fn Keying.has_draft(self) -> Bool { @draft is not none }
 
+pub fn Keying.check_no_draft(self) {
+  claim fails == @has_draft()
+
+  if @draft is some(draft) {
+    fail Refusal(:phase, "END or CANCEL batch {draft.label} first")
+  }
+}
+
 // Returns what to tell the clerk.
 pub fn Keying.run(edit self, state: State, keystroke: Keystroke) -> Text {
   // The draft has what the clerk was told it has, and a refused line leaves it alone.
@@ -40,10 +48,7 @@ pub fn Keying.run(edit self, state: State, keystroke: Keystroke) -> Text {
 
   match keystroke {
     :begin(label, expected) => {
-      if @draft is some(draft) {
-        fail Refusal(:phase, "END or CANCEL batch {draft.label} first")
-      }
-
+      @check_no_draft()
       state.check_can_add_batch(label, expected)
       @draft = Draft { label, expected, slate: state.slate() }
       "key the {expected.with_noun("paper", "papers")}, and then write END {label}"

@@ -53,6 +53,7 @@ pub fn Session.respond(edit self, staff: Staff, socket: net.Conn, bytes: [u8]) -
   @check_access(verb)
   match protocol.parse(verb, line) {
     :login(wanted, token) => {
+      @keying.check_no_draft()
       user = staff.sign_in(socket, wanted, token)
       @user = user
       Reply { summary: "signed in as {wanted.name} {user.name}" }
