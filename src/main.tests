@@ -134,10 +134,44 @@ test "nobody can sign in over an unfinished batch, so it's recorded under the cl
     expect send("carl", "END b3") == "OK entered batch b3: 1 paper, 0 doubtful"
     expect send("observer", "BATCHES").contains("b3          1  carl\n")
     expect send("carl", "LOGIN clerk cora-0123456789abcdef") == "OK signed in as clerk cora"
+    expect send("carl", "SHOW b3") == "ERR denied: batch b3 is another clerk's"
 
     accept("carl", ["BATCH b4 1"])
     expect send("carl", "LOGIN clerk carl-0123456789abcdef").starts_with("ERR phase")
     accept("carl", ["CANCEL", "LOGIN clerk carl-0123456789abcdef"])
+  })
+}
+
+// Carl's b1 is in the box, and his b2 is voided. Everyone asks on a new connection.
+fn expect_only_carl_and_olga_to_read() {
+  for name in ["olga", "carl", "cora"] {
+    close(name)
+    sign_in(name)
+    expect send(name, "SHOW b9") == "ERR missing: there's no batch b9 in the box"
+  }
+
+  for label in ["b1", "b2"] {
+    expect send("cora", "SHOW {label}") == "ERR denied: batch {label} is another clerk's"
+  }
+
+  for name in ["olga", "carl"] {
+    expect send(name, "SHOW b1") == "  1. ann bob\nOK batch b1, entered by carl, is in the box"
+    expect send(name, "SHOW b2") == "  1. cy\nOK batch b2, entered by carl, was voided"
+  }
+}
+
+test "a clerk reads back only their own batches, voided or not, and an officer reads them all" {
+  with_server(() => {
+    open_box()
+    accept("carl", ["BATCH b1 1", "PAPER ann bob", "END b1", "BATCH b2 1", "PAPER cy", "END b2"])
+    accept("olga", ["VOID b2: wrong pile"])
+    expect_only_carl_and_olga_to_read()
+
+    start([])
+    expect_only_carl_and_olga_to_read()
+
+    accept("olga", ["SEAL 1", "COUNT"])
+    expect_only_carl_and_olga_to_read()
   })
 }
 
