@@ -6,6 +6,7 @@ import ./protocol
 import ./queries
 import ./reply { Reply }
 import ./rounds
+import ./staff
 import ./state { State }
 
 pub type Desk { pub state: State = State(), keying: Keying = Keying() }
@@ -53,7 +54,7 @@ pub fn Desk.send(edit self, line: Str) -> Text {
 
 fn respond(edit state: State, edit keying: Keying, line: Str) -> Reply {
   match protocol.parse(protocol.parse_verb(line) else panic("no such verb"), line) {
-    :query(query) => queries.run(state, query)
+    :query(query) => queries.run(state, staff.user("carl", :clerk), query)
     :order(order) => Reply { summary: orders.run(edit state, order) }
     :key(keystroke) => Reply { summary: keying.run(state, keystroke) }
     :end_batch(label) => {

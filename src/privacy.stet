@@ -1,14 +1,15 @@
-// Proves that observers can't tell what the ordinary papers say, until a round is counted. Nothing
-// calls this code.
+// Proves that observers can't tell what the ordinary papers say, until a round is counted, and that
+// a clerk can't tell what other clerks' papers say. Nothing calls this code.
 //
 // Take two elections that differ only in those papers' rankings. The first two claims say that
-// observers are sent the same in both. The last two say that the elections still differ only in
+// such a reader is sent the same in both. The last two say that the elections still differ only in
 // that way after each batch and each order, and that those write the same words in the record.
 import ./orders
 import ./papers { Batch }
 import ./protocol { Order, Query }
 import ./queries
 import ./reply { Refusal, Reply }
+import ./staff { User }
 import ./state { State }
 import ./terms { Code }
 
@@ -19,13 +20,29 @@ fn outcome<T>(command: fn() -> T fails Refusal) -> Outcome<T> {
   :replied(command() catch refusal { return :refused(refusal) })
 }
 
-fn answer(state: State, query: Query) -> Outcome<Reply> { outcome(() => queries.run(state, query)) }
+fn answer(state: State, reader: User?, query: Query) -> Outcome<Reply> {
+  outcome(() => queries.run(state, reader, query))
+}
 
-// SHOW is for staff only.
-pub proof fn queries_show_no_ranking(one: State, other: State, query: Query) {
-  require one.looks_like(other) and query is not :show(_)
+// The two elections agree on each batch that's recorded under this name, voided or not.
+spec fn agree_on_batches_of(clerk: Str, one: State, other: State) -> Bool {
+  every label: Code {
+    (if one.batches.row(label) is some(batch) and batch.clerk == clerk {
+      other.batches.row(label) == some(batch)
+    })
+      and (if one.voided.row(label) is some(batch) and batch.clerk == clerk {
+        other.voided.row(label) == some(batch)
+      })
+  }
+}
 
-  claim if answer(one, query) returns ours and answer(other, query) returns theirs {
+pub proof fn queries_show_no_ranking(one: State, other: State, reader: User?, query: Query) {
+  require one.looks_like(other)
+  require if reader is some(user) {
+    user.role is :clerk and agree_on_batches_of(user.name, one, other)
+  }
+
+  claim if answer(one, reader, query) returns ours and answer(other, reader, query) returns theirs {
     ours == theirs
   }
 

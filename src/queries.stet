@@ -3,12 +3,14 @@ import ./papers
 import ./protocol { Query, Verb }
 import ./reply { Refusal, Reply, table_lines }
 import ./report
+import ./staff { User }
 import ./state { Event, State }
 import ./terms { Code }
 
 const lines_per_page = 200
 
-pub fn run(state: State, query: Query) -> Reply {
+// `reader` is none for an observer.
+pub fn run(state: State, _reader: User?, query: Query) -> Reply {
   match query {
     :help => help()
     :record(first) => record(state, first)

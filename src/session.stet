@@ -46,7 +46,10 @@ pub fn Session.respond(edit self, staff: Staff, socket: net.Conn, bytes: [u8]) -
 
   // An observer changes nothing, and isn't read a batch.
   claim before Session.change(_, _) { role is not none }
-  claim before queries.run(_, query) { role is not none or query is not :show(_) }
+  claim before queries.run(_, _, query) { role is not none or query is not :show(_) }
+
+  // A query is answered for whoever is signed in, which is what privacy.stet goes by.
+  claim before queries.run(_, reader, _) { reader == signed_in }
 
   line = bytes.utf8() else fail Refusal(:unknown, "that isn't UTF-8 text")
   verb = protocol.parse_verb(line) else fail Refusal(:unknown, "no such command, see HELP")
@@ -67,7 +70,7 @@ pub fn Session.respond(edit self, staff: Staff, socket: net.Conn, bytes: [u8]) -
       @next_news = next
       Reply { summary: "watching from line {next} of the record" }
     }
-    :query(query) => queries.run(database.state(), query)
+    :query(query) => queries.run(database.state(), @user, query)
     :order(order) => Reply { summary: @change(state => orders.run(edit state, order)) }
     :key(keystroke) => Reply { summary: @keying.run(database.state(), keystroke) }
     :end_batch(label) => {
