@@ -53,7 +53,7 @@ OFFICERS and CLERKS are lists of `name:token`, with commas between. Make real to
 | clerk | `BATCH label papers` | Begin a batch, giving a hand count of its papers |
 | | `PAPER code code ...`, `DOUBT: what's on it` | Key a ranking, or a doubtful or blank paper |
 | | `UNDO`, `CANCEL`, `END label` | Take back a paper, drop the batch, or put it in the box if it matches the hand count |
-| either | `SHOW label` | Read a batch back |
+| either | `SHOW label` | Read a batch back. A clerk may read only their own, voided or not, and the officer any |
 | officer | `ACCEPT label/n code code ...: reason`, `REJECT label/n: reason` | Rule on a doubtful paper |
 | | `VOID label: reason` | Take a wrongly keyed batch out of the box |
 | | `SEAL papers` | Seal the box, if it holds that many papers and none awaits a ruling |
@@ -94,7 +94,7 @@ The box holds a million papers, in batches of up to 1,000, for up to 100 candida
 - They're about calls that return. They don't rule out a panic or running out of memory, which would end that connection with no reply.
 - They take the store library on trust, and a data folder that only this server has written. If a data file loses its end, the server may start from an earlier point, even before the seal, and say so only in its log.
 - They begin with a parsed line and a signed-in role, and end with a sheet's totals and who is elected or excluded, before those are put into words.
-- The proof about observers ends at the first sheet, and says nothing of timing. When a candidate has very few papers, a sheet can show part of one voter's ranking. Any clerk or officer can read every paper.
+- The proof about observers ends at the first sheet, and says nothing of timing. When a candidate has very few papers, a sheet can show part of one voter's ranking. An officer can read every paper.
 
 **Checked as it runs:** each save is checked against the rules in state_rules.stet, including those that are proved. Two things are only checked. A sheet's valid vote has to equal the box's total less the rejections. And each round begins with a recount from the sealed papers, which has to match every earlier sheet.
 

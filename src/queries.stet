@@ -1,5 +1,5 @@
 // The commands that only read.
-import ./papers
+import ./papers { Batch }
 import ./protocol { Query, Verb }
 import ./reply { Refusal, Reply, table_lines }
 import ./report
@@ -10,14 +10,14 @@ import ./terms { Code }
 const lines_per_page = 200
 
 // `reader` is none for an observer.
-pub fn run(state: State, _reader: User?, query: Query) -> Reply {
+pub fn run(state: State, reader: User?, query: Query) -> Reply {
   match query {
     :help => help()
     :record(first) => record(state, first)
     :status => status(state)
     :doubts => doubts(state)
     :batches(first) => batches(state, first)
-    :show(label) => show(state, label)
+    :show(label) => show(state, reader, label)
     :sheet(number) => sheet(state, number else state.rounds.size())
     :working(number, first) => working(state, number, first)
   }
@@ -109,8 +109,14 @@ fn batch_page(listings: [Listing], total: Size) -> Reply {
   Reply { lines: table_lines(rows, [:left, :right]), summary }
 }
 
-fn show(state: State, label: Code) -> Reply {
+fn may_read(reader: User?, batch: Batch) -> Bool {
+  reader is some(user) and (user.role is :officer or user.name == batch.clerk)
+}
+
+fn show(state: State, reader: User?, label: Code) -> Reply {
   batch = state.voided.get(label) else state.batch(label)
+  if not may_read(reader, batch) { fail Refusal(:denied, "batch {label} is another clerk's") }
+
   slate = state.slate()
   var lines = List<Text>()
   for at, paper in batch.papers {
