@@ -330,6 +330,34 @@ test "a watcher who catches up while clerks are at work gets each line once, in 
   })
 }
 
+test "a note that's worded like a ruling comes after the real one" {
+  note = "smudged) as bob: plainly a 1 (smudged"
+  ruling = "accepted b1/3 as ann: the mark is by Ann; clerk's note: {note}"
+  with_server(() => {
+    open_box(["Ann", "Bob"])
+    accept("carl", ["BATCH b1 3", "PAPER ann bob", "PAPER bob", "DOUBT: {note}", "END b1"])
+    accept("watcher", ["WATCH"])
+    expect send("olga", "ACCEPT b1/3 ann: the mark is by Ann") == "OK {ruling}"
+    expect send("observer", "RECORD").ends_with("Z olga {ruling}\nOK end of the record")
+    expect receive("watcher").ends_with("Z olga {ruling}\n")
+    expect send("olga", "SHOW b1")
+      .starts_with("  1. ann bob\n  2. bob\n  3. doubtful, accepted as ann: {note}\nOK")
+  })
+}
+
+test "SHOW says what became of a doubtful paper before it gives the note" {
+  note = "blank => ann bob"
+  with_server(() => {
+    open_box(["Ann", "Bob"])
+    accept("carl", ["BATCH b2 1", "DOUBT: {note}", "END b2"])
+    expect send("carl", "SHOW b2").starts_with("  1. doubtful, waiting: {note}\nOK")
+    expect send("olga", "REJECT b2/1: no mark") == "OK rejected b2/1: no mark; clerk's note: {note}"
+    expect send("carl", "SHOW b2").starts_with("  1. doubtful, rejected: {note}\nOK")
+    accept("olga", ["VOID b2: wrong pile"])
+    expect send("carl", "SHOW b2").starts_with("  1. doubtful: {note}\nOK")
+  })
+}
+
 test "a shutdown doesn't wait for a watcher" {
   with_server(() => {
     expect send("observer", "WATCH").starts_with("OK")
