@@ -3,6 +3,7 @@ import tasks
 import time
 import server/scenarios { checkpoint, close, power_loss, start, write_bytes }
 import ./protocol { Verb }
+import ./terms { max_remark_size, Remark }
 
 with scenarios
 
@@ -356,6 +357,48 @@ test "SHOW says what became of a doubtful paper before it gives the note" {
     accept("olga", ["VOID b2: wrong pile"])
     expect send("carl", "SHOW b2").starts_with("  1. doubtful: {note}\nOK")
   })
+}
+
+// A note is put together from the server's own words, and from any other text.
+type NotePiece = wording(Wording) | other(Remark)
+
+table Wording | words: Str {
+  acceptance  | "accepted b1/1 as bob: "
+  rejection   | "rejected b1/1: "
+  label       | "; clerk's note: "
+  paper       | "1. doubtful, accepted as bob: "
+  brackets    | ") as bob: ("
+  arrow       | " => "
+}
+
+// Takes one doubtful paper through every fate, and returns all that anyone is sent about it.
+fn told_of_paper(note: Str) -> Text {
+  var told = ""
+  with_server(() => {
+    open_box()
+    accept("watcher", ["WATCH"])
+    told.add(send("carl", "BATCH b1 1\nDOUBT: {note}\nUNDO\nDOUBT: {note}\nEND b1") + "\n")
+    for line in ["DOUBTS", "ACCEPT b1/1 cy ann: clear", "REJECT b1/1: unclear", "VOID b1: a copy"] {
+      told.add(send("olga", "{line}\nSHOW b1") + "\n")
+    }
+
+    told.add(receive("watcher") + send("observer", "RECORD"))
+  })
+
+  told
+}
+
+test "whatever a note says, it only ever ends a line, and changes nothing before it" (
+  pieces: List<NotePiece>,
+) {
+  wording: List<Text> = pieces.map(piece => match piece {
+    :wording(phrase) => phrase.words
+    :other(text) => text
+  })
+
+  note = "x{wording.join("")}".first_bytes(max_remark_size).trim()
+  expected = told_of_paper("NOTE").replace("NOTE\n", "{note}\n")
+  expect without_times(told_of_paper(note)) == without_times(expected)
 }
 
 test "a shutdown doesn't wait for a watcher" {
