@@ -21,6 +21,7 @@ REVIEWS.md has more for the owner to decide, about secrecy, access and running t
 8. A voided batch is kept as it was, and its label can't be used again.
 9. Before the count, observers are shown no totals and nothing of an ordinary paper's ranking. After that, they see only what the sheets and their working show.
 10. A batch is recorded under the clerk who keyed it, and no other clerk can read it back.
+11. A ruling reads as the officer made it, whatever a clerk's note says: the ruling comes first, and the note last.
 
 ## Other rules
 - When no more candidates remain than seats, they're elected without the quota. An uncontested election ends in round 1. The round that fills the last seat still completes its transfer, and later surpluses stay where they are.

@@ -62,6 +62,18 @@ OFFICERS and CLERKS are lists of `name:token`, with commas between. Make real to
 
 A reply is any number of indented lines, and then `OK …` or `ERR kind: reason`. A watcher's news comes between replies, in lines that begin with `*`. A change gets its `OK` once it's on disk. After `ERR down` or a lost connection, see `RECORD` for whether it was saved. Any other `ERR` changes nothing.
 
+A clerk's note can say anything, so it always runs to the end of its line. A ruling reads like this in the reply, the record and the news. Lines that an older version put in a record stay as they were.
+
+    accepted b1/3 as CODES: REASON; clerk's note: NOTE
+    rejected b1/3: REASON; clerk's note: NOTE
+
+`SHOW` gives a doubtful paper as one of these, and the last is for a voided batch:
+
+    3. doubtful, waiting: NOTE
+    3. doubtful, accepted as CODES: NOTE
+    3. doubtful, rejected: NOTE
+    3. doubtful: NOTE
+
 The box holds a million papers, in batches of up to 1,000, for up to 100 candidates. With every paper ranking all 100, the server used about 400 MB. A round took under 2 seconds with mixed papers, and up to 7 when nearly all followed one slate for 99 seats.
 
 ## What's proved

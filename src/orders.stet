@@ -4,7 +4,8 @@ import ./protocol { Order }
 import ./state { Election, State }
 import ./terms { Code }
 
-// Returns what was done, in words that go both to the officer and into the record.
+// Returns what was done, in words that go both to the officer and into the record. A clerk's
+// note can say anything, so it has to come last.
 pub fn run(edit state: State, order: Order) -> Text {
   // A paper leaves the box only if the officer voids its batch.
   claim every label: Code {
@@ -49,11 +50,11 @@ pub fn run(edit state: State, order: Order) -> Text {
     :accept(id, codes, reason) => {
       ranking = papers.ranking_of(codes, state.slate())
       note = state.rule(id, :accepted(ranking))
-      "accepted {papers.describe_id(id)} ({note}) as {codes.join(" ")}: {reason}"
+      "accepted {papers.describe_id(id)} as {codes.join(" ")}: {reason}; clerk's note: {note}"
     }
     :reject(id, reason) => {
       note = state.rule(id, :rejected)
-      "rejected {papers.describe_id(id)} ({note}): {reason}"
+      "rejected {papers.describe_id(id)}: {reason}; clerk's note: {note}"
     }
     :seal(expected) => {
       state.seal(expected)

@@ -53,10 +53,10 @@ test "the officer rules on doubtful papers, and only on those" {
     ("REJECT b1: smudged", "ERR usage: name a paper by its batch and number, as in b1/3"),
     ("REJECT b1/2", "ERR usage: write REJECT label/n: reason"),
     ("ACCEPT b1/2 bob bob: clear", "ERR usage: rank one or more candidates, each only once"),
-    ("REJECT b1/2: no number", "OK rejected b1/2 (a tick for bob): no number"),
+    ("REJECT b1/2: no number", "OK rejected b1/2: no number; clerk's note: a tick for bob"),
     (
       "ACCEPT b1/2 bob: intent is clear",
-      "OK accepted b1/2 (a tick for bob) as bob: intent is clear",
+      "OK accepted b1/2 as bob: intent is clear; clerk's note: a tick for bob",
     ),
     ("DOUBTS", "  b1/3 blank\nOK 1 shown of 1 waiting"),
   ] {
@@ -87,8 +87,9 @@ test "a voided batch leaves the box with its doubts, and no other batch does" {
 
   expect desk.send("STATUS").contains("in the box: 3\n  Doubtful papers: 1 ruled on, 1 waiting\n")
   expect desk.send("SHOW b1").ends_with("OK batch b1, entered by carl, was voided")
-  expect desk.send("SHOW b10")
-    .starts_with("  1. di ann\n  2. doubtful: a tick => cy\n  3. doubtful: blank\n")
+  expect desk.send("SHOW b10").starts_with(
+    "  1. di ann\n  2. doubtful, accepted as cy: a tick\n  3. doubtful, waiting: blank\n"
+  )
 }
 
 test "the box is sealed only when every doubt is ruled on and the totals agree, and then it's fixed" {
@@ -109,7 +110,7 @@ test "the box is sealed only when every doubt is ruled on and the totals agree, 
   }
 
   expect desk.send("SHOW b1")
-    .starts_with("  1. doubtful: a tick => bob cy\n  2. doubtful: blank => rejected\n")
+    .starts_with("  1. doubtful, accepted as bob cy: a tick\n  2. doubtful, rejected: blank\n")
   expect desk.state.valid_rankings() == [[1, 2], [3]]
 }
 

@@ -1,11 +1,11 @@
 // The commands that only read.
-import ./papers { Batch }
+import ./papers { Batch, Ruling }
 import ./protocol { Query, Verb }
 import ./reply { Refusal, Reply, table_lines }
 import ./report
 import ./staff { User }
 import ./state { Event, State }
-import ./terms { Code }
+import ./terms { Candidate, Code }
 
 const lines_per_page = 200
 
@@ -117,20 +117,29 @@ fn show(state: State, reader: User?, label: Code) -> Reply {
   batch = state.voided.get(label) else state.batch(label)
   if not may_read(reader, batch) { fail Refusal(:denied, "batch {label} is another clerk's") }
 
+  is_voided = state.voided.has(label)
   slate = state.slate()
   var lines = List<Text>()
   for at, paper in batch.papers {
-    outcome: Text = match state.rulings.get((label, at + 1)) {
-      none => ""
-      some(:rejected) => " => rejected"
-      some(:accepted(ranking)) => " => {papers.describe_ranking(ranking, slate)}"
+    description: Text = match paper {
+      :doubtful(note) if not is_voided =>
+        "doubtful, {describe_ruling(state.rulings.get((label, at + 1)), slate)}: {note}"
+      else => paper.describe(slate)
     }
 
-    lines.push("{at + 1}. {paper.describe(slate)}{outcome}")
+    lines.push("{at + 1}. {description}")
   }
 
-  place = if state.voided.has(label) { "was voided" } else { "is in the box" }
+  place = if is_voided { "was voided" } else { "is in the box" }
   Reply { lines, summary: "batch {label}, entered by {batch.clerk}, {place}" }
+}
+
+fn describe_ruling(ruling: Ruling?, slate: [Candidate]) -> Text {
+  match ruling {
+    none => "waiting"
+    some(:accepted(ranking)) => "accepted as {papers.describe_ranking(ranking, slate)}"
+    some(:rejected) => "rejected"
+  }
 }
 
 pub fn sheet(state: State, number: Int) -> Reply {
