@@ -4,72 +4,18 @@
 Four clerks key at once while fifty observers watch. The server is killed after the seal and again
 during the count, and every printed sheet has to balance.
 """
-import os
 import random
 import re
-import socket
-import subprocess
 import sys
-import threading
 import time
 from concurrent.futures import ThreadPoolExecutor
 from decimal import Decimal
 
+from harness import CLERKS, Client, restart, start
+
 PAPERS, CANDIDATES, SEATS = map(int, sys.argv[1:] or [1_000_000, 8, 3])
 BATCH_SIZE = 1_000
-CLERKS = ["carl", "cora", "cleo", "cato"]
 CODES = [f"c{number}" for number in range(CANDIDATES)]
-PORT = int(os.environ["PORT"])
-
-
-def token(name):
-    return f"{name}-0123456789abcdef"
-
-
-def start():
-    tokens = {
-        "OFFICERS": f"olga:{token('olga')}",
-        "CLERKS": ",".join(f"{name}:{token(name)}" for name in CLERKS),
-    }
-    command = [os.environ["PROGRAM"], "--listen", f"127.0.0.1:{PORT}"]
-    server = subprocess.Popen(command, env=os.environ | tokens, stdout=subprocess.PIPE)
-    assert server.stdout.readline().startswith(b"listening on")
-    return server
-
-
-def restart(server):
-    server.kill()
-    server.wait()
-    return start()
-
-
-class Client:
-    def __init__(self, role=None, name=None):
-        self.socket = socket.create_connection(("127.0.0.1", PORT), timeout=300)
-        self.input = self.socket.makefile(encoding="utf-8")
-        if role:
-            self.accept(f"LOGIN {role} {token(name)}")
-
-    def reply(self):
-        lines = [self.input.readline()]
-        while lines[-1].startswith(" "):
-            lines.append(self.input.readline())
-        return "".join(lines)
-
-    def ask(self, line):
-        self.socket.sendall(f"{line}\n".encode())
-        return self.reply()
-
-    def accept(self, *lines):
-        """Sends the lines together, expects an OK for each, and returns the last reply."""
-        text = "".join(f"{line}\n" for line in lines).encode()
-        sender = threading.Thread(target=self.socket.sendall, args=[text])
-        sender.start()
-        for _ in lines:
-            reply = self.reply()
-            assert reply.splitlines()[-1].startswith("OK"), reply
-        sender.join()
-        return reply
 
 
 def key_batches(turn, clerk):
