@@ -12,12 +12,14 @@ def token(name):
     return f"{name}-0123456789abcdef"
 
 
-def start():
+def start(open_files=None):
     tokens = {
         "OFFICERS": f"olga:{token('olga')}",
         "CLERKS": ",".join(f"{name}:{token(name)}" for name in CLERKS),
     }
     command = [os.environ["PROGRAM"], "--listen", f"127.0.0.1:{PORT}"]
+    if open_files:
+        command = ["sh", "-c", f'ulimit -n {open_files} && exec "$@"', "sh", *command]
     server = subprocess.Popen(command, env=os.environ | tokens, stdout=subprocess.PIPE)
     assert server.stdout.readline().startswith(b"listening on")
     return server
