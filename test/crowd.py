@@ -2,13 +2,33 @@
 """Crowds the built server with observers, while it has only 1,024 open files."""
 import contextlib
 import resource
+import signal
 import socket
 import threading
 import time
+from concurrent.futures import ThreadPoolExecutor
 
-from harness import CLERKS, PORT, Client, start
+from harness import CLERKS, PORT, Client, start, token
 
 resource.setrlimit(resource.RLIMIT_NOFILE, (4_096, 4_096))
+
+# What an observer sends first, and then again and again. None of them reads what comes back.
+HABITS = {
+    "silent": (b"", b""),
+    "half a line": (b"STA", b""),
+    "a byte at a time": (b"S", b"T"),
+    "blank lines": (b"\n", b"\n"),
+    "asking": (b"STATUS\n", b"STATUS\n"),
+    "watching": (b"WATCH 1\n", b""),
+    "watching, with half a line": (b"WATCH\nSTA", b""),
+    "asking without a pause": (b"RECORD\n" * 1_000, b"RECORD\n" * 1_000),
+    "quitting with replies unread": (b"RECORD\n" * 5 + b"QUIT\n", b""),
+    "talking on after QUIT": (b"QUIT\n", b"x"),
+    "talking on after a wrong token": (b"LOGIN clerk wrong\n", b"x"),
+    "talking on after nonsense": (b"HELLO\n", b"x"),
+    "a line with no end": (b"x" * 5_000, b"x"),
+    "HTTP": (b"GET / HTTP/1.1\r\n", b"x"),
+}
 
 
 @contextlib.contextmanager
@@ -88,8 +108,61 @@ def staff_count_before_watchers():
             clerk.accept("STATUS")
 
 
+def staff_get_in_whatever_observers_do():
+    # The record is made long, so that it's work to send.
+    sign_in("officer", "olga").accept(*[f"ELECTION 1: {'x' * 200}"] * 200)
+    crowds = {name: [habit] for name, habit in HABITS.items()} | {"mixed": [*HABITS.values()]}
+    for name, habits in crowds.items():
+        print(f"crowd: {name}", flush=True)
+        earlier = sign_in("clerk", "carl")
+        with crowd(1_000, habits, pause=0.1):
+            at_once = sign_in("officer", "olga")
+            time.sleep(0.5)
+            with ThreadPoolExecutor(48) as pool:
+                later = list(pool.map(sign_in, ["clerk"] * 48, CLERKS * 12))
+            for client in [earlier, at_once, *later]:
+                client.accept("QUIT")
+
+
+def staff_get_in_during_a_rush():
+    # The server is held up, so that it finds them all waiting at once.
+    for habit in [HABITS["watching"], HABITS["asking without a pause"]]:
+        server.send_signal(signal.SIGSTOP)
+        with crowd(1_000, [habit]):
+            officer = Client()
+            officer.socket.sendall(f"LOGIN officer {token('olga')}\n".encode())
+            with crowd(1_000, [habit]):
+                server.send_signal(signal.SIGCONT)
+                officer.socket.settimeout(10)
+                assert officer.reply() == "OK signed in as officer olga\n"
+                sign_in("clerk", "carl")
+                officer.accept("QUIT")
+
+
+def observers_give_way_to_more_staff():
+    with crowd(1_000, [HABITS["watching"]]):
+        for client in [sign_in("clerk", "carl") for _ in range(600)]:
+            client.accept("QUIT")
+
+
+def watchers_keep_their_places():
+    others = [HABITS[name] for name in ["silent", "half a line", "blank lines", "asking"]]
+    staff = [sign_in("clerk", "carl") for _ in range(50)]
+    with crowd(1_000, others), crowd(500, [(b"WATCH\n", b"")]) as watchers:
+        assert all(is_sent(watcher, "OK watching") for watcher in watchers)
+        with crowd(1_000, [*others, HABITS["watching"]]):
+            sign_in("officer", "olga").accept("ELECTION 1: Chair")
+            assert all(is_sent(watcher, "* #") for watcher in watchers)
+    for client in staff:
+        client.accept("QUIT")
+
+
 server = start(open_files=1_024)
 try:
+    staff_get_in_whatever_observers_do()
+    staff_get_in_during_a_rush()
+    observers_give_way_to_more_staff()
+    watchers_keep_their_places()
     open_box()
     staff_work_among_idlers()
     staff_count_before_watchers()
