@@ -22,6 +22,7 @@ REVIEWS.md has more for the owner to decide, about secrecy, access and running t
 9. Before the count, observers are shown no totals and nothing of an ordinary paper's ranking. After that, they see only what the sheets and their working show.
 10. A batch is recorded under the clerk who keyed it, and no other clerk can read it back.
 11. A ruling reads as the officer made it, whatever a clerk's note says: the ruling comes first, and the note last.
+12. Observers' open connections never keep the officer or a clerk from signing in, and nobody who has signed in is dropped to make room.
 
 ## Other rules
 - When no more candidates remain than seats, they're elected without the quota. An uncontested election ends in round 1. The round that fills the last seat still completes its transfer, and later surpluses stay where they are.
@@ -36,4 +37,5 @@ REVIEWS.md has more for the owner to decide, about secrecy, access and running t
 - Verbs, codes and labels ignore case. A code or a label is 1 to 16 letters, digits or hyphens, and text after a colon is 1 to 200 bytes with no control characters, and can't be blank. Two candidates can't have names that differ only in case, spacing or invisible characters. Candidates are listed in the order of their codes.
 - Lists come 200 lines at a time. A sheet leaves its working to `WORKING` if there are more than 24 bundles.
 - A wrong token or a line over 4,096 bytes closes the connection. So does an unknown command from someone who hasn't signed in.
+- When the server is full, a newcomer replaces an observer. Connections that are closing go first, then the oldest that have sent no command, then the oldest that aren't watching, and then the latest watcher. The last few arrivals who aren't watching go only after the watchers, since they may be about to sign in.
 - Every `COUNT` counts one more round, even if it's sent again after a lost reply. If two overlap, one may get `ERR busy`.

@@ -76,6 +76,14 @@ A clerk's note can say anything, so it always runs to the end of its line. A rul
 
 The box holds a million papers, in batches of up to 1,000, for up to 100 candidates. With every paper ranking all 100, the server used about 400 MB. A round took under 2 seconds with mixed papers, and up to 7 when nearly all followed one slate for 99 seats.
 
+### Connections
+
+However many connections observers hold, and whatever they send or leave unsent, an officer or clerk who connects and sends a right `LOGIN` at once is signed in within ten seconds. Nobody who has signed in is dropped to make room.
+
+With 1,024 open files, there's room for 660 connections, and 500 watchers always keep their places beside 50 staff. Beyond that, each newcomer replaces an observer, who gets `ERR busy` if they're still reading. A watcher can come back with `WATCH line`, and miss nothing. For more room, raise `ulimit -Hn`.
+
+There's no defence against an endless flood of new connections. A token under 16 bytes is refused for a while after 30 wrong tries from the same public address, whoever made them, so use full-length ones.
+
 ## What's proved
 
 **The box**

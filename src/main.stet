@@ -3,11 +3,14 @@
 // Takes one union election from ballot entry to the declaration. README.md has the commands.
 import cli
 import net
+import semaphore { Semaphore }
+import serving
 import system
 import tasks
 import server/listener
 import server/saved_state
 import ./privacy
+import ./room { Room, Turnstile }
 import ./staff { Staff }
 import ./state { database }
 import ./talk
@@ -18,15 +21,26 @@ data Options is cli.Cli {
 }
 
 fn serve(address: net.Address, staff: Staff) {
-  has_listened = listener.serve(
-    address.host,
-    address.port,
-    talk.options,
-    port => Console.line("listening on {address.line_with_port(port)}"),
-    connection => talk.handle_connection(edit connection, staff),
-    talk.send_goodbye,
-  )
-  if not has_listened { tasks.quit(1) }
+  _serving = serving.begin()
+  socket = net.listen(address.host, address.port) catch e {
+    Log.line("{e}")
+    tasks.quit(1)
+  }
+
+  port = LocalPort.of_conn(socket) else address.port.number()
+  Console.line("listening on {address.line_with_port(port)}")
+  with Room = room.new(talk.options.effective_max_connections()), Turnstile = Semaphore.new(1) {
+    listener.serve_on(
+      socket,
+      talk.options,
+      () => {
+        room.wait_for_space()
+        Net.accept(socket)
+      },
+      connection => talk.handle_connection(edit connection, staff),
+      talk.send_goodbye,
+    )
+  }
 }
 
 // The exit code is 2 for a bad setting, 3 if the data is in use, 4 if it's damaged, and 1 for any

@@ -118,6 +118,14 @@ test "a line that isn't a command closes a stranger's connection, but not a cler
   })
 }
 
+test "a line that's too long closes the connection, after the replies to those before it" {
+  with_server(() => {
+    reply = write_bytes("observer", "DOUBTS\n{"x".repeat(5_000)}\nDOUBTS\n", 1s)
+    expect reply.bytes() == "OK 0 shown of 0 waiting\nERR usage: that line is too long\n"
+    expect reply.is_closed()
+  })
+}
+
 test "nobody can sign in over an unfinished batch, so it's recorded under the clerk who keyed it" {
   with_server(() => {
     open_box()
@@ -401,9 +409,9 @@ test "whatever a note says, it only ever ends a line, and changes nothing before
   expect without_times(told_of_paper(note)) == without_times(expected)
 }
 
-test "a shutdown doesn't wait for a watcher" {
+test "a shutdown doesn't wait for a watcher, or for someone who has quit but not hung up" {
   with_server(() => {
-    expect send("observer", "WATCH").starts_with("OK")
+    expect send("observer", each("WATCH", "QUIT")).starts_with("OK")
     since = checkpoint()
     scenarios.send_sigterm()
     expect since.exit_codes() == [0]

@@ -2,8 +2,10 @@
 // what's on disk.
 import error
 import net
+import tasks
 import server/listener
 import ./reply { Refusal }
+import ./room { Room, Standing }
 import ./session { Session }
 import ./staff { Staff }
 import ./state { database }
@@ -11,16 +13,58 @@ import ./state { database }
 // A ranking of every candidate fits, with a remark.
 const max_line_size = 4_096
 
+const discard_size = 64 << 10
+const server_is_full = "ERR busy: the server is full\n"
+
 pub const options: listener.Options = listener.Options {
   idle_timeout: 1h,  // People sit at this console, and wait for each other.
   request_read_timeout: 5m,
   shutdown_timeout: 10s,
   files_per_connection: 0,
+  // The listener can't tell staff from observers, so room.stet alone decides who has to go. These
+  // turn off its limit for one address, which they may share, and its other ways of shedding load.
+  behind_proxy: true,
+  evict_when_full: :never,
+  accept_queue_timeout: forever,
+  queues_new_callers: false,  // Those in its line would hold slots that the room hasn't counted.
 }
 
+// The socket is closed here. If that were left to the listener, a client who went on sending would
+// keep their slot for some seconds after they had given up their place.
 pub fn handle_connection(edit connection: listener.Connection, staff: Staff) {
-  var session = Session()
+  place = Room.enter()
+  tasks.cancel_when(
+    () => converse_to_the_end(edit connection, staff, place.number),
+    () => room.wait_until_lost(place.number),
+  ) catch reason {
+    if not Room.has(place.number) { return turn_away(connection.socket) }
+    if reason is :draining { fail reason }
+    return net.reset(connection.socket)
+  }
+
+  Net.close(connection.socket)
+}
+
+fn converse_to_the_end(edit connection: listener.Connection, staff: Staff, place: Int) {
+  converse(edit connection, staff, place) catch reason {
+    if reason is :draining | :aborted or not Room.has(place) { fail reason }
+    if goodbye(reason) is some(line) { connection.send(line) }
+  }
+
+  _ = Room.set_standing(place, :leaving)
+  connection.flush()
+  linger(edit connection)
+}
+
+fn converse(edit connection: listener.Connection, staff: Staff, place: Int) {
+  var session = Session(), is_newcomer = true
   while not session.has_quit {
+    // A newcomer's first line may be a LOGIN, so it doesn't wait behind the observers.
+    if session.user is none and not is_newcomer and not room.wait_for_turn() {
+      fail listener.EndReason.draining
+    }
+
+    is_newcomer = false
     if session.take_news() is some(lines) { connection.send(reply.news_on_wire(lines)) }
     connection.mark_idle()  // A shutdown doesn't wait for a connection that is between requests.
     line = read_line_or_news(edit connection, session) else continue
@@ -40,8 +84,15 @@ pub fn handle_connection(edit connection: listener.Connection, staff: Staff) {
       }
     }
 
+    // This comes first, so that nobody is told that they're signed in and is then dropped.
+    if not Room.set_standing(place, standing(session)) { fail listener.EndReason.full }
     connection.send(answer)
   }
+}
+
+fn standing(session: Session) -> Standing {
+  if session.user is not none { return :staff }
+  if session.next_news is not none { :watching } else { :asking }
 }
 
 // Returns none if there's news first. A watcher reads it from the record at their own pace, so a
@@ -62,10 +113,33 @@ fn ends_connection(session: Session, refusal: Refusal) -> Bool {
   refusal.kind is :token or (refusal.kind is :unknown and session.user is none)
 }
 
+// Closing a socket with input unread resets it, which can lose the last reply. So this reads on
+// until the client closes their end or goes quiet, for a few seconds at most.
+fn linger(edit connection: listener.Connection) {
+  Net.shutdown(connection.socket)
+  connection.idle_timeout = 2s
+  tasks.limit_waits(8s, () => {
+    while room.wait_for_turn() {
+      connection.mark_idle()
+      _ = connection.read_some(discard_size) catch _ { return }
+    }
+  })
+}
+
+// A newcomer needs the slot, so this doesn't wait for a client who isn't reading.
+fn turn_away(socket: net.Conn) {
+  var unread = List<u8>()
+  _ = Net.write_some(socket, server_is_full)
+  _ = Net.read_some(socket, edit unread, discard_size)
+  Net.close(socket)
+}
+
+table goodbye(reason: listener.EndReason) -> Str? {
+  :full     => server_is_full
+  :too_long => "ERR usage: that line is too long\n"
+  else      => none
+}
+
 pub fn send_goodbye(socket: net.Conn, reason: listener.EndReason) {
-  match reason {
-    :full => _ = Net.write(socket, "ERR busy: the server is full\n")
-    :too_long => _ = Net.write(socket, "ERR usage: that line is too long\n")
-    :draining | :idle | :stopped(_) | :closed | :aborted => {}
-  }
+  if goodbye(reason) is some(line) { _ = Net.write(socket, line) }
 }
