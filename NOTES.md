@@ -1,14 +1,12 @@
 # Notes
 
-## Open questions
-SPEC.md is silent on these, and each answer can change who wins. The owner should hold them against the union's rule book.
+## Counting rules
+SPEC.md is silent on these, and the owner has settled them as they stand. No question about the spec is open.
 
-- **Which single transferable vote?** We use the weighted inclusive Gregory method, as Scottish councils do. The quota is the valid papers divided by one more than the seats, rounded down, plus one. All of a winner's papers share the surplus, and each one's new value is cut to five decimal places. The largest surplus goes first, every surplus goes before any exclusion, and candidates are excluded one at a time.
-- **Which earlier round breaks a tie?** The most recent one in which the tied candidates differed. (Some rule books use the earliest.) If it separates only some of three or more, the rounds before it are tried on those who are left, and lots are drawn among those who were level in every round.
-- **Are lots needed when they can't matter,** as between two candidates who have no votes? Yes: SPEC.md makes no exception.
-- **May a repeated preference be read up to the repeat,** or a paper with no clear first choice be counted? We leave each such paper to the officer's ruling.
-
-REVIEWS.md has more for the owner to decide, about secrecy, access and running the server.
+- **The method** is weighted inclusive Gregory, as in Scottish councils. The quota is the valid papers divided by one more than the seats, rounded down, plus one. All of a winner's papers share the surplus, and each one's new value is cut to five decimal places. The largest surplus goes first, every surplus goes before any exclusion, and candidates are excluded one at a time.
+- **A tie is broken by the most recent round** in which the tied candidates differed. If it separates only some of three or more, the rounds before it are tried on those who are left, and lots are drawn among those who were level in every round.
+- **Lots are drawn even when they can't matter,** as between two candidates who have no votes.
+- **A paper with a repeated preference,** or with no clear first choice, is left to the officer's ruling.
 
 ## Rules that must always hold
 1. No vote is made or mislaid. On every sheet, the candidates' totals, the exhausted votes and the rounding losses add up to the valid vote exactly.
@@ -32,9 +30,9 @@ REVIEWS.md has more for the owner to decide, about secrecy, access and running t
 - The officer may change a ruling until the seal, and the record keeps both. A lot can't be changed.
 - A voided batch can still be read back. The rulings on its papers are then only in the record.
 - An unfinished batch is lost when its connection ends, as it does after an hour of silence. Until it's ended or cancelled, any well-formed `LOGIN` on that connection gets `ERR phase`, whatever its token, and changes nothing.
-- Observers don't sign in. They see doubtful papers' notes and rulings. A sheet's working shows where each bundle of papers went, even a bundle of one.
+- Observers don't sign in. They see doubtful papers' notes and rulings. A sheet's working shows where each bundle of papers went, even a bundle of one, since they have to be able to check it.
 - The officer and the clerks can't share a name or a token. If OFFICERS lists deputies, each has all of the officer's powers.
-- Verbs, codes and labels ignore case. A code or a label is 1 to 16 letters, digits or hyphens, and text after a colon is 1 to 200 bytes with no control characters, and can't be blank. Two candidates can't have names that differ only in case, spacing or invisible characters. Candidates are listed in the order of their codes.
+- Verbs, codes and labels ignore case. A code or a label is 1 to 16 letters, digits or hyphens, and text after a colon is 1 to 200 bytes with no control characters, and can't be blank. Two candidates can't have names that differ only in case, spacing or invisible characters. The officer answers for names that merely look alike, or that match a row's heading, such as "Exhausted". Candidates are listed in the order of their codes.
 - Lists come 200 lines at a time. A sheet leaves its working to `WORKING` if there are more than 24 bundles.
 - A wrong token or a line over 4,096 bytes closes the connection. So does an unknown command from someone who hasn't signed in.
 - When the server is full, a newcomer replaces an observer. Connections that are closing go first, then the oldest that have sent no command, then the oldest that aren't watching, and then the latest watcher. The last few arrivals who aren't watching go only after the watchers, since they may be about to sign in.

@@ -74,7 +74,7 @@ A clerk's note can say anything, so it always runs to the end of its line. A rul
     3. doubtful, rejected: NOTE
     3. doubtful: NOTE
 
-The box holds a million papers, in batches of up to 1,000, for up to 100 candidates. With every paper ranking all 100, the server used about 400 MB. A round took under 2 seconds with mixed papers, and up to 7 when nearly all followed one slate for 99 seats.
+The box holds a million papers, in batches of up to 1,000, for up to 100 candidates. With every paper ranking all 100, the server used about 400 MB. With 256 MB, that box can be sealed, but not counted until a restart with more. A round took under 2 seconds with mixed papers, and up to 7 when nearly all followed one slate for 99 seats.
 
 ### Connections
 
@@ -112,7 +112,7 @@ There's no defence against an endless flood of new connections. A token under 16
 
 ### Where the proofs stop
 - They're about calls that return. They don't rule out a panic or running out of memory, which would end that connection with no reply.
-- They take the store library on trust, and a data folder that only this server has written. If a data file loses its end, the server may start from an earlier point, even before the seal, and say so only in its log.
+- They take the store library on trust, and a data folder that only this server has written. If a data file loses its end, the server may start from an earlier point, even before the seal, and say so only in its log. So keep a backup, and observers' copies of the record.
 - They begin with a parsed line and a signed-in role, and end with a sheet's totals and who is elected or excluded, before those are put into words.
 - The proof about observers ends at the first sheet, and says nothing of timing. When a candidate has very few papers, a sheet can show part of one voter's ranking. An officer can read every paper.
 

@@ -13,17 +13,20 @@ Tried on the built server: 600 random elections against a separate count, with e
    - Right: `ERR exists`, since NOTES.md says that two candidates can't have the same name.
    - Seen: all were added. The sheets, which show only names, had rows that couldn't be told apart. A name or a reason that's only such a character was taken too, and printed as a blank, though an ordinary space is refused.
 
-### For the owner to decide
+### Left to the owner, and now settled
 
-Each of these was tried, and does what's described.
+These four were then fixed, and README.md says what holds today.
 
-- **A sheet can show part of one ranking.** If a candidate with one vote is excluded, the totals and the working show that voter's next preference. Hiding the working wouldn't be enough.
-- **Any clerk can `SHOW` any batch,** so staff can add up the result before the seal. It could be limited to the officer and the clerk who keyed it.
-- **Observers can take every connection.** They needn't sign in, and a watcher is never timed out. With a limit of 1,024 open files, 703 watchers left an officer who wasn't yet connected with `ERR busy`. Through a tunnel, nothing limits one person's share, or their guesses at a token.
-- **A data file that has lost its end looks like a crash.** The server starts from an earlier point, with just a line in its log. Cutting 400 bytes undid a count and its lot, and 800 undid the seal. Keep observers' copies of the record, and a backup.
+- **Observers could take every connection.** With 1,024 open files, 703 watchers left the officer with `ERR busy`.
+- **A clerk's note could read like another ruling,** by closing the brackets that it was in.
+- **Any clerk could `SHOW` any batch,** and so add up the result before the seal.
+- **A batch was recorded under the clerk who ended it,** even if another had keyed it on that connection.
+
+The rest stand as built, and so do the counting rules in NOTES.md, and that a voided batch's rulings survive only in the record.
+
+- **A sheet can show part of one ranking.** If a candidate with one vote is excluded, the totals and the working show that voter's next preference. Observers have to be able to check even a bundle of one.
 - **A repeated `COUNT` counts another round.** That can't change the result, or pass a tie, but it takes away the pause between two sheets.
+- **Names that only look alike are taken as different,** such as "Ann" with a Latin and a Cyrillic A. A candidate can also be called "Exhausted". The officer answers for both.
+- **A data file that has lost its end looks like a crash.** The server starts from an earlier point, with just a line in its log. Cutting 400 bytes undid a count and its lot, and 800 undid the seal. README.md gives this limit, and the next two.
 - **Late rounds are slow at the largest size,** because each recounts from the start. With a million papers that nearly all follow one slate of 100, the slowest round took 3 s for 50 seats. For 99 seats it took 7 s, and the count 5 minutes. Observers were answered throughout.
 - **A box can fit in memory when its count doesn't.** With 256 MB, the largest box was sealed, and then `COUNT` dropped the connection with no reply. Nothing was lost, and it counted after a restart with more.
-- **Names that only look alike are taken as different,** such as "Ann" with a Latin and a Cyrillic A. A candidate can also be called "Exhausted". Sheets could show each candidate's code.
-- **A clerk's note is copied into the officer's line of the record,** in brackets that the note can close. So a clerk can make part of that line read like another ruling, though not begin a line.
-- **A batch is recorded under the clerk who ends it,** even if another keyed it on that connection.
