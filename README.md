@@ -108,7 +108,13 @@ There's no defence against an endless flood of new connections. A token under 16
 
 **Who may do what**
 - Only someone signed in as the officer sets up, rules, voids, seals, counts and enters lots, and only a clerk enters papers. An observer changes nothing, and can't use `SHOW`.
+- Who is signed in on a connection never changes while it has an unfinished batch, and the batch is handed in under that name.
 - Until the first round is counted, nothing that observers are sent depends on the rankings that clerks keyed, so they see no totals. They do see each doubtful paper's note and ruling.
+- Nothing that a clerk can ask for, apart from the sheets and their working, depends on the rankings in another clerk's batch, voided or not.
+
+**Connections**
+- A connection that's marked as staff is never picked to make room, and none is picked while there's room.
+- While any observer has a place, a newcomer to a full room replaces one, so observers can't take it past its capacity.
 
 ### Where the proofs stop
 - They're about calls that return. They don't rule out a panic or running out of memory, which would end that connection with no reply.
@@ -118,12 +124,13 @@ There's no defence against an endless flood of new connections. A token under 16
 
 **Checked as it runs:** each save is checked against the rules in state_rules.stet, including those that are proved. Two things are only checked. A sheet's valid vote has to equal the box's total less the rejections. And each round begins with a recount from the sealed papers, which has to match every earlier sheet.
 
-**Only tested:** parsing and signing in; refusing a name that's taken; taking a `LOT` that names no round; listing the candidates in the order of their codes; that session.stet hands each draft, lot and reply on unchanged; the words of the record; the printed sheets, their working, and the round that they cite for breaking a tie; watching; and races, crashes and disk failures. Other tests compare 3,000 random elections with a separate plain count, the server's box with a plain list, and all that observers are sent when the papers differ.
+**Only tested:** parsing and signing in; that staff get in within ten seconds and are marked as staff, that 500 watchers keep their places, and that whoever is picked is dropped; that a clerk can read their own batches, and gets `ERR denied` for another's; that a ruling comes before the clerk's note; refusing a name that's taken; taking a `LOT` that names no round; listing the candidates in the order of their codes; that session.stet hands each draft, lot and reply on unchanged; the words of the record; the printed sheets, their working, and the round that they cite for breaking a tie; watching; and races, crashes and disk failures. Other tests compare 3,000 random elections with a separate plain count, the server's box with a plain list, and all that observers are sent when the papers differ.
 
 ## The code
 
 - **The count** is in src/count.stet, with choice.stet (ties), piles.stet (transfers), tally.stet and sheet.stet. report.stet prints a sheet, and rounds.stet runs the count on the saved election.
 - **The saved election** is in state.stet, with papers.stet and terms.stet. state_rules.stet has the rules for every save.
 - **A line** goes from talk.stet through session.stet and protocol.stet to queries.stet, orders.stet or keying.stet.
-- privacy.stet is only a proof, of what observers can't tell. It covers `queries.run`, `queries.news`, `State.add_batch` and `orders.run`, so add any new way to send or save to it.
-- test/ drives the built server, and slow/largest.sh does so at the largest size.
+- **Who keeps a connection** when the server is full is in room.stet.
+- privacy.stet is only a proof, of what observers and clerks can't tell. It covers `queries.run`, `queries.news`, `State.add_batch` and `orders.run`, so add any new way to send or save to it.
+- test/ drives the built server, and slow/largest.sh does so at the largest size. test/crowd.py tries to lock the staff out.
