@@ -110,7 +110,7 @@ There's no defence against an endless flood of new connections. A token under 16
 - Only someone signed in as the officer sets up, rules, voids, seals, counts and enters lots, and only a clerk enters papers. An observer changes nothing, and can't use `SHOW`.
 - Who is signed in on a connection never changes while it has an unfinished batch, and the batch is handed in under that name.
 - Until the first round is counted, nothing that observers are sent depends on the rankings that clerks keyed, so they see no totals. They do see each doubtful paper's note and ruling.
-- Nothing that a clerk can ask for, apart from the sheets and their working, depends on the rankings in another clerk's batch, voided or not.
+- What `SHOW` gives a clerk never depends on the rankings in another clerk's batch, voided or not. Until the first round is counted, nor does anything else that they can look up.
 
 **Connections**
 - A connection that's marked as staff is never picked to make room, and none is picked while there's room.
