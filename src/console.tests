@@ -6,10 +6,32 @@ import ./protocol
 import ./queries
 import ./reply { Reply }
 import ./rounds
-import ./staff
+import ./staff { User }
 import ./state { State }
 
-pub type Desk { pub state: State = State(), keying: Keying = Keying() }
+pub type Desk {
+  pub state: State = State(),
+  keying: Keying = Keying(),
+  user: User = staff.user("carl", :clerk),
+}
+
+// From now on, papers are keyed and read as this person. Any of them may give orders.
+pub fn Desk.seat(edit self, name: Str) {
+  @user = staff.user(name, if name == "olga" { :officer } else { :clerk })
+}
+
+// Has Carl enter a batch, and Cora check it. Each paper is a pair of lines, his and hers.
+pub fn Desk.key_twice(edit self, label: Str, papers: [(Str, Str)]) {
+  @seat("carl")
+  @accept(["BATCH {label} {papers.size}"])
+  for (first, _) in papers { @accept([first]) }
+  @accept(["END {label}"])
+
+  @seat("cora")
+  @accept(["CHECK {label}"])
+  for (_, second) in papers { @accept([second]) }
+  @accept(["END {label}"])
+}
 
 // Returns a desk that has accepted each of these lines.
 pub fn after(lines: [Str]) -> Desk {
@@ -44,7 +66,7 @@ pub fn Desk.accept(edit self, lines: [Str]) {
 // A refused command's changes are discarded.
 pub fn Desk.send(edit self, line: Str) -> Text {
   var state = copy @state
-  reply = respond(edit state, edit @keying, line) catch refusal {
+  reply = respond(edit state, edit @keying, @user, line) catch refusal {
     return refusal.on_wire().trim_end()
   }
 
@@ -52,13 +74,19 @@ pub fn Desk.send(edit self, line: Str) -> Text {
   reply.on_wire().trim_end()
 }
 
-fn respond(edit state: State, edit keying: Keying, line: Str) -> Reply {
+fn respond(edit state: State, edit keying: Keying, user: User, line: Str) -> Reply {
   match protocol.parse(protocol.parse_verb(line) else panic("no such verb"), line) {
-    :query(query) => queries.run(state, staff.user("carl", :clerk), query)
+    :query(query) => queries.run(state, user, query)
     :order(order) => Reply { summary: orders.run(edit state, order) }
-    :key(keystroke) => Reply { summary: keying.run(state, keystroke) }
+    :key(keystroke) => Reply { summary: keying.run(state, user.name, keystroke) }
     :end_batch(label) => {
-      summary = state.add_batch(label, Batch { clerk: "carl", papers: keying.finished(label) })
+      batch = Batch { clerk: user.name, papers: keying.finished(label) }
+      summary = if keying.is_checking(label) {
+        state.add_check(label, batch)
+      } else {
+        state.add_batch(label, batch)
+      }
+
       keying = Keying()
       Reply { summary }
     }

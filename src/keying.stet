@@ -1,5 +1,5 @@
-// The batch that a clerk is typing. It belongs to their connection, and reaches the box only when
-// it's whole.
+// The batch or check that a clerk is typing. It belongs to their connection, and reaches the box
+// only when it's whole.
 import ./papers { Paper }
 import ./protocol { Keystroke }
 import ./reply { Refusal }
@@ -7,14 +7,24 @@ import ./state { State }
 import ./terms { BatchSize, Candidate, Code, max_batch_size }
 
 // `expected` is the clerk's hand count of the papers, which catches one that's skipped or keyed
-// twice.
-data Draft { label: Code, expected: BatchSize, slate: List<Candidate>, papers: List<Paper> = [] }
+// twice. In a check, it's the batch's size.
+data Draft {
+  label: Code,
+  is_check: Bool,
+  expected: BatchSize,
+  slate: List<Candidate>,
+  papers: List<Paper> = [],
+}
 
 pub type Keying { draft: Draft? = none }
 
 pub fn Keying.new() -> Keying { Keying {} }
 
 pub spec fn Keying.has_draft(self) -> Bool { @draft is not none }
+
+pub fn Keying.is_checking(self, label: Code) -> Bool {
+  @draft is some(draft) and draft.is_check and draft.label == label
+}
 
 pub fn Keying.check_no_draft(self) {
   claim fails == @has_draft()
@@ -25,7 +35,7 @@ pub fn Keying.check_no_draft(self) {
 }
 
 // Returns what to tell the clerk.
-pub fn Keying.run(edit self, state: State, keystroke: Keystroke) -> Text {
+pub fn Keying.run(edit self, state: State, clerk: Str, keystroke: Keystroke) -> Text {
   // The draft has what the clerk was told it has, and a refused line leaves it alone.
   claim if fails { self == old self }
   claim if succeeds {
@@ -33,6 +43,15 @@ pub fn Keying.run(edit self, state: State, keystroke: Keystroke) -> Text {
       :begin(label, expected) => old @draft is none
         and @draft is some(draft)
         and (draft.label, draft.expected, draft.slate) == (label, expected, state.slate())
+        and not draft.is_check
+        and draft.papers.is_empty()
+      :begin_check(label) => old @draft is none
+        and state.may_check(label, clerk)
+        and @draft is some(draft)
+        and (draft.label, draft.slate) == (label, state.slate())
+        and state.batches.row(label) is some(batch)
+        and draft.expected == batch.papers.size
+        and draft.is_check
         and draft.papers.is_empty()
       :paper(codes) => @draft is some(draft)
         and old @draft == some(draft.without_last())
@@ -50,8 +69,12 @@ pub fn Keying.run(edit self, state: State, keystroke: Keystroke) -> Text {
     :begin(label, expected) => {
       @check_no_draft()
       state.check_can_add_batch(label, expected)
-      @draft = Draft { label, expected, slate: state.slate() }
-      "key the {expected.with_noun("paper", "papers")}, and then write END {label}"
+      @begin(Draft { label, is_check: false, expected, slate: state.slate() })
+    }
+    :begin_check(label) => {
+      @check_no_draft()
+      expected = state.batch_to_check(label, clerk).papers.size
+      @begin(Draft { label, is_check: true, expected, slate: state.slate() })
     }
     :paper(codes) => {
       edit draft = @draft else fail no_draft()
@@ -71,6 +94,11 @@ pub fn Keying.run(edit self, state: State, keystroke: Keystroke) -> Text {
       "dropped the draft of batch {draft.label}"
     }
   }
+}
+
+fn Keying.begin(edit self, draft: Draft) -> Text {
+  @draft = draft
+  "key the {draft.expected.with_noun("paper", "papers")}, and then write END {draft.label}"
 }
 
 spec fn Draft.without_last(self) -> Draft {

@@ -65,7 +65,7 @@ test "each command is open to just those it's meant for" {
   for_anyone = [
     "help", "login", "quit", "record", "status", "doubts", "batches", "sheet", "working", "watch",
   ]
-  for_clerks = ["batch", "paper", "doubt", "undo", "cancel", "end"]
+  for_clerks = ["batch", "check", "paper", "doubt", "undo", "cancel", "end"]
   for_officer = [
     "election", "candidate", "strike", "open", "accept", "reject", "void", "seal", "count", "lot",
   ]

@@ -8,6 +8,7 @@ pub type Ranking = List<u8> where is_ranking(it)
 // A doubtful paper has the clerk's description of what's on it.
 pub type Paper = ranked(Ranking) | doubtful(Remark)
 
+// One clerk's keying of a batch, whether it's the first or a check.
 pub data Batch { clerk: Text, papers: List<Paper> }
 
 // The two batches differ at most in the rankings on their ordinary papers.
@@ -20,6 +21,34 @@ pub spec fn Batch.looks_like(self, other: Batch) -> Bool {
 // Returns the note on each doubtful paper, and none for each ordinary one.
 pub fn Batch.notes(self) -> List<Remark?> {
   @papers.map(paper => if paper is :doubtful(note) { some(note) } else { none })
+}
+
+// Returns, for each paper, whether the check has another ranking for it.
+pub fn Batch.differences(self, check: Batch) -> List<Bool> {
+  List.filled_by(@papers.size, at => is_difference(@papers[at], check.papers[at]))
+}
+
+pub fn is_difference(first: Paper?, second: Paper?) -> Bool {
+  first is some(:ranked(_)) and second is some(:ranked(_)) and first != second
+}
+
+// Returns the note on each paper that only the checker doubts, and none for each other one.
+pub fn Batch.new_notes(self, check: Batch) -> List<Remark?> {
+  List.filled_by(@papers.size, at => {
+    if @papers[at] is :ranked(_) and check.papers[at] is :doubtful(note) {
+      some(note)
+    } else {
+      none
+    }
+  })
+}
+
+// Returns the note on a paper that either clerk doubts, which is the first clerk's if both do.
+pub fn note_on(first: Paper?, second: Paper?) -> Remark? {
+  match (first, second) {
+    (some(:doubtful(note)), _) | (some(:ranked(_)), some(:doubtful(note))) => note
+    else => none
+  }
 }
 
 pub proof fn alike_in_doubts(one: Batch, other: Batch) {

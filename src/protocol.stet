@@ -33,11 +33,12 @@ pub table Verb | access: Access | usage: Str                             | purpo
   strike       | :officer       | "STRIKE code"                          | "remove a candidate"
   open         | :officer       | "OPEN"                                 | "end the setup, and open the box"
   batch        | :clerk         | "BATCH label papers"                   | "begin a batch, giving your hand count"
+  check        | :clerk         | "CHECK label"                          | "begin keying another clerk's batch again"
   paper        | :clerk         | "PAPER code code ..."                  | "key a paper, first choice first"
   doubt        | :clerk         | "DOUBT: what's on it"                  | "key a doubtful or blank paper"
   undo         | :clerk         | "UNDO"                                 | "take back the last paper"
-  cancel       | :clerk         | "CANCEL"                               | "drop the unfinished batch"
-  end          | :clerk         | "END label"                            | "put the batch in the box"
+  cancel       | :clerk         | "CANCEL"                               | "drop the unfinished batch or check"
+  end          | :clerk         | "END label"                            | "put the batch in the box, or save the check"
   show         | :staff         | "SHOW label"                           | "read a batch back"
   void         | :officer       | "VOID label: reason"                   | "take a batch out of the box"
   accept       | :officer       | "ACCEPT label/n code code ...: reason" | "rule how a doubtful paper reads"
@@ -82,9 +83,10 @@ pub type Order =
   | reject(paper: PaperId, reason: Remark)
   | seal(expected: Int)
 
-// These change only the batch that a clerk is typing.
+// These change only the batch or check that a clerk is typing.
 pub type Keystroke =
   | begin(label: Code, expected: BatchSize)
+  | begin_check(label: Code)
   | paper(ranking: List<Code>)
   | doubt(note: Remark)
   | undo
@@ -123,6 +125,7 @@ pub fn parse(verb: Verb, line: Str) -> Request {
     (:strike, [code], none) => :order(:strike(parse_code(code)))
     (:open, [], none) => :order(:open)
     (:batch, [label, size], none) => :key(:begin(parse_code(label), parse_batch_size(size)))
+    (:check, [label], none) => :key(:begin_check(parse_code(label)))
     (:paper, [_, ..], none) => :key(:paper(parse_codes(words[1..])))
     (:doubt, [], some(note)) => :key(:doubt(parse_remark(note)))
     (:undo, [], none) => :key(:undo)

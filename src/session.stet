@@ -22,17 +22,19 @@ pub type Session {
 pub fn Session.new() -> Session { Session {} }
 
 pub fn Session.respond(edit self, staff: Staff, socket: net.Conn, bytes: [u8]) -> Reply {
-  // Only the officer gives orders and counts, and only a clerk enters papers.
+  // Only the officer gives orders and counts, and only a clerk enters or checks papers.
   spec role = (old @user)?.role
   claim before orders.run(_, _) { role is some(:officer) }
   claim before Session.count(_, _) { role is some(:officer) }
   claim before State.add_batch(_, _, _) { role is some(:clerk) }
-  claim before Keying.run(_, _, _) { role is some(:clerk) }
+  claim before State.add_check(_, _, _) { role is some(:clerk) }
+  claim before Keying.run(_, _, _, _) { role is some(:clerk) }
 
-  // A batch has one clerk from its first line to its last, and is recorded under their name.
+  // A batch or check has one clerk from its first line to its last, and goes under their name.
   spec signed_in = old @user
   claim if (old @keying).has_draft() or @keying.has_draft() { @user == signed_in }
   claim before State.add_batch(_, _, handed_in) { some(handed_in.clerk) == signed_in?.name }
+  claim before State.add_check(_, _, handed_in) { some(handed_in.clerk) == signed_in?.name }
 
   // There's no way round those.
   claim never uses State.describe except [orders.run]
@@ -72,10 +74,17 @@ pub fn Session.respond(edit self, staff: Staff, socket: net.Conn, bytes: [u8]) -
     }
     :query(query) => queries.run(database.state(), @user, query)
     :order(order) => Reply { summary: @change(state => orders.run(edit state, order)) }
-    :key(keystroke) => Reply { summary: @keying.run(database.state(), keystroke) }
+    :key(keystroke) => Reply { summary: @keying.run(database.state(), @name(), keystroke) }
     :end_batch(label) => {
+      // If a check can no longer be saved, there's no point in putting its count right first.
+      is_check = @keying.is_checking(label)
+      if is_check { _ = database.state().batch_to_check(label, @name()) }
+
       batch = Batch { clerk: @name(), papers: @keying.finished(label) }
-      summary = @change(state => state.add_batch(label, batch))
+      summary = @change(state => {
+        if is_check { state.add_check(label, batch) } else { state.add_batch(label, batch) }
+      })
+
       @keying = Keying()
       Reply { summary }
     }

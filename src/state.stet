@@ -1,5 +1,5 @@
 // The saved election, and the changes that commands make to it.
-part state_rules
+part state_checks, state_rules
 
 import unicode
 import server/saved_state
@@ -29,11 +29,14 @@ pub type State {
   pub readonly candidates: store.Table<Code, Remark> = store.Table(),
   pub readonly batches: store.Table<Code, Batch> = store.Table(),
   pub readonly paper_count: Size = 0,
-  // `tracks_doubts` says how these two follow `batches`.
+  pub readonly checks: store.Table<Code, Batch> = store.Table(),
+  // `tracks_papers` says how these follow `batches` and `checks`.
   pub readonly unruled: store.Table<PaperId, Remark> = store.Table(),
   pub readonly rulings: store.Table<PaperId, Ruling> = store.Table(),
+  pub readonly unsettled: store.Table<PaperId, ()> = store.Table(),
   // A voided batch is kept as evidence, and so that its label never means two things.
   pub readonly voided: store.Table<Code, Batch> = store.Table(),
+  pub readonly voided_checks: store.Table<Code, Batch> = store.Table(),
   pub readonly rounds: store.Table<Int, Round> = store.Table(),  // numbered from 1
   pub readonly record: store.Table<Int, Event> = store.Table(),  // numbered from 1
 }
@@ -44,9 +47,15 @@ pub const database = saved_state.Database<State>.new()
 
 pub fn State.new() -> State { State {} }
 
-// The paper that's in the box under this name, if any.
+// The paper that's in the box under this name, if any, as it was first keyed.
 pub spec fn State.paper(self, id: PaperId) -> Paper? {
   (try @batches.row(id.0)).papers.get(id.1 - 1)
+}
+
+// The note on a doubtful paper. The checker's counts only if the first clerk had no doubt.
+pub spec fn State.doubt(self, id: PaperId) -> Remark? {
+  if (try @paper(id)) is :doubtful(note) { return note }
+  if (try @second_keying(id)) is :doubtful(note) { note } else { none }
 }
 
 // The two elections differ at most in the rankings on their ordinary papers, voided or not.
@@ -141,7 +150,7 @@ pub fn State.add_batch(edit self, label: Code, batch: Batch) -> Text {
       and old @paper_count + batch.papers.size <= max_papers)
   claim if succeeds { @batches.row(label) == some(batch) }
   claim @batches.differs_only_at(old @batches, label) and identical(@rulings, old @rulings)
-  claim if succeeds and (old self).tracks_doubts() { @tracks_doubts() }
+  claim if succeeds and (old self).tracks_papers() { @tracks_papers() }
 
   @check_can_add_batch(label, batch.papers.size)
   @batches.insert(label, batch)
@@ -167,11 +176,12 @@ fn list_doubts(edit unruled: store.Table<PaperId, Remark>, label: Code, notes: [
   }
 }
 
-pub fn State.batch(self, label: Code) -> Batch {
-  @batches.get(label) else fail Refusal(:missing, "there's no batch {label} in the box")
-}
+pub fn State.batch(self, label: Code) -> Batch { @batches.get(label) else fail no_batch(label) }
 
-// Takes a batch out of the box, with its doubts and rulings, and returns how many papers it had.
+fn no_batch(label: Code) -> Refusal { Refusal(:missing, "there's no batch {label} in the box") }
+
+// Takes a batch out of the box, with its check and all that was raised or decided about its
+// papers. Returns how many papers it had.
 pub fn State.void(edit self, label: Code) -> Size {
   claim if old @phase is :entry and (old @batches).row(label) is some(batch) {
     succeeds and result == batch.papers.size
@@ -189,31 +199,37 @@ pub fn State.void(edit self, label: Code) -> Size {
     }
   }
 
-  claim if succeeds and (old self).tracks_doubts() { @tracks_doubts() }
+  claim if succeeds and (old self).tracks_papers() { @tracks_papers() }
 
   @check_phase(:entry)
   batch = @batch(label)
   _ = @unruled.remove_range(:under(label))
   _ = @rulings.remove_range(:under(label))
+  _ = @unsettled.remove_range(:under(label))
   @batches.remove(label)
   @voided.insert(label, batch)
+  if @checks.get(label) is some(check) {
+    @checks.remove(label)
+    @voided_checks.insert(label, check)
+  }
+
   @paper_count -= batch.papers.size
   batch.papers.size
 }
 
 // A ruling replaces any earlier one on the same paper. Returns the clerk's note on the paper.
 pub fn State.rule(edit self, id: PaperId, take ruling: Ruling) -> Remark {
-  claim succeeds == (old @phase is :entry and (old self).paper(id) is some(:doubtful(_)))
+  claim succeeds == (old @phase is :entry and (old self).doubt(id) is not none)
   claim if succeeds {
     @rulings.row(id) == some(old ruling) and @rulings.differs_only_at(old @rulings, id)
   }
 
-  claim if succeeds and (old self).tracks_doubts() { @tracks_doubts() }
+  claim if succeeds and (old self).tracks_papers() { @tracks_papers() }
 
   @check_phase(:entry)
-  (label, number) = id
-  batch = @batch(label)
-  some(:doubtful(note)) = batch.papers.get(number - 1)
+  if not @batches.has(id.0) { fail no_batch(id.0) }
+  (first, second) = @keyings(id)
+  note = papers.note_on(first, second)
     else fail Refusal(:missing, "{papers.describe_id(id)} isn't a doubtful paper")
   @unruled.remove(id)
   @rulings.put(id, ruling)
@@ -227,6 +243,10 @@ pub fn State.rule(edit self, id: PaperId, take ruling: Ruling) -> Remark {
 pub fn State.seal(edit self, expected: Int) {
   @check_phase(:entry)
   if @unruled.size() > 0 { fail Refusal(:phase, "rule on every paper in DOUBTS first") }
+  if @unsettled.size() > 0 {
+    fail Refusal(:phase, "settle every paper in DIFFERENCES first")
+  }
+
   if expected != @paper_count {
     fail Refusal(:mismatch, "you expected {expected} and the box holds {@paper_count}")
   }
@@ -247,15 +267,22 @@ pub spec fn State.valid_papers(self) -> [Ranking] {
 spec fn State.valid_papers_in(self, label: Code, keyed: [Paper]) -> [Ranking] {
   last = keyed.last() else return []
   earlier = @valid_papers_in(label, keyed[..keyed.size - 1])
-  match (last, @ruling_on(label, keyed.size)) {
-    (:ranked(as_keyed), _) => earlier + [as_keyed]
-    (:doubtful(_), some(:accepted(as_ruled))) => earlier + [as_ruled]
-    (:doubtful(_), some(:rejected) | none) => earlier
-  }
+  if @counts_as(label, keyed.size, last) is some(ranking) { earlier + [ranking] } else { earlier }
 }
 
-spec fn State.ruling_on(self, label: Code, number: Int) -> Ruling? {
-  if 1 <= number <= Int.max_value() { @rulings.row((label, number)) } else { none }
+// The ranking that's counted for a paper that was first keyed like this, or none if it's dropped.
+spec fn State.counts_as(self, label: Code, number: Int, first: Paper) -> Ranking? {
+  if not (1 <= number <= Int.max_value()) { return none }
+  id: PaperId = (label, number)
+  match (first, @second_keying(id)) {
+    (:doubtful(_), _) | (_, some(:doubtful(_))) => if @rulings.row(id)
+        is some(:accepted(as_ruled)) {
+      as_ruled
+    } else {
+      none
+    }
+    (:ranked(as_keyed), _) => as_keyed
+  }
 }
 
 // Returns the ranking on each valid paper in a sealed box.
@@ -277,16 +304,17 @@ pub fn State.valid_rankings(self) -> List<Ranking> {
 fn State.valid_rankings_in(self, label: Code, batch: Batch) -> List<Ranking> {
   claim result == @valid_papers_in(label, batch.papers)
 
+  check = @checks.get(label)
   var rankings = List<Ranking>()
   for at, paper in batch.papers {
     invariant rankings == @valid_papers_in(label, batch.papers[..at])
 
-    match paper {
-      :ranked(ranking) => rankings.push(ranking)
-      :doubtful(_) => {
+    match (paper, check?.papers.get(at)) {
+      (:doubtful(_), _) | (_, some(:doubtful(_))) => {
         ruling = @rulings.get((label, at + 1)) else panic("the box was sealed with a doubt")
         if ruling is :accepted(ranking) { rankings.push(ranking) }
       }
+      (:ranked(ranking), _) => rankings.push(ranking)
     }
   }
 

@@ -229,3 +229,66 @@ test "no sheet follows the declaration" {
     round.sheet.before = last.sheet.after
   })
 }
+
+// Carl's b1 has been checked and his b2 hasn't. His v1 was checked, and then voided.
+fn checked_box(is_sealed: Bool) -> State {
+  var desk = console.opened(1)
+  desk.key_twice("b1", [("PAPER ann", "PAPER ann")])
+  desk.key_twice("v1", [("PAPER ann", "PAPER bob"), ("PAPER ann", "DOUBT: torn")])
+  desk.seat("carl")
+  desk.accept(["BATCH b2 1", "PAPER ann", "END b2", "VOID v1: a copy"])
+  if is_sealed { desk.accept(["SEAL 2"]) }
+  desk.state
+}
+
+fn keyed_by(clerk: Str, paper: Paper) -> Batch { Batch { clerk, papers: [paper] } }
+
+test "a check is saved only before the seal, by another clerk, and of a whole batch in the box" {
+  is_sealed = each(false, true)
+  box = checked_box(is_sealed)
+  check = keyed_by("cora", :ranked([0]))
+  expect is_allowed(box, state => state.checks.insert("b2", check)) == not is_sealed
+  expect not is_allowed(box, state => state.checks.insert("b2", Batch { ..check, clerk: "carl" }))
+  expect not is_allowed(box, state => state.checks.insert("b2", Batch { ..check, papers: [] }))
+  expect not is_allowed(box, state => state.checks.insert("b9", check))
+}
+
+test "a check is never edited, and is voided just when its batch is" {
+  box = checked_box(false)
+  check = box.checks.get("b1") else panic("it was checked")
+  expect not is_allowed(box, state => state.checks.put("b1", Batch { ..check, clerk: "cleo" }))
+  expect not is_allowed(box, state => state.checks.remove("b1"))
+  expect not is_allowed(box, state => state.voided_checks.put("v1", check))
+  expect not is_allowed(box, state => state.voided_checks.remove("v1"))
+
+  (voids_batch, removes_check, keeps_check) =
+    (each(false, true), each(false, true), each(false, true))
+  expect (voids_batch == removes_check and removes_check == keeps_check)
+    == is_allowed(box, state => {
+      if voids_batch {
+        state.voided.insert("b1", state.batches.get("b1") else panic("it was entered"))
+        state.batches.remove("b1")
+        state.paper_count -= 1
+      }
+
+      if removes_check { state.checks.remove("b1") }
+      if keeps_check { state.voided_checks.insert("b1", check) }
+    })
+}
+
+test "what a check finds has to be listed, and nothing else may be" {
+  box = checked_box(false)
+  is_listed = each(false, true)
+  expect is_listed == is_allowed(box, state => {
+    state.checks.insert("b2", keyed_by("cora", :ranked([0, 1])))
+    if is_listed { state.unsettled.insert(("b2", 1), ()) }
+  })
+
+  expect is_listed == is_allowed(box, state => {
+    state.checks.insert("b2", keyed_by("cora", :doubtful("torn")))
+    if is_listed { state.unruled.insert(("b2", 1), "torn") }
+  })
+
+  id: PaperId = each(("b1", 1), ("b2", 1), ("v1", 1))
+  expect not is_allowed(box, state => state.unsettled.insert(id, ()))
+}

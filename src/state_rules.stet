@@ -20,6 +20,9 @@ pub State is saved_state.Stored {
     voided = tx.keeps_rule("a voided batch is kept as it left the box", keeps_voided(before, after))
     proved require voided
 
+    checks = tx.keeps_rule("a check stays as it was, with its batch", keeps_checks(before, after))
+    proved require checks
+
     total = tx.keeps_rule("the batches add up to the box", keeps_total(before, after))
     proved require total
 
@@ -30,9 +33,12 @@ pub State is saved_state.Stored {
     proved require recorded
 
     tx.guard_rule("the count is of the box, less what was rejected", counts_box(before, after))
-    tx.guard_rule("just the doubtful papers are waiting or ruled on", keeps_doubts(before, after))
+    tx.guard_rule(
+      "just doubts and differences are waiting or decided",
+      keeps_tracking(before, after),
+    )
     if not tx.skips_proof {
-      proved require if before.tracks_doubts() { after.tracks_doubts() }
+      proved require if before.tracks_papers() { after.tracks_papers() }
     }
   }
 }
@@ -44,15 +50,18 @@ fn keeps_setup(before: State, after: State) -> Bool {
     and is_unchanged(before.candidates, after.candidates)
 }
 
-// The box can't be sealed while a paper awaits a ruling, and nothing in it changes afterward.
+// The box can't be sealed while a paper awaits the officer, and nothing in it changes afterward.
 fn keeps_seal(before: State, after: State) -> Bool {
   if before.phase is not :sealed {
-    return after.phase is not :sealed or after.unruled.size() == 0
+    return after.phase is not :sealed or (after.unruled.size() == 0 and after.unsettled.size() == 0)
   }
 
   after.phase is :sealed
     and is_unchanged(before.batches, after.batches)
     and is_unchanged(before.voided, after.voided)
+    and is_unchanged(before.checks, after.checks)
+    and is_unchanged(before.voided_checks, after.voided_checks)
+    and is_unchanged(before.unsettled, after.unsettled)
     and is_unchanged(before.unruled, after.unruled)
     and is_unchanged(before.rulings, after.rulings)
 }
@@ -79,6 +88,27 @@ fn keeps_voided(before: State, after: State) -> Bool {
       now == was
     }
   })
+}
+
+// A check is another clerk's keying of a whole batch in the box, and is voided along with it.
+fn keeps_checks(before: State, after: State) -> Bool {
+  after.checks.all_changes(before.checks, (label, was, now) => match (was, now) {
+    (none, some(check)) => after.batches.get(label) is some(batch)
+      and batch.clerk != check.clerk
+      and batch.papers.size == check.papers.size
+    (_, none) => after.voided_checks.get(label) == was
+    else => now == was
+  })
+    and after.voided_checks.all_changes(before.voided_checks, (label, was, now) => {
+      if was is none {
+        now == before.checks.get(label) and after.voided.has(label)
+      } else {
+        now == was
+      }
+    })
+    and after.batches.all_changes(before.batches, (label, _, now) => {
+      now is not none or not after.checks.has(label)
+    })
 }
 
 fn keeps_total(before: State, after: State) -> Bool {
@@ -134,10 +164,16 @@ fn counts_box(before: State, after: State) -> Bool {
   )
 }
 
+spec fn State.tracks_papers(self) -> Bool {
+  @tracks_doubts() and @tracks_differences() and every label: Code {
+    @checks.row(label) is none or @batches.row(label) is not none
+  }
+}
+
 // Each doubtful paper in the box is either waiting, with its note, or ruled on. Nothing else is.
 spec fn State.tracks_doubts(self) -> Bool {
   every id: PaperId {
-    if @paper(id) is some(:doubtful(note)) {
+    if @doubt(id) is some(note) {
       @unruled.row(id) == if @rulings.row(id) is none { some(note) } else { none }
     } else {
       @unruled.row(id) is none and @rulings.row(id) is none
@@ -145,22 +181,31 @@ spec fn State.tracks_doubts(self) -> Bool {
   }
 }
 
-pub proof fn a_new_election_tracks_doubts() { claim State().tracks_doubts() }
+// Each difference in the box is waiting. Nothing else is.
+spec fn State.tracks_differences(self) -> Bool {
+  every id: PaperId { @differs(id) == (@unsettled.row(id) is not none) }
+}
+
+pub proof fn a_new_election_tracks_papers() { claim State().tracks_papers() }
 
 // The seal only looks at the list of those that are waiting. This is why that's enough.
 pub proof fn a_sealed_box_has_every_ruling(before: State, after: State, id: PaperId) {
   require before.phase is not :sealed and after.phase is :sealed
-  require keeps_seal(before, after) and after.tracks_doubts()
+  require keeps_seal(before, after) and after.tracks_papers()
 
-  claim (after.paper(id) is some(:doubtful(_))) == (after.rulings.row(id) is not none)
+  claim (after.doubt(id) is not none) == (after.rulings.row(id) is not none)
 }
 
-// Checks `tracks_doubts` for the papers that a change touched.
-fn keeps_doubts(before: State, after: State) -> Bool {
+// Checks `tracks_papers` for the papers that a change touched.
+fn keeps_tracking(before: State, after: State) -> Bool {
   after.unruled.all_changes(before.unruled, (id, _, _) => after.is_tracked(id))
     and after.rulings.all_changes(before.rulings, (id, _, _) => after.is_tracked(id))
+    and after.unsettled.all_changes(before.unsettled, (id, _, _) => after.is_tracked(id))
     and after.batches.all_changes(before.batches, (label, was, now) => {
       after.tracks_doubts_in(label, was) and after.tracks_doubts_in(label, now)
+    })
+    and after.checks.all_changes(before.checks, (label, was, now) => {
+      every number in 1..=((now else was)?.papers.size else 0) { after.is_tracked((label, number)) }
     })
 }
 
@@ -170,10 +215,12 @@ fn State.tracks_doubts_in(self, label: Code, batch: Batch?) -> Bool {
 }
 
 fn State.is_tracked(self, id: PaperId) -> Bool {
-  paper = @batches.read(id.0, batch => batch.papers.get(id.1 - 1)) else none
-  match (paper, @unruled.get(id), @rulings.has(id)) {
-    (some(:doubtful(note)), some(listed), false) => listed == note
-    (some(:doubtful(_)), none, is_ruled) => is_ruled
+  (first, second) = @keyings(id)
+  if papers.is_difference(first, second) != @unsettled.has(id) { return false }
+
+  match (papers.note_on(first, second), @unruled.get(id), @rulings.has(id)) {
+    (some(note), some(listed), false) => listed == note
+    (some(_), none, is_ruled) => is_ruled
     (_, listed, is_ruled) => listed is none and not is_ruled
   }
 }

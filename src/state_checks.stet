@@ -1,0 +1,86 @@
+// A second clerk's keying of a batch, and the differences that it turns up.
+part of state
+
+// What the checker keyed for the paper that's in the box under this name, if anything.
+pub spec fn State.second_keying(self, id: PaperId) -> Paper? {
+  (try @checks.row(id.0)).papers.get(id.1 - 1)
+}
+
+// Whether the paper was keyed with two rankings that aren't identical.
+pub spec fn State.differs(self, id: PaperId) -> Bool {
+  @paper(id) is some(:ranked(first))
+    and @second_keying(id) is some(:ranked(second))
+    and first != second
+}
+
+pub spec fn State.may_check(self, label: Code, clerk: Str) -> Bool {
+  @phase is :entry
+    and @batches.row(label) is some(batch)
+    and batch.clerk != clerk
+    and @checks.row(label) is none
+}
+
+// Returns the batch, if this clerk may check it.
+pub fn State.batch_to_check(self, label: Code, clerk: Str) -> Batch {
+  claim succeeds == @may_check(label, clerk)
+  claim if succeeds { @batches.row(label) == some(result) }
+
+  @check_phase(:entry)
+  batch = @batch(label)
+  if batch.clerk == clerk {
+    fail Refusal(:denied, "another clerk has to check batch {label}")
+  }
+
+  if @checks.has(label) {
+    fail Refusal(:exists, "batch {label} has been checked already")
+  }
+
+  batch
+}
+
+// Returns what was done.
+pub fn State.add_check(edit self, label: Code, check: Batch) -> Text {
+  claim succeeds == (old self).may_check(label, check.clerk)
+  claim if succeeds { @checks.row(label) == some(check) }
+  claim @checks.differs_only_at(old @checks, label)
+  claim identical(@batches, old @batches) and identical(@rulings, old @rulings)
+  claim if succeeds and (old self).tracks_papers() { @tracks_papers() }
+
+  batch = @batch_to_check(label, check.clerk)
+  size = batch.papers.size
+  if check.papers.size != size { panic("a check's hand count is its batch's size") }
+
+  (differences, notes) = (batch.differences(check), batch.new_notes(check))
+  @checks.insert(label, check)
+  list_differences(edit @unsettled, label, differences)
+  list_doubts(edit @unruled, label, notes)
+
+  differing = differences.count(differs => differs)
+  doubtful = notes.count(note => note is not none)
+  "checked batch {label}: {size.with_noun("paper", "papers")}, {differing} differing, {doubtful} newly doubtful"
+}
+
+fn list_differences(edit unsettled: store.Table<PaperId, ()>, label: Code, differences: [Bool]) {
+  claim every id: PaperId {
+    if id.0 == label and differences.get(id.1 - 1) == some(true) {
+      unsettled.row(id) is not none
+    } else {
+      unsettled.row(id) == (old unsettled).row(id)
+    }
+  }
+
+  for at, differs in differences {
+    if differs { unsettled.insert((label, at + 1), ()) }
+  }
+}
+
+// Returns the paper as it was first keyed and as it was checked, without copying its batch.
+pub fn State.keyings(self, id: PaperId) -> (Paper?, Paper?) {
+  claim result == (@paper(id), @second_keying(id))
+
+  (paper_in(@batches, id), paper_in(@checks, id))
+}
+
+fn paper_in(batches: store.Table<Code, Batch>, id: PaperId) -> Paper? {
+  batches.read(id.0, batch => batch.papers.get(id.1 - 1)) else none
+}
