@@ -67,7 +67,8 @@ test "each command is open to just those it's meant for" {
   ]
   for_clerks = ["batch", "check", "paper", "doubt", "undo", "cancel", "end"]
   for_officer = [
-    "election", "candidate", "strike", "open", "accept", "reject", "void", "seal", "count", "lot",
+    "election", "candidate", "strike", "open", "accept", "reject", "differences", "settle", "void",
+    "seal", "count", "lot",
   ]
   with_server(() => {
     for name in ["olga", "carl"] { sign_in(name) }

@@ -1,5 +1,5 @@
 // Carries out the officer's orders.
-import ./papers { PaperId }
+import ./papers { PaperId, Ruling }
 import ./protocol { Order }
 import ./state { Election, State }
 import ./terms { Code }
@@ -13,15 +13,34 @@ pub fn run(edit state: State, order: Order) -> Text {
       or (order is :void(voided, _) and voided == label)
   }
 
-  // A ruling is what the officer last said about that paper.
+  // A ruling is what the officer last said about that paper, unless it's a difference.
   claim if succeeds {
     every id: PaperId {
+      is_ruled_on = not (old state).has_difference(id)
       match order {
-        :accept(ruled, codes, _) if ruled == id => state.rulings.row(id) is some(:accepted(ranking))
+        :accept(ruled, codes, _) if ruled == id and is_ruled_on => state.rulings.row(id)
+            is some(:accepted(ranking))
           and papers.reads_as(ranking, codes, (old state).slate())
-        :reject(ruled, _) if ruled == id => state.rulings.row(id) is some(:rejected)
+        :reject(ruled, _) if ruled == id and is_ruled_on => state.rulings.row(id) is some(:rejected)
         :void(label, _) if label == id.0 => state.rulings.row(id) is none
         else => state.rulings.row(id) == (old state).rulings.row(id)
+      }
+    }
+  }
+
+  // For a difference, what they last said is its decision.
+  claim if succeeds {
+    every id: PaperId {
+      differs = (old state).has_difference(id)
+      match order {
+        :settle(settled, side, _) if settled == id => state.decisions.row(id) == some(:stands(side))
+        :accept(ruled, codes, _) if ruled == id and differs => state.decisions.row(id)
+            is some(:ruled(:accepted(ranking)))
+          and papers.reads_as(ranking, codes, (old state).slate())
+        :reject(ruled, _) if ruled == id and differs =>
+          state.decisions.row(id) is some(:ruled(:rejected))
+        :void(label, _) if label == id.0 => state.decisions.row(id) is none
+        else => state.decisions.row(id) == (old state).decisions.row(id)
       }
     }
   }
@@ -49,12 +68,16 @@ pub fn run(edit state: State, order: Order) -> Text {
     }
     :accept(id, codes, reason) => {
       ranking = papers.ranking_of(codes, state.slate())
-      note = state.rule(id, :accepted(ranking))
-      "accepted {papers.describe_id(id)} as {codes.join(" ")}: {reason}; clerk's note: {note}"
+      ending = rule(edit state, id, :accepted(ranking))
+      "accepted {papers.describe_id(id)} as {codes.join(" ")}: {reason}{ending}"
     }
     :reject(id, reason) => {
-      note = state.rule(id, :rejected)
-      "rejected {papers.describe_id(id)}: {reason}; clerk's note: {note}"
+      ending = rule(edit state, id, :rejected)
+      "rejected {papers.describe_id(id)}: {reason}{ending}"
+    }
+    :settle(id, side, reason) => {
+      state.settle(id, :stands(side))
+      "settled {papers.describe_id(id)} for the {side.name} keying: {reason}"
     }
     :seal(expected) => {
       state.seal(expected)
@@ -63,4 +86,14 @@ pub fn run(edit state: State, order: Order) -> Text {
       "sealed the box: {state.paper_count.with_noun("paper", "papers")}, {valid} valid, {rejected} rejected"
     }
   }
+}
+
+// Returns what follows the officer's reason, which for a difference is nothing.
+fn rule(edit state: State, id: PaperId, ruling: Ruling) -> Text {
+  if state.has_difference(id) {
+    state.settle(id, :ruled(ruling))
+    return ""
+  }
+
+  "; clerk's note: {state.rule(id, ruling)}"
 }

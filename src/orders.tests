@@ -1,5 +1,6 @@
 import unicode
 import ./console
+import ./papers { Ranking }
 
 test "the setup can be corrected until the box is opened" {
   var desk = console.after(["CANDIDATE bob: Bob Díaz", "CANDIDATE ann: Ann", "CANDIDATE x: Oops"])
@@ -29,6 +30,9 @@ test "a malformed order is refused" {
     "CANDIDATE seventeen-letters: Ann",
     "CANDIDATE ann: Ann\rOK",
     "OPEN now",
+    "SETTLE b1/1 third: neither",
+    "SETTLE b1/1: no keying",
+    "SETTLE b1/1 first",
   )
   var desk = console.after([])
   expect desk.send(line).starts_with("ERR usage: ")
@@ -114,6 +118,52 @@ test "the box is sealed only when every doubt is ruled on and the totals agree, 
   expect desk.state.valid_rankings() == [[1, 2], [3]]
 }
 
+test "a difference counts as the officer last decided, and that's fixed by the seal" {
+  var desk = console.opened(1)
+  desk.key_twice("b1", [("PAPER ann bob", "PAPER bob ann"), ("PAPER di", "PAPER di")])
+  decisions: List<(Text, Text, List<Ranking>)> = [
+    ("SETTLE b1/1 first: so", "OK settled b1/1 for the first keying: so", [[0, 1], [3]]),
+    ("settle B1/1 SECOND: so", "OK settled b1/1 for the second keying: so", [[1, 0], [3]]),
+    ("ACCEPT b1/1 cy: so", "OK accepted b1/1 as cy: so", [[2], [3]]),
+    ("REJECT b1/1: so", "OK rejected b1/1: so", [[3]]),
+  ]
+  desk.accept([decisions[each(0..4)].0])
+  (line, reply, counted) = decisions[each(0..4)]
+  expect desk.send(line) == reply
+  expect desk.send("SEAL 2")
+    == "OK sealed the box: 2 papers, {counted.size} valid, {2 - counted.size} rejected"
+
+  for (late, _, _) in decisions { expect desk.send(late) == "ERR phase: the box is sealed" }
+  expect desk.state.valid_rankings() == counted
+}
+
+test "only a difference can be settled" {
+  var desk = console.opened(1)
+  for label in ["b1", "v1"] {
+    desk.key_twice(label, [
+      ("PAPER ann", "PAPER ann"),
+      ("PAPER ann", "DOUBT: torn"),
+      ("DOUBT: torn", "PAPER ann"),
+      ("PAPER ann", "PAPER ann bob"),
+    ])
+  }
+
+  desk.accept(["SETTLE v1/4 first: so", "VOID v1: a copy", "BATCH b2 1", "PAPER cy", "END b2"])
+  for id in ["b1/1", "b1/2", "b1/3", "b1/5", "b2/1", "b9/1", "v1/4"] {
+    expect desk.send("SETTLE {id} second: so") == "ERR missing: {id} isn't a difference"
+  }
+
+  expect desk.send("REJECT b1/1: unwelcome") == "ERR missing: b1/1 isn't a doubtful paper"
+  expect desk.send("DIFFERENCES") == "  b1/4 first: ann; second: ann bob\nOK 1 shown of 1 waiting"
+}
+
+test "a box isn't sealed if its only paper is a rejected difference" {
+  var desk = console.opened(1)
+  desk.key_twice("b1", [("PAPER ann", "PAPER bob")])
+  desk.accept(["REJECT b1/1: blank"])
+  expect desk.send("SEAL 1") == "ERR missing: there's no valid paper to count"
+}
+
 test "two candidates can't have the same name" {
   var desk = console.after(["CANDIDATE js1: John Smith"])
   expect desk.send("CANDIDATE js2: JOHN SMITH").starts_with("ERR exists: another candidate")
@@ -163,8 +213,16 @@ test "names that differ only in what can't be seen are the same name" {
 
 test "no command takes a remark in which nothing can be seen" {
   blanks = allowed_chars("White_Space") + allowed_chars("Default_Ignorable_Code_Point")
-  command =
-    each("ELECTION 1", "CANDIDATE a", "DOUBT", "VOID b1", "ACCEPT b1/1 a", "REJECT b1/1", "LOT a")
+  command = each(
+    "ELECTION 1",
+    "CANDIDATE a",
+    "DOUBT",
+    "VOID b1",
+    "ACCEPT b1/1 a",
+    "REJECT b1/1",
+    "SETTLE b1/1 first",
+    "LOT a",
+  )
   var desk = console.after([])
   for blank in blanks {
     expect desk.send("{command}: {blank} {blank}").starts_with("ERR usage")

@@ -62,6 +62,12 @@ pub type PaperId = (Code, Int)
 
 pub type Ruling = accepted(Ranking) | rejected
 
+// A paper's first keying is its batch's, and its second is the check's.
+pub type Side = first | second
+
+// How the officer settled a difference. A ruling is for when neither keying is right.
+pub type Decision = stands(Side) | ruled(Ruling)
+
 fn is_ranking(choices: [u8]) -> Bool {
   var is_ranked = [false; max_candidates]
   for choice in choices {

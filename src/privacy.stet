@@ -38,6 +38,7 @@ spec fn agree_on_batches_of(clerk: Str, one: State, other: State) -> Bool {
 
 pub proof fn queries_show_no_ranking(one: State, other: State, reader: User?, query: Query) {
   require one.looks_like(other)
+  require query is not :differences  // session.stet keeps that for the officer.
   require if reader is some(user) {
     user.role is :clerk and agree_on_batches_of(user.name, one, other)
   }

@@ -1,5 +1,5 @@
 // Parses a line into a request. A line is a verb, some words, and perhaps a colon and a remark.
-import ./papers { PaperId }
+import ./papers { PaperId, Side }
 import ./reply { Refusal }
 import ./staff { Role }
 import ./terms {
@@ -41,8 +41,10 @@ pub table Verb | access: Access | usage: Str                             | purpo
   end          | :clerk         | "END label"                            | "put the batch in the box, or save the check"
   show         | :staff         | "SHOW label"                           | "read a batch back"
   void         | :officer       | "VOID label: reason"                   | "take a batch out of the box"
-  accept       | :officer       | "ACCEPT label/n code code ...: reason" | "rule how a doubtful paper reads"
-  reject       | :officer       | "REJECT label/n: reason"               | "rule a doubtful paper invalid"
+  accept       | :officer       | "ACCEPT label/n code code ...: reason" | "rule how a doubtful or differing paper reads"
+  reject       | :officer       | "REJECT label/n: reason"               | "rule a doubtful or differing paper invalid"
+  differences  | :officer       | "DIFFERENCES"                          | "the papers whose two keyings await a decision"
+  settle       | :officer       | "SETTLE label/n first|second: reason"  | "say which keying of a paper is right"
   seal         | :officer       | "SEAL papers"                          | "seal the box, giving the total you expect"
   count        | :officer       | "COUNT"                                | "count the next round"
   lot          | :officer       | "LOT code [round]: how it was drawn"   | "enter who was drawn, and count on"
@@ -67,6 +69,7 @@ pub type Query =
   | record(first: Int)
   | status
   | doubts
+  | differences
   | batches(first: Text)
   | show(label: Code)
   | sheet(round: Int?)
@@ -81,6 +84,7 @@ pub type Order =
   | void(label: Code, reason: Remark)
   | accept(paper: PaperId, ranking: List<Code>, reason: Remark)
   | reject(paper: PaperId, reason: Remark)
+  | settle(paper: PaperId, side: Side, reason: Remark)
   | seal(expected: Int)
 
 // These change only the batch or check that a clerk is typing.
@@ -100,7 +104,7 @@ pub fn parse(verb: Verb, line: Str) -> Request {
   // Access goes by the verb, so no verb may lead to a request that's meant for someone else.
   claim if succeeds {
     match result {
-      :order(_) | :count(_) => verb.access is :officer
+      :order(_) | :count(_) | :query(:differences) => verb.access is :officer
       :key(_) | :end_batch(_) => verb.access is :clerk
       :query(:show(_)) => verb.access is :staff
       :query(_) | :login(_, _) | :quit | :watch(_) => verb.access is :anyone
@@ -139,6 +143,10 @@ pub fn parse(verb: Verb, line: Str) -> Request {
     (:accept, [paper, _, ..], some(reason)) =>
       :order(:accept(parse_paper_id(paper), parse_codes(words[2..]), parse_remark(reason)))
     (:reject, [paper], some(reason)) => :order(:reject(parse_paper_id(paper), parse_remark(reason)))
+    (:differences, [], none) => :query(:differences)
+    (:settle, [paper, keying], some(reason))
+      if Side.from_name(keying.lower_ascii()) is some(side) =>
+        :order(:settle(parse_paper_id(paper), side, parse_remark(reason)))
     (:seal, [expected], none) => :order(:seal(parse_number(expected)))
     (:count, [], none) => :count(none)
     (:lot, [code], some(how)) =>

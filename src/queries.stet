@@ -16,6 +16,7 @@ pub fn run(state: State, reader: User?, query: Query) -> Reply {
     :record(first) => record(state, first)
     :status => status(state)
     :doubts => doubts(state)
+    :differences => differences(state)
     :batches(first) => batches(state, first)
     :show(label) => show(state, reader, label)
     :sheet(number) => sheet(state, number else state.rounds.size())
@@ -56,6 +57,16 @@ fn doubts(state: State) -> Reply {
     lines: page.map(((id, note)) => "{papers.describe_id(id)} {note}"),
     summary: "{page.size} shown of {state.unruled.size()} waiting",
   }
+}
+
+fn differences(state: State) -> Reply {
+  slate = state.slate()
+  lines: List<Text> = state.unsettled.all().limit(lines_per_page).keys().map(id => {
+    (some(first), some(second)) = state.keyings(id) else panic("a difference has two keyings")
+    "{papers.describe_id(id)} first: {first.describe(slate)}; second: {second.describe(slate)}"
+  })
+
+  Reply { lines, summary: "{lines.size} shown of {state.unsettled.size()} waiting" }
 }
 
 // All that BATCHES says of a batch.

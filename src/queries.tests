@@ -35,3 +35,16 @@ test "long working is left off the sheet, and comes in pages" {
   expect desk.send("WORKING 2 201").ends_with("0.00200\nOK end of the working")
   expect desk.send("WORKING 2 9223372036854775807").ends_with("Votes\nOK end of the working")
 }
+
+test "differences come 200 at a time, in the order of their batches and numbers" {
+  var desk = console.opened(1)
+  desk.key_twice("b2", [("PAPER cy", "PAPER di")])
+  desk.key_twice("b10", List.filled(200, ("PAPER ann", "PAPER bob")))
+  page = desk.send("DIFFERENCES")
+  expect page.starts_with("  b10/1 first: ann; second: bob\n  b10/2 ")
+  expect page.ends_with("b10/200 first: ann; second: bob\nOK 200 shown of 201 waiting")
+
+  desk.accept(["SETTLE b10/7 first: as keyed"])
+  expect desk.send("DIFFERENCES")
+    .ends_with("b2/1 first: cy; second: di\nOK 200 shown of 200 waiting")
+}

@@ -42,6 +42,7 @@ pub fn Session.respond(edit self, staff: Staff, socket: net.Conn, bytes: [u8]) -
   claim never uses State.strike except [orders.run]
   claim never uses State.open except [orders.run]
   claim never uses State.rule except [orders.run]
+  claim never uses State.settle except [orders.run]
   claim never uses State.void except [orders.run]
   claim never uses State.seal except [orders.run]
   claim never uses State.add_round except [Session.count]
@@ -49,6 +50,9 @@ pub fn Session.respond(edit self, staff: Staff, socket: net.Conn, bytes: [u8]) -
   // An observer changes nothing, and isn't read a batch.
   claim before Session.change(_, _) { role is not none }
   claim before queries.run(_, _, query) { role is not none or query is not :show(_) }
+
+  // Only the officer is shown the rankings that differ.
+  claim before queries.run(_, _, query) { role is some(:officer) or query is not :differences }
 
   // A query is answered for whoever is signed in, which is what privacy.stet goes by.
   claim before queries.run(_, reader, _) { reader == signed_in }

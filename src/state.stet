@@ -4,7 +4,7 @@ part state_checks, state_rules
 import unicode
 import server/saved_state
 import server/store
-import ./papers { Batch, Paper, PaperId, Ranking, Ruling }
+import ./papers { Batch, Decision, Paper, PaperId, Ranking, Ruling }
 import ./reply { Refusal }
 import ./sheet { Sheet }
 import ./terms { Candidate, Code, max_candidates, max_papers, Remark, Seats }
@@ -34,6 +34,7 @@ pub type State {
   pub readonly unruled: store.Table<PaperId, Remark> = store.Table(),
   pub readonly rulings: store.Table<PaperId, Ruling> = store.Table(),
   pub readonly unsettled: store.Table<PaperId, ()> = store.Table(),
+  pub readonly decisions: store.Table<PaperId, Decision> = store.Table(),
   // A voided batch is kept as evidence, and so that its label never means two things.
   pub readonly voided: store.Table<Code, Batch> = store.Table(),
   pub readonly voided_checks: store.Table<Code, Batch> = store.Table(),
@@ -150,6 +151,7 @@ pub fn State.add_batch(edit self, label: Code, batch: Batch) -> Text {
       and old @paper_count + batch.papers.size <= max_papers)
   claim if succeeds { @batches.row(label) == some(batch) }
   claim @batches.differs_only_at(old @batches, label) and identical(@rulings, old @rulings)
+  claim identical(@decisions, old @decisions)
   claim if succeeds and (old self).tracks_papers() { @tracks_papers() }
 
   @check_can_add_batch(label, batch.papers.size)
@@ -195,7 +197,8 @@ pub fn State.void(edit self, label: Code) -> Size {
 
   claim if succeeds {
     every id: PaperId {
-      @rulings.row(id) == if id.0 == label { none } else { (old @rulings).row(id) }
+      @rulings.row(id) == (if id.0 == label { none } else { (old @rulings).row(id) })
+        and @decisions.row(id) == (if id.0 == label { none } else { (old @decisions).row(id) })
     }
   }
 
@@ -206,6 +209,7 @@ pub fn State.void(edit self, label: Code) -> Size {
   _ = @unruled.remove_range(:under(label))
   _ = @rulings.remove_range(:under(label))
   _ = @unsettled.remove_range(:under(label))
+  _ = @decisions.remove_range(:under(label))
   @batches.remove(label)
   @voided.insert(label, batch)
   if @checks.get(label) is some(check) {
@@ -257,6 +261,7 @@ pub fn State.seal(edit self, expected: Int) {
 
 pub fn State.rejected_count(self) -> Size {
   @rulings.all().values().count(ruling => ruling is :rejected)
+    + @decisions.all().values().count(decision => decision is :ruled(:rejected))
 }
 
 // What there is to count: the box's papers in order, each once, less those that were rejected.
@@ -281,6 +286,13 @@ spec fn State.counts_as(self, label: Code, number: Int, first: Paper) -> Ranking
     } else {
       none
     }
+    (:ranked(as_keyed), some(:ranked(as_checked)))
+      if as_keyed != as_checked => match @decisions.row(id) {
+        some(:stands(:first)) => as_keyed
+        some(:stands(:second)) => as_checked
+        some(:ruled(:accepted(as_ruled))) => as_ruled
+        some(:ruled(:rejected)) | none => none
+      }
     (:ranked(as_keyed), _) => as_keyed
   }
 }
@@ -313,6 +325,16 @@ fn State.valid_rankings_in(self, label: Code, batch: Batch) -> List<Ranking> {
       (:doubtful(_), _) | (_, some(:doubtful(_))) => {
         ruling = @rulings.get((label, at + 1)) else panic("the box was sealed with a doubt")
         if ruling is :accepted(ranking) { rankings.push(ranking) }
+      }
+      (:ranked(first), some(:ranked(second))) if first != second => {
+        decision =
+          @decisions.get((label, at + 1)) else panic("the box was sealed with a difference")
+        match decision {
+          :stands(:first) => rankings.push(first)
+          :stands(:second) => rankings.push(second)
+          :ruled(:accepted(ranking)) => rankings.push(ranking)
+          :ruled(:rejected) => {}
+        }
       }
       (:ranked(ranking), _) => rankings.push(ranking)
     }

@@ -292,3 +292,19 @@ test "what a check finds has to be listed, and nothing else may be" {
   id: PaperId = each(("b1", 1), ("b2", 1), ("v1", 1))
   expect not is_allowed(box, state => state.unsettled.insert(id, ()))
 }
+
+test "a difference is always either waiting or settled, and is settled for good by the seal" {
+  var desk = console.opened(1)
+  desk.key_twice("b1", [("PAPER ann", "PAPER bob"), ("PAPER cy", "PAPER cy")])
+  expect not is_allowed(desk.state, state => { state.phase = :sealed })
+  expect not is_allowed(desk.state, state => state.unsettled.remove(("b1", 1)))
+  expect not is_allowed(desk.state, state => state.decisions.put(("b1", 1), :stands(:first)))
+  expect not is_allowed(desk.state, state => state.decisions.put(("b1", 2), :ruled(:rejected)))
+
+  desk.accept(["SETTLE b1/1 first: as keyed"])
+  is_sealed = each(false, true)
+  if is_sealed { desk.accept(["SEAL 2"]) }
+  expect not is_allowed(desk.state, state => state.decisions.remove(("b1", 1)))
+  expect is_allowed(desk.state, state => state.decisions.put(("b1", 1), :stands(:second)))
+    == not is_sealed
+}

@@ -44,6 +44,7 @@ pub fn State.add_check(edit self, label: Code, check: Batch) -> Text {
   claim if succeeds { @checks.row(label) == some(check) }
   claim @checks.differs_only_at(old @checks, label)
   claim identical(@batches, old @batches) and identical(@rulings, old @rulings)
+  claim identical(@decisions, old @decisions)
   claim if succeeds and (old self).tracks_papers() { @tracks_papers() }
 
   batch = @batch_to_check(label, check.clerk)
@@ -72,6 +73,34 @@ fn list_differences(edit unsettled: store.Table<PaperId, ()>, label: Code, diffe
   for at, differs in differences {
     if differs { unsettled.insert((label, at + 1), ()) }
   }
+}
+
+// This goes by the lists and not by the rankings, so what the officer says can't depend on those.
+pub fn State.has_difference(self, id: PaperId) -> Bool {
+  claim if @tracks_papers() { result == @differs(id) }
+
+  @unsettled.has(id) or @decisions.has(id)
+}
+
+// A decision replaces any earlier one on the same paper.
+pub fn State.settle(edit self, id: PaperId, take decision: Decision) {
+  claim if (old self).tracks_papers() {
+    succeeds == (old @phase is :entry and (old self).differs(id))
+  }
+
+  claim if succeeds {
+    @decisions.row(id) == some(old decision) and @decisions.differs_only_at(old @decisions, id)
+  }
+
+  claim if succeeds and (old self).tracks_papers() { @tracks_papers() }
+
+  @check_phase(:entry)
+  if not @has_difference(id) {
+    fail Refusal(:missing, "{papers.describe_id(id)} isn't a difference")
+  }
+
+  @unsettled.remove(id)
+  @decisions.put(id, decision)
 }
 
 // Returns the paper as it was first keyed and as it was checked, without copying its batch.

@@ -62,6 +62,7 @@ fn keeps_seal(before: State, after: State) -> Bool {
     and is_unchanged(before.checks, after.checks)
     and is_unchanged(before.voided_checks, after.voided_checks)
     and is_unchanged(before.unsettled, after.unsettled)
+    and is_unchanged(before.decisions, after.decisions)
     and is_unchanged(before.unruled, after.unruled)
     and is_unchanged(before.rulings, after.rulings)
 }
@@ -160,7 +161,9 @@ fn counts_box(before: State, after: State) -> Bool {
     before.rounds,
     round => round.sheet.valid_papers,
     valid => valid
-      == after.paper_count - after.rulings.all().values().count(ruling => ruling is :rejected),
+      == after.paper_count
+        - after.rulings.all().values().count(ruling => ruling is :rejected)
+        - after.decisions.all().values().count(decision => decision is :ruled(:rejected)),
   )
 }
 
@@ -181,19 +184,26 @@ spec fn State.tracks_doubts(self) -> Bool {
   }
 }
 
-// Each difference in the box is waiting. Nothing else is.
+// Each difference in the box is either waiting or settled. Nothing else is.
 spec fn State.tracks_differences(self) -> Bool {
-  every id: PaperId { @differs(id) == (@unsettled.row(id) is not none) }
+  every id: PaperId {
+    if @differs(id) {
+      (@unsettled.row(id) is none) != (@decisions.row(id) is none)
+    } else {
+      @unsettled.row(id) is none and @decisions.row(id) is none
+    }
+  }
 }
 
 pub proof fn a_new_election_tracks_papers() { claim State().tracks_papers() }
 
-// The seal only looks at the list of those that are waiting. This is why that's enough.
+// The seal only looks at the lists of those that are waiting. This is why that's enough.
 pub proof fn a_sealed_box_has_every_ruling(before: State, after: State, id: PaperId) {
   require before.phase is not :sealed and after.phase is :sealed
   require keeps_seal(before, after) and after.tracks_papers()
 
   claim (after.doubt(id) is not none) == (after.rulings.row(id) is not none)
+  claim after.differs(id) == (after.decisions.row(id) is not none)
 }
 
 // Checks `tracks_papers` for the papers that a change touched.
@@ -201,6 +211,7 @@ fn keeps_tracking(before: State, after: State) -> Bool {
   after.unruled.all_changes(before.unruled, (id, _, _) => after.is_tracked(id))
     and after.rulings.all_changes(before.rulings, (id, _, _) => after.is_tracked(id))
     and after.unsettled.all_changes(before.unsettled, (id, _, _) => after.is_tracked(id))
+    and after.decisions.all_changes(before.decisions, (id, _, _) => after.is_tracked(id))
     and after.batches.all_changes(before.batches, (label, was, now) => {
       after.tracks_doubts_in(label, was) and after.tracks_doubts_in(label, now)
     })
@@ -216,7 +227,8 @@ fn State.tracks_doubts_in(self, label: Code, batch: Batch?) -> Bool {
 
 fn State.is_tracked(self, id: PaperId) -> Bool {
   (first, second) = @keyings(id)
-  if papers.is_difference(first, second) != @unsettled.has(id) { return false }
+  if papers.is_difference(first, second) != @has_difference(id) { return false }
+  if @unsettled.has(id) and @decisions.has(id) { return false }
 
   match (papers.note_on(first, second), @unruled.get(id), @rulings.has(id)) {
     (some(note), some(listed), false) => listed == note
