@@ -67,8 +67,8 @@ test "each command is open to just those it's meant for" {
   ]
   for_clerks = ["batch", "check", "paper", "doubt", "undo", "cancel", "end"]
   for_officer = [
-    "election", "candidate", "strike", "open", "accept", "reject", "differences", "settle", "void",
-    "seal", "count", "lot",
+    "election", "candidate", "strike", "checks", "open", "accept", "reject", "differences",
+    "settle", "void", "seal", "count", "lot",
   ]
   with_server(() => {
     for name in ["olga", "carl"] { sign_in(name) }
@@ -142,7 +142,7 @@ test "nobody can sign in over an unfinished batch, so it's recorded under the cl
 
     expect send("carl", "LOGIN clerk").starts_with("ERR usage")
     expect send("carl", "END b3") == "OK entered batch b3: 1 paper, 0 doubtful"
-    expect send("observer", "BATCHES").contains("b3          1  carl\n")
+    expect send("observer", "BATCHES").contains("b3          1  carl   -\n")
     expect send("carl", "LOGIN clerk cora-0123456789abcdef") == "OK signed in as clerk cora"
     expect send("carl", "SHOW b3") == "ERR denied: batch b3 is another clerk's"
 

@@ -13,6 +13,11 @@ pub fn run(edit state: State, order: Order) -> Text {
       or (order is :void(voided, _) and voided == label)
   }
 
+  // Checks are required just when the officer last said so.
+  claim if succeeds {
+    state.checking == if order is :set_checking(chosen) { chosen } else { (old state).checking }
+  }
+
   // A ruling is what the officer last said about that paper, unless it's a difference.
   claim if succeeds {
     every id: PaperId {
@@ -57,6 +62,10 @@ pub fn run(edit state: State, order: Order) -> Text {
     :strike(code) => {
       state.strike(code)
       "struck off candidate {code}"
+    }
+    :set_checking(checking) => {
+      state.set_checking(checking)
+      "made checks {checking.name}"
     }
     :open => {
       state.open()

@@ -30,6 +30,8 @@ test "a malformed order is refused" {
     "CANDIDATE seventeen-letters: Ann",
     "CANDIDATE ann: Ann\rOK",
     "OPEN now",
+    "CHECKS",
+    "CHECKS sometimes",
     "SETTLE b1/1 third: neither",
     "SETTLE b1/1: no keying",
     "SETTLE b1/1 first",
@@ -83,7 +85,10 @@ test "a voided batch leaves the box with its doubts, and no other batch does" {
     ("VOID b1: keyed twice", "ERR missing: there's no batch b1 in the box"),
     ("REJECT b1/3: blank", "ERR missing: there's no batch b1 in the box"),
     ("BATCH b1 3", "ERR exists: batch b1 was voided, so use a new label"),
-    ("BATCHES", "  Batch  Papers  Clerk\n  b10         3  carl\nOK 1 batch in the box"),
+    (
+      "BATCHES",
+      "  Batch  Papers  Clerk  Checker\n  b10         3  carl   -\nOK 1 batch in the box",
+    ),
     ("SHOW b2", "ERR missing: there's no batch b2 in the box"),
   ] {
     expect desk.send(line) == reply
@@ -116,6 +121,33 @@ test "the box is sealed only when every doubt is ruled on and the totals agree, 
   expect desk.send("SHOW b1")
     .starts_with("  1. doubtful, accepted as bob cy: a tick\n  2. doubtful, rejected: blank\n")
   expect desk.state.valid_rankings() == [[1, 2], [3]]
+}
+
+test "checks are optional unless the officer's last word before opening was to require them" {
+  (orders, is_required) =
+    each(("STATUS", false), ("CHECKS Required", true), ("CHECKS required\nCHECKS optional", false))
+  var desk = console.after("ELECTION 1: Chair\nCANDIDATE ann: Ann\n{orders}\nOPEN".lines())
+  expect desk.send("CHECKS {each("required", "optional")}") == "ERR phase: the box is open"
+
+  desk.accept(["BATCH b1 1", "PAPER ann", "END b1"])
+  expect desk.send("SEAL 1")
+    == if is_required {
+      "ERR phase: have every batch in BATCHES checked first"
+    } else {
+      "OK sealed the box: 1 paper, 1 valid, 0 rejected"
+    }
+}
+
+test "a voided batch needs no check, and its check doesn't stand in for another's" {
+  var desk = console.after(["ELECTION 1: Chair", "CANDIDATE ann: Ann", "CHECKS required", "OPEN"])
+  for label in ["b1", "b2"] { desk.key_twice(label, [("PAPER ann", "PAPER ann")]) }
+  desk.accept(["BATCH b3 1", "PAPER ann", "END b3", "VOID b2: a copy"])
+  expect desk.send("STATUS").contains("Batches checked: 1 of 2, required\n")
+  expect desk.send("BATCHES").starts_with(
+    "  Batch  Papers  Clerk  Checker\n  b1          1  carl   cora\n  b3          1  cora   -\nOK"
+  )
+  expect desk.send("SEAL 2") == "ERR phase: have every batch in BATCHES checked first"
+  desk.accept(["VOID b3: a copy", "SEAL 1"])
 }
 
 test "a difference counts as the officer last decided, and that's fixed by the seal" {

@@ -3,7 +3,8 @@ import ./papers { PaperId, Side }
 import ./reply { Refusal }
 import ./staff { Role }
 import ./terms {
-  BatchSize, Code, max_batch_size, max_code_size, max_candidates, max_remark_size, Remark, Seats,
+  BatchSize, Checking, Code, max_batch_size, max_code_size, max_candidates, max_remark_size, Remark,
+  Seats,
 }
 
 // Who may use a verb.
@@ -31,6 +32,7 @@ pub table Verb | access: Access | usage: Str                             | purpo
   election     | :officer       | "ELECTION seats: title"                | "say what's being elected"
   candidate    | :officer       | "CANDIDATE code: full name"            | "add a candidate"
   strike       | :officer       | "STRIKE code"                          | "remove a candidate"
+  checks       | :officer       | "CHECKS required|optional"             | "say whether every batch has to be checked"
   open         | :officer       | "OPEN"                                 | "end the setup, and open the box"
   batch        | :clerk         | "BATCH label papers"                   | "begin a batch, giving your hand count"
   check        | :clerk         | "CHECK label"                          | "begin keying another clerk's batch again"
@@ -80,6 +82,7 @@ pub type Order =
   | describe(seats: Seats, title: Remark)
   | add_candidate(code: Code, name: Remark)
   | strike(code: Code)
+  | set_checking(Checking)
   | open
   | void(label: Code, reason: Remark)
   | accept(paper: PaperId, ranking: List<Code>, reason: Remark)
@@ -127,6 +130,8 @@ pub fn parse(verb: Verb, line: Str) -> Request {
     (:election, [seats], some(title)) => :order(:describe(parse_seats(seats), parse_remark(title)))
     (:candidate, [code], some(name)) => :order(:add_candidate(parse_code(code), parse_remark(name)))
     (:strike, [code], none) => :order(:strike(parse_code(code)))
+    (:checks, [word], none) if Checking.from_name(word.lower_ascii()) is some(checking) =>
+      :order(:set_checking(checking))
     (:open, [], none) => :order(:open)
     (:batch, [label, size], none) => :key(:begin(parse_code(label), parse_batch_size(size)))
     (:check, [label], none) => :key(:begin_check(parse_code(label)))

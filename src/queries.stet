@@ -40,6 +40,10 @@ fn status(state: State) -> Reply {
   if state.phase is not :setup {
     lines.push("Papers in the box: {state.paper_count}")
     lines.push("Doubtful papers: {state.rulings.size()} ruled on, {state.unruled.size()} waiting")
+    lines.push(
+      "Batches checked: {state.checks.size()} of {state.batches.size()}, {state.checking.name}"
+    )
+    lines.push("Differences: {state.decisions.size()} settled, {state.unsettled.size()} waiting")
   }
 
   latest = state.rounds.size()
@@ -70,14 +74,16 @@ fn differences(state: State) -> Reply {
 }
 
 // All that BATCHES says of a batch.
-data Listing { label: Code, size: Size, clerk: Text }
+data Listing { label: Code, size: Size, clerk: Text, checker: Text? }
 
 fn batches(state: State, first: Str) -> Reply {
   listings = labels_from(state, first).map(label => {
+    checker = state.checks.read(label, check => check.clerk)
     state.batches.read(label, batch => Listing {
       label,
       size: batch.papers.size,
       clerk: batch.clerk,
+      checker,
     }) else panic("its label was just listed")
   })
 
@@ -106,9 +112,9 @@ pub fn labels_from(state: State, first: Str) -> List<Code> {
 }
 
 fn batch_page(listings: [Listing], total: Size) -> Reply {
-  var rows: List<List<Text>> = [["Batch", "Papers", "Clerk"]]
-  for Listing { label, size, clerk } in listings.first_items(lines_per_page) {
-    rows.push([label, "{size}", clerk])
+  var rows: List<List<Text>> = [["Batch", "Papers", "Clerk", "Checker"]]
+  for Listing { label, size, clerk, checker } in listings.first_items(lines_per_page) {
+    rows.push([label, "{size}", clerk, checker else "-"])
   }
 
   summary: Text = if listings.get(lines_per_page) is some(next) {

@@ -40,6 +40,7 @@ pub fn Session.respond(edit self, staff: Staff, socket: net.Conn, bytes: [u8]) -
   claim never uses State.describe except [orders.run]
   claim never uses State.add_candidate except [orders.run]
   claim never uses State.strike except [orders.run]
+  claim never uses State.set_checking except [orders.run]
   claim never uses State.open except [orders.run]
   claim never uses State.rule except [orders.run]
   claim never uses State.settle except [orders.run]

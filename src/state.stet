@@ -7,7 +7,7 @@ import server/store
 import ./papers { Batch, Decision, Paper, PaperId, Ranking, Ruling }
 import ./reply { Refusal }
 import ./sheet { Sheet }
-import ./terms { Candidate, Code, max_candidates, max_papers, Remark, Seats }
+import ./terms { Candidate, Checking, Code, max_candidates, max_papers, Remark, Seats }
 
 pub table Phase | description: Str {
   setup         | "the box hasn't been opened"
@@ -26,6 +26,7 @@ pub data Event { at: Moment, by: Text, what: Text, round: Int? = none }
 pub type State {
   pub readonly phase: Phase = :setup,
   pub readonly election: Election? = none,
+  pub readonly checking: Checking = :optional,
   pub readonly candidates: store.Table<Code, Remark> = store.Table(),
   pub readonly batches: store.Table<Code, Batch> = store.Table(),
   pub readonly paper_count: Size = 0,
@@ -84,6 +85,11 @@ pub fn State.add_to_record(edit self, take event: Event) {
 pub fn State.describe(edit self, take election: Election) {
   @check_phase(:setup)
   @election = election
+}
+
+pub fn State.set_checking(edit self, checking: Checking) {
+  @check_phase(:setup)
+  @checking = checking
 }
 
 pub fn State.add_candidate(edit self, code: Code, name: Remark) {
@@ -249,6 +255,10 @@ pub fn State.seal(edit self, expected: Int) {
   if @unruled.size() > 0 { fail Refusal(:phase, "rule on every paper in DOUBTS first") }
   if @unsettled.size() > 0 {
     fail Refusal(:phase, "settle every paper in DIFFERENCES first")
+  }
+
+  if @lacks_a_check() {
+    fail Refusal(:phase, "have every batch in BATCHES checked first")
   }
 
   if expected != @paper_count {

@@ -64,6 +64,7 @@ test "some things never change once the box is open" {
     state.election = Election { title: "Executive", seats: 2 }
   })
 
+  expect not is_allowed(box, state => { state.checking = :required })
   expect not is_allowed(box, state => { state.phase = :setup })
   expect not is_allowed(box, state => state.record.remove(1))
 }
@@ -307,4 +308,13 @@ test "a difference is always either waiting or settled, and is settled for good 
   expect not is_allowed(desk.state, state => state.decisions.remove(("b1", 1)))
   expect is_allowed(desk.state, state => state.decisions.put(("b1", 1), :stands(:second)))
     == not is_sealed
+}
+
+test "the box can't be sealed around a batch that lacks a required check" {
+  var box = checked_box(false)
+  expect is_allowed(box, state => { state.phase = :sealed })
+  box.checking = :required
+  expect not is_allowed(box, state => { state.phase = :sealed })
+  box.checks.insert("b2", keyed_by("cora", :ranked([0])))
+  expect is_allowed(box, state => { state.phase = :sealed })
 }

@@ -75,6 +75,16 @@ fn list_differences(edit unsettled: store.Table<PaperId, ()>, label: Code, diffe
   }
 }
 
+// Whether a batch in the box still has to be checked.
+fn State.lacks_a_check(self) -> Bool {
+  claim result
+    == (@checking is :required and any label: Code {
+      @batches.row(label) is not none and @checks.row(label) is none
+    })
+
+  @checking is :required and @batches.all().keys().any(label => not @checks.has(label))
+}
+
 // This goes by the lists and not by the rankings, so what the officer says can't depend on those.
 pub fn State.has_difference(self, id: PaperId) -> Bool {
   claim if @tracks_papers() { result == @differs(id) }

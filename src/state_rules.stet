@@ -47,13 +47,16 @@ fn keeps_setup(before: State, after: State) -> Bool {
   if before.phase is :setup { return true }
   after.phase is not :setup
     and after.election == before.election
+    and after.checking == before.checking
     and is_unchanged(before.candidates, after.candidates)
 }
 
-// The box can't be sealed while a paper awaits the officer, and nothing in it changes afterward.
+// The box can't be sealed while a paper awaits the officer or a batch its required check, and
+// nothing in it changes afterward.
 fn keeps_seal(before: State, after: State) -> Bool {
   if before.phase is not :sealed {
-    return after.phase is not :sealed or (after.unruled.size() == 0 and after.unsettled.size() == 0)
+    return after.phase is not :sealed
+      or (after.unruled.size() == 0 and after.unsettled.size() == 0 and not after.lacks_a_check())
   }
 
   after.phase is :sealed
@@ -204,6 +207,9 @@ pub proof fn a_sealed_box_has_every_ruling(before: State, after: State, id: Pape
 
   claim (after.doubt(id) is not none) == (after.rulings.row(id) is not none)
   claim after.differs(id) == (after.decisions.row(id) is not none)
+  claim if after.checking is :required and after.paper(id) is not none {
+    after.checks.row(id.0) is not none
+  }
 }
 
 // Checks `tracks_papers` for the papers that a change touched.

@@ -17,6 +17,9 @@ pub type Remark = Text where is_remark(it)
 pub type Seats = Int where 1 <= it <= max_candidates
 pub type BatchSize = Int where 1 <= it <= max_batch_size
 
+// Whether every batch has to be checked before the seal.
+pub type Checking = optional | required
+
 pub data Candidate { code: Code, name: Remark }
 
 // What a reader can make out, which is the words, with one space between them and nothing
