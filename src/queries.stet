@@ -1,5 +1,5 @@
 // The commands that only read.
-import ./papers { Batch, Ruling }
+import ./papers { Batch, Decision, Paper, PaperId, Ruling }
 import ./protocol { Query, Verb }
 import ./reply { Refusal, Reply, table_lines }
 import ./report
@@ -134,6 +134,13 @@ fn show(state: State, reader: User?, label: Code) -> Reply {
   batch = state.voided.get(label) else state.batch(label)
   if not may_read(reader, batch) { fail Refusal(:denied, "batch {label} is another clerk's") }
 
+  is_officer = reader?.role is some(:officer)
+  check: Batch? = if is_officer {
+    state.voided_checks.get(label) else state.checks.get(label)
+  } else {
+    none
+  }
+
   is_voided = state.voided.has(label)
   slate = state.slate()
   var lines = List<Text>()
@@ -145,10 +152,33 @@ fn show(state: State, reader: User?, label: Code) -> Reply {
     }
 
     lines.push("{at + 1}. {description}")
+    if paper is :ranked(_) and check?.papers.get(at) is some(second) and second != paper {
+      lines.push("{at + 1}. {describe_check(state, (label, at + 1), second, slate)}")
+    }
   }
 
   place = if is_voided { "was voided" } else { "is in the box" }
   Reply { lines, summary: "batch {label}, entered by {batch.clerk}, {place}" }
+}
+
+// `second` is a ranking or a doubt that isn't what the first clerk keyed.
+fn describe_check(state: State, id: PaperId, second: Paper, slate: [Candidate]) -> Text {
+  if state.voided.has(id.0) { return "check: {second.describe(slate)}" }
+
+  fate = match second {
+    :ranked(_) => describe_decision(state.decisions.get(id), slate)
+    :doubtful(_) => describe_ruling(state.rulings.get(id), slate)
+  }
+
+  "check, {fate}: {second.describe(slate)}"
+}
+
+fn describe_decision(decision: Decision?, slate: [Candidate]) -> Text {
+  match decision {
+    none => "waiting"
+    some(:stands(side)) => "{side.name} stands"
+    some(:ruled(ruling)) => describe_ruling(ruling, slate)
+  }
 }
 
 fn describe_ruling(ruling: Ruling?, slate: [Candidate]) -> Text {

@@ -48,3 +48,37 @@ test "differences come 200 at a time, in the order of their batches and numbers"
   expect desk.send("DIFFERENCES")
     .ends_with("b2/1 first: cy; second: di\nOK 200 shown of 200 waiting")
 }
+
+test "SHOW gives a check to the officer alone, and says what became of each paper that it raised" {
+  var desk = console.opened(1)
+  desk.key_twice("b1", [
+    ("PAPER ann", "PAPER bob"),
+    ("PAPER cy", "DOUBT: two 1s"),
+    ("PAPER di", "PAPER di"),
+    ("DOUBT: torn", "DOUBT: ripped"),
+  ])
+  (order, difference, doubt) = each(
+    ("STATUS", ", waiting", ", waiting"),
+    ("SETTLE b1/1 first: so", ", first stands", ", waiting"),
+    ("SETTLE b1/1 second: so", ", second stands", ", waiting"),
+    ("ACCEPT b1/1 ann: so", ", accepted as ann", ", waiting"),
+    ("REJECT b1/1: so", ", rejected", ", waiting"),
+    ("ACCEPT b1/2 di cy: so", ", waiting", ", accepted as di cy"),
+    ("REJECT b1/2: so", ", waiting", ", rejected"),
+    ("VOID b1: a copy", "", ""),
+  )
+  desk.accept([order])
+  expect desk.send("SHOW b1") == "ERR denied: batch b1 is another clerk's"
+
+  rest = if order.starts_with("VOID") {
+    "  3. di\n  4. doubtful: torn\nOK batch b1, entered by carl, was voided"
+  } else {
+    "  3. di\n  4. doubtful, waiting: torn\nOK batch b1, entered by carl, is in the box"
+  }
+
+  desk.seat("carl")
+  expect desk.send("SHOW b1") == "  1. ann\n  2. cy\n{rest}"
+  desk.seat("olga")
+  expect desk.send("SHOW b1")
+    == "  1. ann\n  1. check{difference}: bob\n  2. cy\n  2. check{doubt}: doubtful: two 1s\n{rest}"
+}
