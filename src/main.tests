@@ -2,6 +2,7 @@
 import tasks
 import time
 import server/scenarios { checkpoint, close, power_loss, start, write_bytes }
+import ./papers { Side }
 import ./protocol { Verb }
 import ./terms { max_remark_size, Remark }
 
@@ -380,7 +381,8 @@ table Wording | words: Str {
   arrow       | " => "
 }
 
-// Takes one doubtful paper through every fate, and returns all that anyone is sent about it.
+// Takes a paper that its clerk doubts through every fate, and then one that its checker doubts.
+// Returns all that anyone is sent about them.
 fn told_of_paper(note: Str) -> Text {
   var told = ""
   with_server(() => {
@@ -389,6 +391,12 @@ fn told_of_paper(note: Str) -> Text {
     told.add(send("carl", "BATCH b1 1\nDOUBT: {note}\nUNDO\nDOUBT: {note}\nEND b1") + "\n")
     for line in ["DOUBTS", "ACCEPT b1/1 cy ann: clear", "REJECT b1/1: unclear", "VOID b1: a copy"] {
       told.add(send("olga", "{line}\nSHOW b1") + "\n")
+    }
+
+    accept("carl", ["BATCH b2 1", "PAPER ann", "END b2"])
+    told.add(send("cora", "CHECK b2\nDOUBT: {note}\nEND b2") + "\n")
+    for line in ["DOUBTS", "ACCEPT b2/1 cy ann: clear", "REJECT b2/1: unclear", "VOID b2: a copy"] {
+      told.add(send("olga", "{line}\nSHOW b2") + "\n")
     }
 
     told.add(receive("watcher") + send("observer", "RECORD"))
@@ -757,14 +765,26 @@ type Label = b1 | b10 | b2
 type Marked = ann | bob | cy
 type Place = Int where 1 <= it <= 3
 type Slips = List<Marked?> where 1 <= it.size <= 3  // A doubtful paper is none.
-type Step = enter(Label, Slips) | rule(Label, Place, Marked?) | void(Label) | lose_power
-type Steps = List<Step> where it.size <= 12
+
+type Step =
+  | enter(Label, Slips)
+  | check(Label, Slips)  // The slips are repeated, or cut short, to fit the batch.
+  | rule(Label, Place, Marked?)
+  | settle(Label, Place, Side)
+  | void(Label)
+  | lose_power
+
+type Steps = List<Step> where it.size <= 18
 
 type Fate = keyed(Marked) | waiting | accepted(Marked) | rejected
-data Slip { label: Label, place: Int, fate: Fate }
+
+// `difference` has the two keyings, if they're different rankings.
+data Slip { label: Label, place: Int, fate: Fate, difference: (Marked, Marked)? = none }
 
 // A plain list of the papers in the box, written from NOTES.md.
-type PlainBox { slips: List<Slip> = [], used: List<Label> = [] }
+type PlainBox { slips: List<Slip> = [], used: List<Label> = [], checked: List<Label> = [] }
+
+fn PlainBox.size_of(self, label: Label) -> Size { @slips.count(slip => slip.label == label) }
 
 // Returns whether the step is allowed.
 fn PlainBox.apply(edit self, step: Step) -> Bool {
@@ -777,6 +797,22 @@ fn PlainBox.apply(edit self, step: Step) -> Bool {
         @slips.push(Slip { label, place: at + 1, fate })
       }
     }
+    :check(label, slips) => {
+      if @size_of(label) == 0 or @checked.has(label) { return false }
+      @checked.push(label)
+      for edit slip in @slips {
+        second = slips[(slip.place - 1) % slips.size]
+        if slip.label == label and slip.fate is :keyed(first) and second != some(first) {
+          slip.fate = :waiting
+          slip.difference = second.map(other => (first, other))
+        }
+      }
+    }
+    :settle(label, place, side) => {
+      at = @slips.find_where(slip => slip.label == label and slip.place == place) else return false
+      (first, second) = @slips[at].difference else return false
+      @slips[at].fate = :accepted(if side is :first { first } else { second })
+    }
     :rule(label, place, marked) => {
       at = @slips.find_where(slip => slip.label == label and slip.place == place) else return false
       if @slips[at].fate is :keyed(_) { return false }
@@ -785,6 +821,7 @@ fn PlainBox.apply(edit self, step: Step) -> Bool {
     :void(label) => {
       if not @slips.any(slip => slip.label == label) { return false }
       @slips.retain(slip => slip.label != label)
+      @checked.retain(other => other != label)
     }
     :lose_power => {}
   }
@@ -796,27 +833,32 @@ fn PlainBox.votes(self, marked: Marked) -> Int {
   @slips.count(slip => slip.fate == :keyed(marked) or slip.fate == :accepted(marked))
 }
 
-// Returns whether the server accepted the step.
-fn play(step: Step) -> Bool {
-  reply = match step {
-    :enter(label, slips) => {
-      keyed: List<Text> = slips.map(marked => if marked is some(first) {
-        "PAPER {first.name}"
-      } else {
-        "DOUBT: torn"
-      })
+fn key_slips(slips: [Marked?]) -> Text {
+  keyed: List<Text> =
+    slips.map(marked => if marked is some(first) { "PAPER {first.name}" } else { "DOUBT: torn" })
 
-      send("carl", "BATCH {label.name} {slips.size}\n{keyed.join("\n")}\nEND {label.name}")
+  keyed.join("\n")
+}
+
+// Returns whether the server accepted the step.
+fn play(plain: PlainBox, step: Step) -> Bool {
+  reply = match step {
+    :enter(label, slips) =>
+      send("carl", "BATCH {label.name} {slips.size}\n{key_slips(slips)}\nEND {label.name}")
+    :check(label, slips) => {
+      fitted = List.filled_by(plain.size_of(label), at => slips[at % slips.size])
+      send("cora", "CHECK {label.name}\n{key_slips(fitted)}\nEND {label.name}")
     }
+    :settle(label, place, side) => send("olga", "SETTLE {label.name}/{place} {side.name}: clear")
     :rule(label, place, some(first)) =>
       send("olga", "ACCEPT {label.name}/{place} {first.name}: clear")
     :rule(label, place, none) => send("olga", "REJECT {label.name}/{place}: unclear")
     :void(label) => send("olga", "VOID {label.name}: a copy")
     :lose_power => {
-      for name in ["olga", "carl"] { close(name) }
+      for name in ["olga", "carl", "cora"] { close(name) }
       power_loss()
       start([])
-      for name in ["olga", "carl"] { sign_in(name) }
+      for name in ["olga", "carl", "cora"] { sign_in(name) }
       return true
     }
   }
@@ -826,21 +868,32 @@ fn play(step: Step) -> Bool {
 }
 
 fn play_both(edit plain: PlainBox, step: Step) {
-  expect play(step) == plain.apply(step)
-  waiting = plain.slips
-    .filter(slip => slip.fate is :waiting)
-    .map(slip => "  {slip.label.name}/{slip.place} torn")
-  expect send("olga", "DOUBTS")
+  was_accepted = play(plain, step)
+  expect was_accepted == plain.apply(step)
+  waiting: List<Text> = plain.slips.filter(slip => slip.fate is :waiting).map(slip => {
+    id = "  {slip.label.name}/{slip.place}"
+    (first, second) = slip.difference else return "{id} torn"
+    "{id} first: {first.name}; second: {second.name}"
+  })
+
+  expect send("olga", "DOUBTS\nDIFFERENCES")
       .lines()
       .filter(line => line.starts_with("  "))
       .map(line => "{line}")
       .sorted()
     == waiting.sorted()
+
+  differences = plain.slips.filter(slip => slip.difference is not none)
+  unsettled = differences.count(slip => slip.fate is :waiting)
+  status = send("olga", "STATUS")
+  expect status.contains("Batches checked: {plain.checked.size} of ")
+  expect status.contains("Differences: {differences.size - unsettled} settled, {unsettled} waiting")
 }
 
-test "whatever is keyed, ruled and voided, the first sheet counts what a plain list does" (
+test "whatever is keyed, checked, decided and voided, the first sheet counts what a plain list does" (
   steps: Steps,
   last_ruling: Marked?,
+  last_side: Side?,
 ) {
   with_server(() => {
     open_box()
@@ -848,9 +901,19 @@ test "whatever is keyed, ruled and voided, the first sheet counts what a plain l
     for step in steps { play_both(edit plain, step) }
 
     for slip in plain.slips.filter(slip => slip.fate is :waiting) {
+      has_doubts = plain.slips.any(other => other.fate is :waiting and other.difference is none)
       expect send("olga", "SEAL {plain.slips.size}")
-        == "ERR phase: rule on every paper in DOUBTS first"
-      play_both(edit plain, :rule(slip.label, slip.place, last_ruling))
+        == if has_doubts {
+          "ERR phase: rule on every paper in DOUBTS first"
+        } else {
+          "ERR phase: settle every paper in DIFFERENCES first"
+        }
+
+      if slip.difference is not none and last_side is some(side) {
+        play_both(edit plain, :settle(slip.label, slip.place, side))
+      } else {
+        play_both(edit plain, :rule(slip.label, slip.place, last_ruling))
+      }
     }
 
     valid = Marked.all.sum(marked => plain.votes(marked))
