@@ -891,6 +891,7 @@ fn play_both(edit plain: PlainBox, step: Step) {
 }
 
 test "whatever is keyed, checked, decided and voided, the first sheet counts what a plain list does" (
+  keyed_twice: List<(Label, Slips, Slips)>,
   steps: Steps,
   last_ruling: Marked?,
   last_side: Side?,
@@ -898,6 +899,13 @@ test "whatever is keyed, checked, decided and voided, the first sheet counts wha
   with_server(() => {
     open_box()
     var plain = PlainBox {}
+
+    // Steps alone seldom leave a difference in the box.
+    for (label, first, second) in keyed_twice.first_items(2) {
+      play_both(edit plain, :enter(label, first))
+      play_both(edit plain, :check(label, second))
+    }
+
     for step in steps { play_both(edit plain, step) }
 
     for slip in plain.slips.filter(slip => slip.fate is :waiting) {
