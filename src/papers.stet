@@ -25,6 +25,8 @@ pub fn Batch.notes(self) -> List<Remark?> {
 
 // Returns, for each paper, whether the check has another ranking for it.
 pub fn Batch.differences(self, check: Batch) -> List<Bool> {
+  require check.papers.size == @papers.size
+
   List.filled_by(@papers.size, at => is_difference(@papers[at], check.papers[at]))
 }
 
@@ -34,6 +36,8 @@ pub fn is_difference(first: Paper?, second: Paper?) -> Bool {
 
 // Returns the note on each paper that only the checker doubts, and none for each other one.
 pub fn Batch.new_notes(self, check: Batch) -> List<Remark?> {
+  require check.papers.size == @papers.size
+
   List.filled_by(@papers.size, at => {
     if @papers[at] is :ranked(_) and check.papers[at] is :doubtful(note) {
       some(note)
@@ -55,6 +59,12 @@ pub proof fn alike_in_doubts(one: Batch, other: Batch) {
   require one.looks_like(other)
 
   claim one.notes() == other.notes()
+}
+
+pub proof fn alike_in_new_doubts(one: Batch, other: Batch, ours: Batch, theirs: Batch) {
+  require one.looks_like(other) and ours.looks_like(theirs) and one.papers.size == ours.papers.size
+
+  claim one.new_notes(ours) == other.new_notes(theirs)
 }
 
 // A paper's batch, and its number there, from 1. It's written as b1/3.

@@ -1,12 +1,14 @@
 // Proves that observers can't tell what the ordinary papers say, until a round is counted, and that
 // a clerk can't tell what other clerks' papers say. Nothing calls this code.
 //
-// Take two elections that differ only in those papers' rankings. The first two claims say that
-// such a reader is sent the same in both. The last two say that the elections still differ only in
-// that way after each batch and each order, and that those write the same words in the record.
+// Take two elections that differ only in those papers' rankings, in either keying. The first four
+// claims say that such a reader is sent the same in both, even as they key a check. The last three
+// say that the elections still differ only in that way after each batch, each check that finds the
+// same papers to differ, and each order, and that those write the same words in the record.
+import ./keying { Keying }
 import ./orders
 import ./papers { Batch }
-import ./protocol { Order, Query }
+import ./protocol { Keystroke, Order, Query }
 import ./queries
 import ./reply { Refusal, Reply }
 import ./staff { User }
@@ -18,6 +20,10 @@ type Outcome<T> = replied(T) | refused(Refusal)
 
 fn outcome<T>(command: fn() -> T fails Refusal) -> Outcome<T> {
   :replied(command() catch refusal { return :refused(refusal) })
+}
+
+spec fn Outcome.refusal(self) -> Refusal? {
+  if self is :refused(refusal) { refusal } else { none }
 }
 
 fn answer(state: State, reader: User?, query: Query) -> Outcome<Reply> {
@@ -48,6 +54,7 @@ pub proof fn queries_show_no_ranking(one: State, other: State, reader: User?, qu
   }
 
   prove one.batches.size() == other.batches.size()
+  prove one.checks.size() == other.checks.size()
 
   if query is :batches(first) { same_labels(one, other, first) }
 }
@@ -56,6 +63,36 @@ pub proof fn news_shows_no_ranking(one: State, other: State, line: Int) {
   require one.looks_like(other)
 
   claim queries.news(one, line) == queries.news(other, line)
+}
+
+pub fn keying_shows_no_ranking(
+  one: State,
+  other: State,
+  clerk: Str,
+  so_far: Keying,
+  keystroke: Keystroke,
+) -> ProofOnly<Bool> fails nothing {
+  claim result
+
+  var ours = copy so_far, theirs = copy so_far
+  said_here = outcome(() => ours.run(one, clerk, keystroke))
+  said_there = outcome(() => theirs.run(other, clerk, keystroke))
+  proof_only(if one.looks_like(other) { said_here == said_there and ours == theirs } else { true })
+}
+
+// A checker can't try a keying out. Whatever is in it, a refusal gives nothing away.
+pub fn refusing_a_check_shows_no_ranking(
+  edit one: State,
+  other: State,
+  label: Code,
+  check: Batch,
+) -> ProofOnly<Bool> fails nothing {
+  claim result
+
+  spec were_alike = one.looks_like(other)
+  foreseen = outcome(() => other.batch_to_check(label, check.clerk))
+  said = outcome(() => one.add_check(label, check))
+  proof_only(if were_alike { said.refusal() == foreseen.refusal() } else { true })
 }
 
 pub fn entering_shows_no_ranking(
@@ -75,6 +112,34 @@ pub fn entering_shows_no_ranking(
   // Both take the batch or neither does, and then both list the same doubts.
   prove if were_alike { (said_here is :replied(_)) == (said_there is :replied(_)) }
   prove if were_alike { identical(one.unruled, other.unruled) }
+  proof_only(if were_alike { said_here == said_there and one.looks_like(other) } else { true })
+}
+
+pub fn checking_shows_only_which_papers_differ(
+  edit one: State,
+  edit other: State,
+  label: Code,
+  ours: Batch,
+  theirs: Batch,
+) -> ProofOnly<Bool> fails nothing {
+  claim result
+
+  here = one.batches.get(label) else return proof_only(true)
+  there = other.batches.get(label) else return proof_only(true)
+  if here.papers.size != ours.papers.size or there.papers.size != theirs.papers.size {
+    return proof_only(true)
+  }
+
+  have_same_differences = here.differences(ours) == there.differences(theirs)
+
+  spec were_alike = one.looks_like(other) and ours.looks_like(theirs) and have_same_differences
+  proof if were_alike { papers.alike_in_new_doubts(here, there, ours, theirs) }
+  said_here = outcome(() => one.add_check(label, ours))
+  said_there = outcome(() => other.add_check(label, theirs))
+
+  prove if were_alike { (said_here is :replied(_)) == (said_there is :replied(_)) }
+  prove if were_alike { identical(one.unruled, other.unruled) }
+  prove if were_alike { identical(one.unsettled, other.unsettled) }
   proof_only(if were_alike { said_here == said_there and one.looks_like(other) } else { true })
 }
 

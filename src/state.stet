@@ -60,12 +60,22 @@ pub spec fn State.doubt(self, id: PaperId) -> Remark? {
   if (try @second_keying(id)) is :doubtful(note) { note } else { none }
 }
 
-// The two elections differ at most in the rankings on their ordinary papers, voided or not.
+// The two elections differ at most in the rankings on their ordinary papers, in either keying,
+// voided or not. So they list the same differences.
 pub spec fn State.looks_like(self, other: State) -> Bool {
-  identical(self, State { ..other, batches: @batches, voided: @voided }) and every label: Code {
-    look_alike(@batches.row(label), other.batches.row(label))
-      and look_alike(@voided.row(label), other.voided.row(label))
-  }
+  identical(self, State {
+    ..other,
+    batches: @batches,
+    voided: @voided,
+    checks: @checks,
+    voided_checks: @voided_checks,
+  })
+    and every label: Code {
+      look_alike(@batches.row(label), other.batches.row(label))
+        and look_alike(@voided.row(label), other.voided.row(label))
+        and look_alike(@checks.row(label), other.checks.row(label))
+        and look_alike(@voided_checks.row(label), other.voided_checks.row(label))
+    }
 }
 
 spec fn look_alike(one: Batch?, other: Batch?) -> Bool {

@@ -48,9 +48,6 @@ pub fn State.add_check(edit self, label: Code, check: Batch) -> Text {
   claim if succeeds and (old self).tracks_papers() { @tracks_papers() }
 
   batch = @batch_to_check(label, check.clerk)
-  size = batch.papers.size
-  if check.papers.size != size { panic("a check's hand count is its batch's size") }
-
   (differences, notes) = (batch.differences(check), batch.new_notes(check))
   @checks.insert(label, check)
   list_differences(edit @unsettled, label, differences)
@@ -58,9 +55,10 @@ pub fn State.add_check(edit self, label: Code, check: Batch) -> Text {
 
   differing = differences.count(differs => differs)
   doubtful = notes.count(note => note is not none)
-  "checked batch {label}: {size.with_noun("paper", "papers")}, {differing} differing, {doubtful} newly doubtful"
+  "checked batch {label}: {batch.papers.size.with_noun("paper", "papers")}, {differing} differing, {doubtful} newly doubtful"
 }
 
+// Like `list_doubts`, this isn't given the rankings.
 fn list_differences(edit unsettled: store.Table<PaperId, ()>, label: Code, differences: [Bool]) {
   claim every id: PaperId {
     if id.0 == label and differences.get(id.1 - 1) == some(true) {
