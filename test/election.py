@@ -1,8 +1,9 @@
 #!/usr/bin/env python3
-"""Takes a full box through the built server: election.py [papers candidates seats]
+"""Takes a full box through the built server: election.py [papers candidates seats [slips]]
 
 Four clerks key at once while fifty observers watch. The server is killed after the seal and again
-during the count, and every printed sheet has to balance.
+during the count, and every printed sheet has to balance. With `slips`, every batch is checked too,
+and that many of its papers differ and are settled.
 """
 import random
 import re
@@ -13,13 +14,15 @@ from decimal import Decimal
 
 from harness import CLERKS, Client, restart, start
 
-PAPERS, CANDIDATES, SEATS = map(int, sys.argv[1:] or [1_000_000, 8, 3])
-BATCH_SIZE = 1_000
+PAPERS, CANDIDATES, SEATS = map(int, sys.argv[1:4] or [1_000_000, 8, 3])
+SLIPS = int(sys.argv[4]) if sys.argv[4:] else None
+BATCH_SIZE, DEPUTIES = 1_000, 20
 CODES = [f"c{number}" for number in range(CANDIDATES)]
 
 
 def key_batches(turn, clerk):
     rng, client = random.Random(turn), Client("clerk", clerk)
+    checker = Client("clerk", CLERKS[turn - 1])
 
     # Each paper ranks everyone. A few favorites make surpluses pass through several hands.
     def ranking():
@@ -29,6 +32,17 @@ def key_batches(turn, clerk):
     for batch in range(turn, PAPERS // BATCH_SIZE, len(CLERKS)):
         papers = rng.choices(lines, k=BATCH_SIZE - 1)
         client.accept(f"BATCH b{batch} {BATCH_SIZE}", "DOUBT: smudged", *papers, f"END b{batch}")
+        if SLIPS is not None:
+            papers[:SLIPS] = (line.rpartition(" ")[0] for line in papers[:SLIPS])
+            reply = checker.accept(f"CHECK b{batch}", "DOUBT: faint", *papers, f"END b{batch}")
+            assert reply.endswith(f"{SLIPS} differing, 0 newly doubtful\n"), reply
+
+
+def settle_batches(turn):
+    officer = Client("officer", "olga")
+    for batch in range(turn, PAPERS // BATCH_SIZE, DEPUTIES):
+        sides = enumerate(["first", "second"][at % 2] for at in range(SLIPS))
+        officer.accept(*(f"SETTLE b{batch}/{at + 2} {side}: seen" for at, side in sides), "STATUS")
 
 
 def check_sheet(sheet, valid):
@@ -51,6 +65,8 @@ server = start()
 try:
     began = time.monotonic()
     officer = Client("officer", "olga")
+    if SLIPS is not None:
+        officer.accept("CHECKS required")
     officer.accept(f"ELECTION {SEATS}: Executive", *(f"CANDIDATE {c}: {c}" for c in CODES), "OPEN")
     with ThreadPoolExecutor() as pool:
         list(pool.map(key_batches, range(len(CLERKS)), CLERKS))
@@ -58,6 +74,12 @@ try:
         assert Client("clerk", "carl").ask("BATCH extra 1").startswith("ERR full")
 
     batches = PAPERS // BATCH_SIZE
+    if SLIPS is not None:
+        print(f"keyed twice after {time.monotonic() - began:.1f} s")
+        assert officer.accept("DIFFERENCES").endswith(f" of {SLIPS * batches} waiting\n")
+        with ThreadPoolExecutor(DEPUTIES) as pool:
+            list(pool.map(settle_batches, range(DEPUTIES)))
+
     officer.accept(*(f"ACCEPT b{batch}/1 c0: legible" for batch in range(1, batches)))
     officer.accept("REJECT b0/1: illegible", "BATCHES", "RECORD", "SHOW b0", f"SEAL {PAPERS}")
     print(f"sealed after {time.monotonic() - began:.1f} s")

@@ -1,0 +1,27 @@
+#!/usr/bin/env python3
+"""Reads back the largest batch, in which every paper differs and every line is as long as can be."""
+from harness import Client, start
+
+CODES = [f"c{number:015}" for number in range(100)]
+FIRST, SECOND, RULED = (" ".join(CODES[at:] + CODES[:at]) for at in range(3))
+LABEL, NUMBERS = "b" * 16, range(1, 1_001)
+
+server = start()
+try:
+    officer = Client("officer", "olga")
+    officer.accept("ELECTION 1: Chair", *(f"CANDIDATE {c}: {c}" for c in CODES), "OPEN")
+    for clerk, begin, ranking in [
+        ("carl", f"BATCH {LABEL} 1000", FIRST),
+        ("cora", f"CHECK {LABEL}", SECOND),
+    ]:
+        Client("clerk", clerk).accept(begin, *[f"PAPER {ranking}"] * 1_000, f"END {LABEL}")
+
+    listed = [f"  {LABEL}/{n} first: {FIRST}; second: {SECOND}" for n in NUMBERS[:200]]
+    assert officer.ask("DIFFERENCES").splitlines() == [*listed, "OK 200 shown of 1000 waiting"]
+
+    officer.accept(*(f"ACCEPT {LABEL}/{n} {RULED}: {'x' * 200}" for n in NUMBERS))
+    shown = "".join(f"  {n}. {FIRST}\n  {n}. check, accepted as {RULED}: {SECOND}\n" for n in NUMBERS)
+    assert officer.ask(f"SHOW {LABEL}").startswith(f"{shown}OK")
+    officer.accept(f"VOID {LABEL}: a trial", f"SHOW {LABEL}")
+finally:
+    server.kill()
