@@ -300,19 +300,18 @@ spec fn State.counts_as(self, label: Code, number: Int, first: Paper) -> Ranking
   if not (1 <= number <= Int.max_value()) { return none }
   id: PaperId = (label, number)
   match (first, @second_keying(id)) {
-    (:doubtful(_), _) | (_, some(:doubtful(_))) => if @rulings.row(id)
-        is some(:accepted(as_ruled)) {
-      as_ruled
-    } else {
-      none
+    (:doubtful(_), _) | (_, some(:doubtful(_))) => match @rulings.row(id) {
+      some(:accepted(as_ruled)) => as_ruled
+      some(:rejected) | none => none
     }
-    (:ranked(as_keyed), some(:ranked(as_checked)))
-      if as_keyed != as_checked => match @decisions.row(id) {
+    (:ranked(as_keyed), some(:ranked(as_checked))) if as_keyed != as_checked => {
+      match @decisions.row(id) {
         some(:stands(:first)) => as_keyed
         some(:stands(:second)) => as_checked
         some(:ruled(:accepted(as_ruled))) => as_ruled
         some(:ruled(:rejected)) | none => none
       }
+    }
     (:ranked(as_keyed), _) => as_keyed
   }
 }
