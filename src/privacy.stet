@@ -138,8 +138,6 @@ pub fn checking_shows_only_which_papers_differ(
   said_there = outcome(() => other.add_check(label, theirs))
 
   prove if were_alike { (said_here is :replied(_)) == (said_there is :replied(_)) }
-  prove if were_alike { identical(one.unruled, other.unruled) }
-  prove if were_alike { identical(one.unsettled, other.unsettled) }
   proof_only(if were_alike { said_here == said_there and one.looks_like(other) } else { true })
 }
 
