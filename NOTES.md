@@ -17,7 +17,7 @@ SPEC.md is silent on these, and the owner has settled them as they stand. No que
 6. Only clerks enter and check papers, and only the officer rules, settles, seals, counts and enters lots.
 7. What observers have been shown stays as it was, even after a crash: no sheet, and no line of the record, ever changes.
 8. A voided batch is kept as it was, with any check, and its label can't be used again.
-9. Before the count, observers are shown no totals and nothing of an ordinary paper's ranking, in either keying. Observers and clerks may learn which papers differed, and what the officer decided, but nothing more of anyone else's keying. After that, they see only what the sheets and their working show.
+9. Before the count, observers are shown no totals and nothing of an ordinary paper's ranking, in either keying. After that, they see only what the sheets and their working show. From a check, observers and clerks may learn which papers differed or are newly doubtful, and what the officer decided, but nothing more of anyone else's keying.
 10. A batch or a check is recorded under the clerk who keyed it, and no other clerk can read it back.
 11. A ruling reads as the officer made it, whatever a clerk's note says: the ruling comes first, and the note last.
 12. Observers' open connections never keep the officer or a clerk from signing in, and nobody who has signed in is dropped to make room.

@@ -1,6 +1,6 @@
 # Union ballot count console
 
-A TCP console for one union election. Clerks key batches of anonymous ranked papers, and the officer rules on the doubtful ones and seals the box. The server then counts by single transferable vote, a round at a time, and prints a sheet for each that observers can check by hand. A tie that earlier rounds can't resolve stops it until the officer enters a drawing of lots.
+A TCP console for one union election. Clerks key batches of anonymous ranked papers, and can check each other's by keying them again. The officer rules on the doubtful papers, settles the differences and seals the box. The server then counts by single transferable vote, a round at a time, and prints a sheet for each that observers can check by hand. A tie that earlier rounds can't resolve stops it until the officer enters a drawing of lots.
 
 **Hold the counting rules at the top of NOTES.md against your rule book before a real election.**
 
@@ -49,14 +49,17 @@ OFFICERS and CLERKS are lists of `name:token`, with commas between. Make real to
 | | `STATUS`, `BATCHES [label]`, `DOUBTS` | Show where things stand, the batches, and the papers that await a ruling |
 | | `SHEET [round]`, `WORKING round [line]` | Show a round's sheet, and every bundle of papers that it moved |
 | | `RECORD [line]`, `WATCH [line]` | Show who did what and when, or follow that and the sheets live |
-| officer | `ELECTION seats: title`, `CANDIDATE code: full name`, `STRIKE code`, `OPEN` | Set up, and open the box |
+| officer | `ELECTION seats: title`, `CANDIDATE code: full name`, `STRIKE code`, `CHECKS required`, `CHECKS optional`, `OPEN` | Set up, and open the box |
 | clerk | `BATCH label papers` | Begin a batch, giving a hand count of its papers |
+| | `CHECK label` | Begin keying another clerk's batch again |
 | | `PAPER code code ...`, `DOUBT: what's on it` | Key a ranking, or a doubtful or blank paper |
-| | `UNDO`, `CANCEL`, `END label` | Take back a paper, drop the batch, or put it in the box if it matches the hand count |
+| | `UNDO`, `CANCEL`, `END label` | Take back a paper, drop the batch or check, or save it if it matches the hand count |
 | either | `SHOW label` | Read a batch back. A clerk may read only their own, voided or not, and the officer any |
-| officer | `ACCEPT label/n code code ...: reason`, `REJECT label/n: reason` | Rule on a doubtful paper |
+| officer | `ACCEPT label/n code code ...: reason`, `REJECT label/n: reason` | Rule on a doubtful paper, or on a difference where neither keying is right |
+| | `DIFFERENCES` | Show both keyings of each difference that awaits a decision |
+| | `SETTLE label/n first: reason`, `SETTLE label/n second: reason` | Say which keying is right |
 | | `VOID label: reason` | Take a wrongly keyed batch out of the box |
-| | `SEAL papers` | Seal the box, if it holds that many papers and none awaits a ruling |
+| | `SEAL papers` | Seal the box, if it holds that many papers, none awaits a ruling or a decision, and no required check is missing |
 | | `COUNT` | Count the next round |
 | | `LOT code [round]: how it was drawn` | Enter who was drawn, and count that round. They're excluded, or their surplus goes first. If they've been in a drawing before, give the number of the round that's about to be counted |
 
@@ -76,6 +79,40 @@ A clerk's note can say anything, so it always runs to the end of its line. A rul
 
 The box holds a million papers, in batches of up to 1,000, for up to 100 candidates. With every paper ranking all 100, the server used about 400 MB. With 256 MB, that box can be sealed, but not counted until a restart with more. A round took under 2 seconds with mixed papers, and up to 7 when nearly all followed one slate for 99 seats.
 
+### Checking
+
+A hand count can't catch a miskeyed preference, but a second keying can. Checks are optional unless the officer sends `CHECKS required` before `OPEN`. Then every batch in the box needs one before the seal, so have at least two clerks.
+
+Another clerk takes the batch's papers in the same order, sends `CHECK b1`, keys them as for a batch, and sends `END b1`. They aren't shown the first keying. A batch is checked only once, and neither keying can be edited afterward, so if the papers were out of order it may be quickest to void the batch and start again.
+
+    checked batch b1: 6 papers, 3 differing, 1 newly doubtful
+
+- A paper that was first keyed as doubtful stays as it is, with any ruling.
+- One that only the checker doubts goes to `DOUBTS`, with the checker's note.
+- Two rankings that aren't identical are a *difference*, which stops the seal even if checks are optional.
+
+The officer finds each difference in `DIFFERENCES`, looks at the paper, and sends `SETTLE`, or `ACCEPT` or `REJECT` if neither keying is right. They may decide again until the seal, and the latest decision stands. `STATUS` has the numbers of checks and differences, and `BATCHES` names each checker.
+
+The officer's `SHOW` follows each differing or newly doubtful paper with the checker's keying. The last of these is for a voided batch:
+
+    2. check, waiting: bob ann
+    2. check, first stands: bob ann
+    2. check, second stands: bob ann
+    2. check, accepted as cy bob: bob ann
+    2. check, rejected: doubtful: NOTE
+    2. check: bob ann
+
+The first clerk's `SHOW` is as if there were no check, and the checker can't `SHOW` the batch. Anyone can learn which papers differed and what the officer decided, including the ranking in an `ACCEPT`. So both clerks can tell where the other keyed the same as they did.
+
+The largest box, fully checked, with every paper ranking all 100 candidates, and scripts in place of the staff:
+
+| Papers that differ | Keying twice | Settling | Slowest round | Memory | Disk |
+|-|-:|-:|-:|-:|-:|
+| 2% | 50 s | 1 s | 1.4 s | 520 MB | 235 MB |
+| 99.9% | 50 s | 41 s | 1.8 s | 610 MB | 290 MB |
+
+A data folder from before there were checks opens with them optional. Once this version has used it, an older one may refuse it.
+
 ### Connections
 
 However many connections observers hold, and whatever they send or leave unsent, an officer or clerk who connects and sends a right `LOGIN` at once is signed in within ten seconds. Nobody who has signed in is dropped to make room.
@@ -88,12 +125,14 @@ There's no defence against an endless flood of new connections. A token under 16
 
 **The box**
 - A batch goes only into an open box, under a new label, and is never edited. It leaves only when the officer voids it, and is then kept just as it was, for good. The batches add up to the box's total.
-- An unfinished batch has each paper as it was keyed, and a finished one is saved as it's handed in. A ruling is what the officer last said about that paper.
+- A check is saved only while the box is open, by another clerk, and for the whole of a batch that's in it and has no check yet. It's never edited, and is kept with its batch if that's voided.
+- An unfinished batch or check has each paper as it was keyed, and a finished one is saved as it's handed in. A ruling or a decision is what the officer last said about that paper.
 - Each doubtful paper in the box is either waiting or ruled on, and nothing else is. The box is sealed only when every one has a ruling.
-- No command changes a paper or a ruling after the seal. None changes the seats or candidates once the box is open, or a saved sheet or line of the record.
+- Each difference in the box is either waiting or settled, and nothing else is. The box is sealed only when every one is settled and, if the officer required checks, every batch in it has one.
+- No command changes a paper, a check, a ruling or a decision after the seal. None changes the seats, the candidates or whether checks are required once the box is open, or a saved sheet or line of the record.
 
 **The count**
-- What's counted is the sealed box's papers less the rejected ones, each once, with the ranking that was keyed or ruled.
+- What's counted is the sealed box's papers less the rejected ones, each once, with the ranking that was keyed or ruled. A paper whose two rankings differ counts as the officer decided, and one whose two rankings agree counts as keyed.
 - Each paper begins as a whole vote for its first preference. When its holder's votes move, it goes to its next preference who is still in the running, or is exhausted, at its share of those votes rounded down. No paper counts for someone whom it leaves off, or ranks below a candidate in the running.
 - In every round, the candidates' totals, the exhausted votes and the rounding losses add up exactly to the number of valid papers. An exclusion loses nothing to rounding, and a surplus at most 0.00001 for each paper.
 - The quota is the smallest whole number of votes that no more candidates can reach than there are seats.
@@ -107,10 +146,11 @@ There's no defence against an endless flood of new connections. A token under 16
 - `COUNT`, or a `LOT` that names its round, gives the next round whenever the last sheet calls for it. That round is saved unless another got there first, or the save itself fails.
 
 **Who may do what**
-- Only someone signed in as the officer sets up, rules, voids, seals, counts and enters lots, and only a clerk enters papers. An observer changes nothing, and can't use `SHOW`.
-- Who is signed in on a connection never changes while it has an unfinished batch, and the batch is handed in under that name.
-- Until the first round is counted, nothing that observers are sent depends on the rankings that clerks keyed, so they see no totals. They do see each doubtful paper's note and ruling.
-- What `SHOW` gives a clerk never depends on the rankings in another clerk's batch, voided or not. Until the first round is counted, nor does anything else that they can look up.
+- Only someone signed in as the officer sets up, rules, settles, voids, seals, counts, enters lots and uses `DIFFERENCES`, and only a clerk enters or checks papers. An observer changes nothing, and can't use `SHOW`.
+- Who is signed in on a connection never changes while it has an unfinished batch or check, and that's handed in under that name.
+- Until the first round is counted, nothing that observers are sent depends on the rankings that clerks keyed, apart from which papers differ, so they see no totals. They do see each doubtful paper's note, and each ruling and decision.
+- What `SHOW` gives a clerk never depends on the rankings in another clerk's batch or in a check, voided or not. Until the first round is counted, nor does anything else that they can look up, apart from which papers differ.
+- A check is blind. The replies to `CHECK` and to each line of keying never depend on the first keying's rankings, and nor does whether `END` is refused, or why.
 
 **Connections**
 - A connection that's marked as staff is never picked to make room, and none is picked while there's room.
@@ -124,13 +164,13 @@ There's no defence against an endless flood of new connections. A token under 16
 
 **Checked as it runs:** each save is checked against the rules in state_rules.stet, including those that are proved. Two things are only checked. A sheet's valid vote has to equal the box's total less the rejections. And each round begins with a recount from the sealed papers, which has to match every earlier sheet.
 
-**Only tested:** parsing and signing in; that staff get in within ten seconds and are marked as staff, that 500 watchers keep their places, and that whoever is picked is dropped; that a clerk can read their own batches, and gets `ERR denied` for another's; that a ruling comes before the clerk's note; refusing a name that's taken; taking a `LOT` that names no round; listing the candidates in the order of their codes; that session.stet hands each draft, lot and reply on unchanged; the words of the record; the printed sheets, their working, and the round that they cite for breaking a tie; watching; and races, crashes and disk failures. Other tests compare 3,000 random elections with a separate plain count, the server's box with a plain list, and all that observers are sent when the papers differ.
+**Only tested:** parsing and signing in; that staff get in within ten seconds and are marked as staff, that 500 watchers keep their places, and that whoever is picked is dropped; that a clerk can read their own batches, and gets `ERR denied` for another's; that the first clerk's `SHOW` has no trace of a check; the check's lines in the officer's `SHOW`, and what `DIFFERENCES`, `STATUS` and `BATCHES` say of checks; opening older data; that a ruling comes before the clerk's note; refusing a name that's taken; taking a `LOT` that names no round; listing the candidates in the order of their codes; that session.stet hands each draft, lot and reply on unchanged; the words of the record; the printed sheets, their working, and the round that they cite for breaking a tie; watching; and races, crashes and disk failures. Other tests compare 3,000 random elections with a separate plain count, the server's box with a plain list, and all that observers and checkers are sent when the papers are changed.
 
 ## The code
 
 - **The count** is in src/count.stet, with choice.stet (ties), piles.stet (transfers), tally.stet and sheet.stet. report.stet prints a sheet, and rounds.stet runs the count on the saved election.
-- **The saved election** is in state.stet, with papers.stet and terms.stet. state_rules.stet has the rules for every save.
+- **The saved election** is in state.stet, with papers.stet and terms.stet. state_checks.stet has checks and differences, and state_rules.stet the rules for every save.
 - **A line** goes from talk.stet through session.stet and protocol.stet to queries.stet, orders.stet or keying.stet.
 - **Who keeps a connection** when the server is full is in room.stet.
-- privacy.stet is only a proof, of what observers and clerks can't tell. It covers `queries.run`, `queries.news`, `State.add_batch` and `orders.run`, so add any new way to send or save to it.
+- privacy.stet is only a proof, of what observers and clerks can't tell. It covers `queries.run`, `queries.news`, `Keying.run`, `State.add_batch`, `State.add_check` and `orders.run`, so add any new way to send or save to it.
 - test/ drives the built server, and slow/largest.sh does so at the largest size. test/crowd.py tries to lock the staff out.
