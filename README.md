@@ -160,7 +160,7 @@ There's no defence against an endless flood of new connections. A token under 16
 - They're about calls that return. They don't rule out a panic or running out of memory, which would end that connection with no reply.
 - They take the store library on trust, and a data folder that only this server has written. If a data file loses its end, the server may start from an earlier point, even before the seal, and say so only in its log. So keep a backup, and observers' copies of the record.
 - They begin with a parsed line and a signed-in role, and end with a sheet's totals and who is elected or excluded, before those are put into words.
-- The proof about observers ends at the first sheet, and says nothing of timing. When a candidate has very few papers, a sheet can show part of one voter's ranking. An officer can read every paper.
+- The proof about observers and checkers ends at the first sheet, and says nothing of timing. When a candidate has very few papers, a sheet can show part of one voter's ranking. An officer can read every paper.
 
 **Checked as it runs:** each save is checked against the rules in state_rules.stet, including those that are proved. Two things are only checked. A sheet's valid vote has to equal the box's total less the rejections. And each round begins with a recount from the sealed papers, which has to match every earlier sheet.
 
