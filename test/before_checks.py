@@ -26,7 +26,8 @@ def officer_of(folder):
     try:
         officer = Client("officer", "olga")
         assert officer.ask("RECORD") == Path("record.txt").read_text()
-        assert "checked: 0 of 2, optional\n  Differences: 0 settled, 0 waiting" in officer.ask("STATUS")
+        status = officer.ask("STATUS")
+        assert "checked: 0 of 2, optional\n  Differences: 0 settled, 0 waiting" in status
         yield officer
     finally:
         server.kill()
@@ -38,7 +39,8 @@ with officer_of("open") as officer:
 
 with officer_of("open") as officer:
     assert Client("clerk", "cora").ask("CHECK b2").startswith("ERR denied")
-    checked = Client("clerk", "carl").accept("CHECK b2", "PAPER cy bob", "PAPER di", "PAPER ann", "END b2")
+    carl = Client("clerk", "carl")
+    checked = carl.accept("CHECK b2", "PAPER cy bob", "PAPER di", "PAPER ann", "END b2")
     assert checked == "OK checked batch b2: 3 papers, 1 differing, 0 newly doubtful\n"
     assert officer.ask("SEAL 8").startswith("ERR phase")
     sealed = officer.accept("REJECT b2/2: torn", "SEAL 8")

@@ -1,5 +1,5 @@
 #!/usr/bin/env python3
-"""Reads back the largest batch, in which every paper differs and every line is as long as can be."""
+"""Reads back the largest batch, with every paper differing and every line as long as can be."""
 from harness import Client, start
 
 CODES = [f"c{number:015}" for number in range(100)]
@@ -20,7 +20,8 @@ try:
     assert officer.ask("DIFFERENCES").splitlines() == [*listed, "OK 200 shown of 1000 waiting"]
 
     officer.accept(*(f"ACCEPT {LABEL}/{n} {RULED}: {'x' * 200}" for n in NUMBERS))
-    shown = "".join(f"  {n}. {FIRST}\n  {n}. check, accepted as {RULED}: {SECOND}\n" for n in NUMBERS)
+    check = f"check, accepted as {RULED}: {SECOND}"
+    shown = "".join(f"  {n}. {FIRST}\n  {n}. {check}\n" for n in NUMBERS)
     assert officer.ask(f"SHOW {LABEL}").startswith(f"{shown}OK")
     officer.accept(f"VOID {LABEL}: a trial", f"SHOW {LABEL}")
 finally:
