@@ -108,8 +108,8 @@ The largest box, fully checked, with every paper ranking all 100 candidates, and
 
 | Papers that differ | Keying twice | Settling | Slowest round | Memory | Disk |
 |-|-:|-:|-:|-:|-:|
-| 2% | 50 s | 1 s | 1.4 s | 520 MB | 235 MB |
-| 99.9% | 50 s | 41 s | 1.8 s | 610 MB | 290 MB |
+| 2% | 50 s | 1 s | 1.5 s | 520 MB | 235 MB |
+| 99.9% | 50 to 60 s | 40 s | 2.1 s | 610 MB | 290 MB |
 
 A data folder from before there were checks opens with them optional. Once this version has used it, an older one may refuse it.
 
