@@ -1,7 +1,10 @@
 # Notes
 
+## Open question
+**Is `Rounding loss` the right row for what the result sheet cuts off?** The ticket has every figure cut to two places. Done to each figure alone, that can leave a column short: round 2 of example.txt would add up to 12.98, above a valid vote of 13.00. SPEC.md and rule 1 forbid that, so they win. Candidates' totals and exhausted votes are cut as the ticket says, and what's cut from them is added to that column's `Rounding loss`. It reads 0.02 there, where the round's own sheet has 0.00003. A column with nothing to cut is just as the ticket has it. The owner may prefer a row of its own, or a footnote.
+
 ## Counting rules
-SPEC.md is silent on these, and the owner has settled them as they stand. No question about the spec is open.
+SPEC.md is silent on these, and the owner has settled them as they stand.
 
 - **The method** is weighted inclusive Gregory, as in Scottish councils. The quota is the valid papers divided by one more than the seats, rounded down, plus one. All of a winner's papers share the surplus, and each one's new value is cut to five decimal places. The largest surplus goes first, every surplus goes before any exclusion, and candidates are excluded one at a time.
 - **A tie is broken by the most recent round** in which the tied candidates differed. If it separates only some of three or more, the rounds before it are tried on those who are left, and lots are drawn among those who were level in every round.
@@ -9,7 +12,7 @@ SPEC.md is silent on these, and the owner has settled them as they stand. No que
 - **A paper with a repeated preference,** or with no clear first choice, is left to the officer's ruling.
 
 ## Rules that must always hold
-1. No vote is made or mislaid. On every sheet, the candidates' totals, the exhausted votes and the rounding losses add up to the valid vote exactly.
+1. No vote is made or mislaid. On every sheet, the candidates' totals, the exhausted votes and the rounding losses add up to the valid vote exactly. So do the printed figures in each column of the result sheet.
 2. Once the box is sealed, no paper, check, ruling, decision or candidate is added, changed or removed.
 3. A tie that earlier rounds can't resolve stops the count until the officer enters the result of a drawing of lots. The server never picks for them, and a lot for one tie never settles another. Sheets come only after the seal, and each follows on from the last.
 4. The count fills exactly the seats there are. Whoever reaches the quota is elected and stays elected, and only a candidate with the fewest votes is excluded.
@@ -25,6 +28,8 @@ SPEC.md is silent on these, and the owner has settled them as they stand. No que
 14. A check is blind. It's another clerk's work, and nothing that they're sent before it's saved depends on the first keying's rankings.
 15. Neither keying is ever edited once it's saved.
 16. The box isn't sealed while a difference waits, or while checks are required and a batch in it has none.
+17. The result sheet names the same winners as the count, and shows every round and every drawing of lots. It never shows a candidate with more votes than they had, so nobody seems to have reached a quota that they missed.
+18. `RESULT` is refused until the count is complete. It changes nothing, and gives the same answer to everyone, every time.
 
 ## Other rules
 - When no more candidates remain than seats, they're elected without the quota. An uncontested election ends in round 1. The round that fills the last seat still completes its transfer, and later surpluses stay where they are.
@@ -41,7 +46,7 @@ SPEC.md is silent on these, and the owner has settled them as they stand. No que
 - Observers don't sign in. They see doubtful papers' notes and rulings. A sheet's working shows where each bundle of papers went, even a bundle of one, since they have to be able to check it.
 - The officer and the clerks can't share a name or a token. If OFFICERS lists deputies, each has all of the officer's powers.
 - Verbs, their fixed words, codes and labels ignore case. A code or a label is 1 to 16 letters, digits or hyphens, and text after a colon is 1 to 200 bytes with no control characters, and can't be blank. Two candidates can't have names that differ only in case, spacing or invisible characters. The officer answers for names that merely look alike, or that match a row's heading, such as "Exhausted". Candidates are listed in the order of their codes.
-- Lists come 200 lines at a time. A sheet leaves its working to `WORKING` if there are more than 24 bundles.
+- Lists come 200 lines at a time, but the result sheet comes whole. A round's sheet leaves its working to `WORKING` if there are more than 24 bundles.
 - A wrong token or a line over 4,096 bytes closes the connection. So does an unknown command from someone who hasn't signed in.
 - When the server is full, a newcomer replaces an observer. Connections that are closing go first, then the oldest that have sent no command, then the oldest that aren't watching, and then the latest watcher. The last few arrivals who aren't watching go only after the watchers, since they may be about to sign in.
 - Every `COUNT` counts one more round, even if it's sent again after a lost reply. If two overlap, one may get `ERR busy`.
