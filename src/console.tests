@@ -63,6 +63,9 @@ pub fn Desk.accept(edit self, lines: [Str]) {
   }
 }
 
+// Indents each line as a reply does, even a blank one, which a literal can't show.
+pub fn indented(text: Str) -> Text { text.lines().map(line => "  {line}\n").join("") }
+
 // A refused command's changes are discarded.
 pub fn Desk.send(edit self, line: Str) -> Text {
   var state = copy @state

@@ -28,6 +28,7 @@ pub table Verb | access: Access | usage: Str                             | purpo
   batches      | :anyone        | "BATCHES [label]"                      | "the batches in the box"
   sheet        | :anyone        | "SHEET [round]"                        | "a round's sheet, or the latest"
   working      | :anyone        | "WORKING round [line]"                 | "the papers that moved in a round"
+  result       | :anyone        | "RESULT"                               | "the whole count on one sheet, once it's complete"
   watch        | :anyone        | "WATCH [line]"                         | "get the record and sheets as they come"
   election     | :officer       | "ELECTION seats: title"                | "say what's being elected"
   candidate    | :officer       | "CANDIDATE code: full name"            | "add a candidate"
@@ -76,6 +77,7 @@ pub type Query =
   | show(label: Code)
   | sheet(round: Int?)
   | working(round: Int, first: Int)
+  | result
 
 // These are the officer's changes to the election.
 pub type Order =
@@ -165,6 +167,7 @@ pub fn parse(verb: Verb, line: Str) -> Request {
     (:sheet, [round], none) => :query(:sheet(parse_number(round)))
     (:working, [round], none) => :query(:working(parse_number(round), 1))
     (:working, [round, first], none) => :query(:working(parse_number(round), parse_number(first)))
+    (:result, [], none) => :query(:result)
     else => fail Refusal(:usage, "write {verb.usage}")
   }
 }

@@ -1,4 +1,5 @@
 // The commands that only read.
+import ./column { Column }
 import ./papers { Batch, Decision, Paper, PaperId, Ruling }
 import ./protocol { Query, Verb }
 import ./reply { Refusal, Reply, table_lines }
@@ -21,6 +22,7 @@ pub fn run(state: State, reader: User?, query: Query) -> Reply {
     :show(label) => show(state, reader, label)
     :sheet(number) => sheet(state, number else state.rounds.size())
     :working(number, first) => working(state, number, first)
+    :result => result_sheet(state)
   }
 }
 
@@ -32,10 +34,7 @@ fn help() -> Reply {
 fn status(state: State) -> Reply {
   slate = state.slate()
   var lines = List<Text>()
-  if state.election is some(election) {
-    lines.push("{election.title}, {election.seats.with_noun("seat", "seats")}")
-  }
-
+  if state.election is some(election) { lines.push(report.title(election)) }
   lines.append(table_lines(slate.map(candidate => [candidate.code, candidate.name]), []))
   if state.phase is not :setup {
     lines.push("Papers in the box: {state.paper_count}")
@@ -216,6 +215,26 @@ fn working(state: State, number: Int, first: Int) -> Reply {
 
 fn not_counted(state: State) -> Refusal {
   Refusal(:missing, "there's no such round, with {state.rounds.size()} counted")
+}
+
+// The rounds are read in place, since their working can be long and none of it is shown.
+fn result_sheet(state: State) -> Reply {
+  latest = state.rounds.size()
+  if state.rounds.read(latest, round => round.sheet.next) is not some(:finished) {
+    fail Refusal(:phase, "the count isn't complete")
+  }
+
+  election = state.election else panic("the box was opened with no election")
+  slate = state.slate()
+  columns = List.filled_by(latest, at => {
+    state.rounds.read(at + 1, round => Column(round)) else panic("rounds are numbered from 1")
+  })
+
+  lines = state.rounds.read(latest, round => {
+    report.result_lines(election, state.paper_count, columns, round.sheet, slate)
+  }) else panic("it was just read")
+
+  Reply { lines, summary: "result after {latest.with_noun("round", "rounds")}" }
 }
 
 fn record(state: State, first: Int) -> Reply {

@@ -82,3 +82,23 @@ test "SHOW gives a check to the officer alone, and says what became of each pape
   expect desk.send("SHOW b1")
     == "  1. ann\n  1. check{difference}: bob\n  2. cy\n  2. check{doubt}: doubtful: two 1s\n{rest}"
 }
+
+test "an uncontested election's result has one column" {
+  var desk = console.after(["ELECTION 2: Auditors", "CANDIDATE ann: Ann", "CANDIDATE bob: Bob"])
+  desk.accept(["OPEN", "BATCH b1 1", "PAPER ann", "END b1", "SEAL 1", "COUNT"])
+  expect desk.send("RESULT")
+    == console.indented("""
+      RESULT: Auditors, 2 seats
+      Papers: 1, 1 valid, 0 rejected. Quota: 1.
+
+      Candidate      Round 1
+      Ann               1.00  elected in round 1
+      Bob               0.00  elected in round 1
+      Exhausted         0.00
+      Rounding loss     0.00
+      Valid vote        1.00
+
+      The count is complete. Elected: Ann and Bob.
+      """)
+      + "OK result after 1 round"
+}

@@ -1,7 +1,10 @@
-// Puts a round's sheet into words and figures that an observer can check by hand.
+// Puts a round's sheet, and the result sheet, into words and figures that can be checked by hand.
+import unicode
 import ./choice { Choice, Next }
+import ./column { Column }
 import ./reply { table_lines }
 import ./sheet { Bundle, Sheet }
+import ./state { Election }
 import ./tally { format_votes, one_vote, Row }
 import ./terms { Candidate, Remark }
 
@@ -136,6 +139,50 @@ fn declarations(sheet: Sheet, slate: [Candidate]) -> List<Text> {
   }
 
   lines
+}
+
+// `columns` has every round in order, and `last` is the sheet that completed the count.
+pub fn result_lines(
+  election: Election,
+  papers: Size,
+  columns: [Column],
+  last: Sheet,
+  slate: [Candidate],
+) -> List<Text> {
+  valid = last.valid_papers
+  var lines: List<Text> = [
+    "RESULT: {title(election)}",
+    "Papers: {papers}, {valid} valid, {papers - valid} rejected. Quota: {last.quota / one_vote}.",
+    "",
+  ]
+
+  lines.append(result_table(columns, last, slate))
+  lines.push("")
+  for at, column in columns {
+    if column.lot is some(lot) {
+      lines.push("Round {at + 1}: {slate[lot.drawn].name} was drawn by lot: {lot.how}")
+    }
+  }
+
+  lines + [outlook(last, slate)]
+}
+
+fn result_table(columns: [Column], last: Sheet, slate: [Candidate]) -> List<Text> {
+  var rows: List<List<Text>> = [["Candidate"]]
+  for candidate in slate { rows.push([candidate.name]) }
+  rows.append([["Exhausted"], ["Rounding loss"], ["Valid vote"]])
+
+  for at, column in columns {
+    rows[0].push("Round {at + 1}")
+    for line, figure in column.figures() { rows[line + 1].push(figure) }
+  }
+
+  for at, row in last.after.rows { rows[at + 1].push(standing(row, last.next)) }
+  table_lines(rows, [unicode.Align.left] + List.filled(columns.size, unicode.Align.right))
+}
+
+pub fn title(election: Election) -> Text {
+  "{election.title}, {election.seats.with_noun("seat", "seats")}"
 }
 
 // Says what comes after this sheet.
