@@ -1,3 +1,4 @@
+import random
 import ./console
 import ./rounds
 import ./sheet { Bundle }
@@ -101,4 +102,80 @@ test "an uncontested election's result has one column" {
       The count is complete. Elected: Ann and Bob.
       """)
       + "OK result after 1 round"
+}
+
+// Returns a desk whose count is complete, and the line that each drawing of lots should get.
+fn count_at_random(edit rng: random.Rng) -> (console.Desk, List<Text>) {
+  var names = ["Ann", "Bob", "Cy", "Di"], rankings = List<Text>()
+  for _ in 0..=rng.below(20) {
+    rng.shuffle(edit names)
+    rankings.push(names[..=rng.below(4)].join(" "))
+  }
+
+  var desk = console.sealed(1 + rng.below(4), rankings.map(ranking => ranking[..]))
+  var lots = List<Text>()
+  loop {
+    latest = desk.state.latest_round()?.sheet
+    round = desk.state.rounds.size() + 1
+    if latest?.next is some(:finished) { return (desk, lots) }
+
+    expect desk.send("RESULT").starts_with("ERR phase")
+    if latest?.next is some(:tied(_, tied)) {
+      name = desk.state.slate()[tied[rng.below(tied.size)]].name
+      desk.accept(["LOT {name} {round}: hat {lots.size}"])
+      lots.push("  Round {round}: {name} was drawn by lot: hat {lots.size}")
+    } else {
+      desk.accept(["COUNT"])
+    }
+  }
+}
+
+// A printed row: its label, its figures without their points, and the words beside them.
+data PrintedRow { label: Text = "", figures: List<Int> = [], words: Text = "" }
+
+fn printed_table(reply: Str) -> List<PrintedRow> {
+  reply.cut_text("\n  Candidate ").1?.lines()[1..8].map(line => {
+    var row = PrintedRow {}
+    for word in line.words() {
+      if word.replace(".", "").to_int() is some(figure) and word.contains(".") {
+        row.figures.push(figure)
+      } else if row.figures.is_empty() {
+        row.label.add("{word} ")
+      } else {
+        row.words.add("{word} ")
+      }
+    }
+
+    row
+  }) else panic("there's no table")
+}
+
+test "in 500 elections, the result sheet agrees with the rounds' own sheets, and adds up" {
+  var rng = random.new(2027), with_cuts = 0, with_several_lots = 0
+  for _ in 0..500 {
+    var (desk, lots) = count_at_random(edit rng)
+    reply = desk.send("RESULT")
+    rows = printed_table(reply)
+    counted = desk.state.rounds.size()
+    expect rows.all(row => row.figures.size == counted)
+
+    for at in 0..counted {
+      exact =
+        printed_table(desk.send("SHEET {at + 1}")).map(row => row.figures[row.figures.size - 1])
+      shown = rows.map(row => row.figures[at])
+      expect shown[..5] == exact[..5].map(figure => figure / 1_000)
+      expect shown[..6].sum() == shown[6] and shown[6] * 1_000 == exact[6]
+      if shown[5] != exact[5] / 1_000 { with_cuts += 1 }
+    }
+
+    last = desk.send("SHEET")
+    expect rows.map(row => (row.label, row.words))
+      == printed_table(last).map(row => (row.label, row.words))
+    declaration = last.lines().last_items(2)[0]
+    expect reply.contains("\n  \n{(lots + [declaration]).join("\n")}\nOK")
+    if lots.size > 1 { with_several_lots += 1 }
+  }
+
+  // The elections have to reach the hard cases.
+  expect with_cuts > 20 and with_several_lots > 20
 }

@@ -2,8 +2,8 @@
 """Takes a full box through the built server: election.py [papers candidates seats [slips]]
 
 Four clerks key at once while fifty observers watch. The server is killed after the seal and again
-during the count, and every printed sheet has to balance. With `slips`, every batch is checked too,
-and that many of its papers differ and are settled.
+during the count, and every printed sheet has to balance, as does the result sheet. With `slips`,
+every batch is checked too, and that many of its papers differ and are settled.
 """
 import random
 import re
@@ -46,9 +46,21 @@ def settle_batches(turn):
 
 
 def check_sheet(sheet, valid):
+    """Returns the totals, with the exhausted votes and the rounding loss."""
     table = re.search(r"  Candidate .*?\n(.*?)  Valid vote", sheet, re.S)[1]
     totals = [Decimal(re.findall(r"\d+\.\d{5}", row)[-1]) for row in table.splitlines()]
     assert len(totals) == CANDIDATES + 2 and sum(totals) == valid, sheet
+    return totals
+
+
+def check_result(result, rounds, valid):
+    """`rounds` has what check_sheet returned for each round."""
+    table = re.search(r"  Candidate .*?\n(.*?)\n  \n", result, re.S)[1]
+    rows = [map(Decimal, re.findall(r"\d+\.\d\d\b", row)) for row in table.splitlines()]
+    for column, totals in zip(zip(*rows, strict=True), rounds, strict=True):
+        assert list(column[:-2]) == [Decimal(str(total)[:-3]) for total in totals[:-1]], result
+        assert sum(column[:-1]) == column[-1] == valid, result
+    assert f"  Papers: {PAPERS}, {valid} valid, {PAPERS - valid} rejected." in result, result
 
 
 def watch(observer):
@@ -86,7 +98,7 @@ try:
 
     server = restart(server)
     sheet = Client("officer", "olga").accept("COUNT")
-    check_sheet(sheet, PAPERS - 1)
+    totals = [check_sheet(sheet, PAPERS - 1)]
 
     server = restart(server)
     officer, observers = Client("officer", "olga"), [Client() for _ in range(50)]
@@ -101,7 +113,7 @@ try:
                 began = time.monotonic()
                 sheet = officer.accept(f"LOT {tie[1]} {rounds + 1}: a hat" if tie else "COUNT")
                 rounds, slowest = rounds + 1, max(slowest, time.monotonic() - began)
-                check_sheet(sheet, PAPERS - 1)
+                totals.append(check_sheet(sheet, PAPERS - 1))
                 officer.accept(f"WORKING {rounds}")
         except BaseException:
             server.kill()  # so that the observers stop waiting
@@ -111,6 +123,12 @@ try:
 
     assert sheet.count("elected in round") == SEATS, sheet
     print(f"counted {rounds} rounds, the slowest in {slowest:.1f} s")
+
+    began = time.monotonic()
+    result = Client().accept("RESULT")
+    print(f"sent a result sheet of {len(result)} bytes in {time.monotonic() - began:.3f} s")
+    check_result(result, totals, PAPERS - 1)
+    assert result.splitlines()[-2] == sheet.splitlines()[-2], result
     server.terminate()
     assert server.wait(timeout=30) == 0
 finally:
