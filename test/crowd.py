@@ -2,6 +2,7 @@
 """Crowds the built server with observers, while it has only 1,024 open files."""
 import contextlib
 import resource
+import shutil
 import signal
 import socket
 import threading
@@ -124,9 +125,9 @@ def staff_get_in_whatever_observers_do():
                 client.accept("QUIT")
 
 
-def staff_get_in_during_a_rush():
+def staff_get_in_during_a_rush(habits):
     # The server is held up, so that it finds them all waiting at once.
-    for habit in [HABITS["watching"], HABITS["asking without a pause"]]:
+    for habit in habits:
         server.send_signal(signal.SIGSTOP)
         with crowd(1_000, [habit]):
             officer = Client()
@@ -157,10 +158,33 @@ def watchers_keep_their_places():
         client.accept("QUIT")
 
 
+def count_the_most_rounds():
+    """A hundred candidates with the longest names have a vote each, so 99 go out by lot."""
+    officer, clerk = sign_in("officer", "olga"), sign_in("clerk", "carl")
+    names = [f"{number:x>200}" for number in range(100)]
+    added = [f"CANDIDATE c{number}: {name}" for number, name in enumerate(names)]
+    officer.accept("ELECTION 1: Chair", *added, "OPEN")
+    clerk.accept("BATCH b1 100", *(f"PAPER c{number}" for number in range(100)), "END b1")
+    officer.accept("SEAL 100", "COUNT", *(f"LOT c{n} {n + 1}: {'y' * 200}" for n in range(1, 100)))
+
+    lots = [f"  Round {n + 1}: {names[n]} was drawn by lot: {'y' * 200}" for n in range(1, 100)]
+    ending = [f"  The count is complete. Elected: {names[0]}.", "OK result after 100 rounds"]
+    assert officer.ask("RESULT").splitlines()[108:] == lots + ending
+
+
+def staff_get_in_while_all_ask_for_the_result():
+    habit = (b"RESULT\n" * 1_000, b"RESULT\n" * 1_000)
+    with crowd(1_000, [habit]):
+        sign_in("officer", "olga")
+        time.sleep(2)
+        sign_in("clerk", "carl").accept("RESULT")
+    staff_get_in_during_a_rush([habit])
+
+
 server = start(open_files=1_024)
 try:
     staff_get_in_whatever_observers_do()
-    staff_get_in_during_a_rush()
+    staff_get_in_during_a_rush([HABITS["watching"], HABITS["asking without a pause"]])
     observers_give_way_to_more_staff()
     watchers_keep_their_places()
     open_box()
@@ -168,5 +192,10 @@ try:
     staff_count_before_watchers()
     server.terminate()
     assert server.wait(timeout=30) == 0
+
+    shutil.rmtree("data")
+    server = start(open_files=1_024)
+    count_the_most_rounds()
+    staff_get_in_while_all_ask_for_the_result()
 finally:
     server.kill()
