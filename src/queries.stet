@@ -26,6 +26,13 @@ pub fn run(state: State, reader: User?, query: Query) -> Reply {
   }
 }
 
+// Whoever asks for the result gets the same answer.
+pub proof fn one_result_for_all(state: State, one: User?, other: User?) {
+  claim if run(state, one, :result) returns ours and run(state, other, :result) returns theirs {
+    ours == theirs
+  }
+}
+
 fn help() -> Reply {
   rows: List<List<Text>> = Verb.all.map(verb => [verb.usage, verb.access.name, verb.purpose])
   Reply { lines: table_lines(rows, []), summary: "{rows.size} commands" }
@@ -219,6 +226,19 @@ fn not_counted(state: State) -> Refusal {
 
 // The rounds are read in place, since their working can be long and none of it is shown.
 fn result_sheet(state: State) -> Reply {
+  // It's given just when the count is complete, and is made from the last sheet and every round.
+  spec final = state.rounds.row(state.rounds.size())?.sheet
+  claim succeeds == (final?.next is some(:finished))
+  claim if succeeds {
+    last report.result_lines returned printed and printed == result.lines
+  }
+
+  claim before report.result_lines(_, _, shown, ending, _) {
+    some(ending) == final
+      and shown.size == state.rounds.size()
+      and every at, one in shown { state.rounds.row(at + 1) is some(round) and one.shows(round) }
+  }
+
   latest = state.rounds.size()
   if state.rounds.read(latest, round => round.sheet.next) is not some(:finished) {
     fail Refusal(:phase, "the count isn't complete")
