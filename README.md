@@ -1,8 +1,8 @@
 # Union ballot count console
 
-A TCP console for one union election. Clerks key batches of anonymous ranked papers, and can check each other's by keying them again. The officer rules on the doubtful papers, settles the differences and seals the box. The server then counts by single transferable vote, a round at a time, and prints a sheet for each that observers can check by hand. A tie that earlier rounds can't resolve stops it until the officer enters a drawing of lots.
+A TCP console for one union election. Clerks key batches of anonymous ranked papers, and can check each other's by keying them again. The officer rules on the doubtful papers, settles the differences and seals the box. The server then counts by single transferable vote, a round at a time, and prints a sheet for each that observers can check by hand. A tie that earlier rounds can't resolve stops it until the officer enters a drawing of lots. At the end, one result sheet shows the whole count.
 
-**Hold the counting rules at the top of NOTES.md against your rule book before a real election.**
+**Hold the counting rules in NOTES.md against your rule book before a real election.**
 
 ## Running it
 
@@ -48,6 +48,7 @@ OFFICERS and CLERKS are lists of `name:token`, with commas between. Make real to
 | anyone | `HELP`, `QUIT`, `LOGIN officer token`, `LOGIN clerk token` | |
 | | `STATUS`, `BATCHES [label]`, `DOUBTS` | Show where things stand, the batches, and the papers that await a ruling |
 | | `SHEET [round]`, `WORKING round [line]` | Show a round's sheet, and every bundle of papers that it moved |
+| | `RESULT` | Show the whole count on one sheet, once it's complete |
 | | `RECORD [line]`, `WATCH [line]` | Show who did what and when, or follow that and the sheets live |
 | officer | `ELECTION seats: title`, `CANDIDATE code: full name`, `STRIKE code`, `CHECKS required`, `CHECKS optional`, `OPEN` | Set up, and open the box |
 | clerk | `BATCH label papers` | Begin a batch, giving a hand count of its papers |
@@ -78,6 +79,29 @@ A clerk's note can say anything, so it always runs to the end of its line. A rul
     3. doubtful: NOTE
 
 The box holds a million papers, in batches of up to 1,000, for up to 100 candidates. With every paper ranking all 100, the server used about 400 MB. With 256 MB, that box can be sealed, but not counted until a restart with more. A round took under 2 seconds with mixed papers, and up to 7 when nearly all followed one slate for 99 seats.
+
+### The result sheet
+
+`RESULT` gets `ERR phase` until the count is complete. After that, it gives anyone the same sheet for the noticeboard, in one reply. For the election above, that's:
+
+    RESULT: Branch Executive, 2 seats
+    Papers: 14, 13 valid, 1 rejected. Quota: 5.
+
+    Candidate      Round 1  Round 2  Round 3  Round 4
+    Ann Okafor        7.00     5.00     5.00     5.00  elected in round 1
+    Bob Díaz          2.00     3.14     3.14     0.00  excluded in round 4
+    Cy Lindqvist      2.00     2.28     0.00     0.00  excluded in round 3
+    Di Mehta          2.00     2.28     3.28     3.57  elected in round 4
+    Exhausted         0.00     0.28     1.57     4.42
+    Rounding loss     0.00     0.02     0.01     0.01
+    Valid vote       13.00    13.00    13.00    13.00
+
+    Round 3: Cy Lindqvist was drawn by lot: slip drawn from a hat, before both agents
+    The count is complete. Elected: Ann Okafor and Di Mehta.
+
+Each column has the totals that its round ended on. The candidates' and the exhausted votes are cut to two places, and never rounded up. **`Rounding loss` here includes what that cuts off,** so that every column adds up to the valid vote. It can therefore be more than on the round's own sheet, by less than 0.01 for each figure above it, and can fall from one column to the next. `SHEET` has the exact figures.
+
+The table is never split. With 100 candidates it can have 100 columns, and be over 1,000 characters wide.
 
 ### Checking
 
@@ -145,6 +169,10 @@ There's no defence against an endless flood of new connections. A token under 16
 - A `LOT` that could settle one tie is refused for every later one, so a second result for the same drawing decides nothing.
 - `COUNT`, or a `LOT` that names its round, gives the next round whenever the last sheet calls for it. That round is saved unless another got there first, or the save itself fails.
 
+**The result sheet**
+- It's given just when the count is complete, and is the same whoever asks. It's made from the last round's sheet, which has the winners, and a column for every round in order, with any drawing of lots.
+- A column has each candidate's total and the exhausted votes, cut to two places. With its rounding loss, they add up exactly to the valid vote. A total seems to reach the quota just when it did.
+
 **Who may do what**
 - Only someone signed in as the officer sets up, rules, settles, voids, seals, counts, enters lots and uses `DIFFERENCES`, and only a clerk enters or checks papers. An observer changes nothing, and can't use `SHOW`.
 - Who is signed in on a connection never changes while it has an unfinished batch or check, and that's handed in under that name.
@@ -164,11 +192,11 @@ There's no defence against an endless flood of new connections. A token under 16
 
 **Checked as it runs:** each save is checked against the rules in state_rules.stet, including those that are proved. Two things are only checked. A sheet's valid vote has to equal the box's total less the rejections. And each round begins with a recount from the sealed papers, which has to match every earlier sheet.
 
-**Only tested:** parsing and signing in; that staff get in within ten seconds and are marked as staff, that 500 watchers keep their places, and that whoever is picked is dropped; that a clerk can read their own batches, and gets `ERR denied` for another's; that the first clerk's `SHOW` has no trace of a check; the check's lines in the officer's `SHOW`, and what `DIFFERENCES`, `STATUS` and `BATCHES` say of checks; opening older data; that a ruling comes before the clerk's note; refusing a name that's taken; taking a `LOT` that names no round; listing the candidates in the order of their codes; that session.stet hands each draft, lot and reply on unchanged; the words of the record; the printed sheets, their working, and the round that they cite for breaking a tie; watching; and races, crashes and disk failures. Other tests compare 3,000 random elections with a separate plain count, the server's box with a plain list, and all that observers and checkers are sent when the papers are changed.
+**Only tested:** parsing and signing in; that staff get in within ten seconds and are marked as staff, that 500 watchers keep their places, and that whoever is picked is dropped; that a clerk can read their own batches, and gets `ERR denied` for another's; that the first clerk's `SHOW` has no trace of a check; the check's lines in the officer's `SHOW`, and what `DIFFERENCES`, `STATUS` and `BATCHES` say of checks; opening older data; that a ruling comes before the clerk's note; refusing a name that's taken; taking a `LOT` that names no round; listing the candidates in the order of their codes; that session.stet hands each draft, lot and reply on unchanged; the words of the record; the printed sheets, their working, and the round that they cite for breaking a tie; the result sheet as it's printed, including its heading, its winners' names and its lines for lots, and that it reads the same after a restart; watching; and races, crashes and disk failures. Other tests compare 3,000 random elections with a separate plain count, 500 result sheets with their rounds' sheets, the server's box with a plain list, and all that observers and checkers are sent when the papers are changed.
 
 ## The code
 
-- **The count** is in src/count.stet, with choice.stet (ties), piles.stet (transfers), tally.stet and sheet.stet. report.stet prints a sheet, and rounds.stet runs the count on the saved election.
+- **The count** is in src/count.stet, with choice.stet (ties), piles.stet (transfers), tally.stet and sheet.stet. rounds.stet runs the count on the saved election. report.stet prints the sheets, and column.stet cuts a round's figures for the result sheet.
 - **The saved election** is in state.stet, with papers.stet and terms.stet. state_checks.stet has checks and differences, and state_rules.stet the rules for every save.
 - **A line** goes from talk.stet through session.stet and protocol.stet to queries.stet, orders.stet or keying.stet.
 - **Who keeps a connection** when the server is full is in room.stet.

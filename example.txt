@@ -35,4 +35,5 @@ COUNT
 COUNT
 LOT cy: slip drawn from a hat, before both agents
 COUNT
+RESULT
 QUIT

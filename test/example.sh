@@ -14,3 +14,4 @@ if grep '^ERR' replies; then exit 1; fi
 grep -qx '  Bob Díaz        2.00000  +1.14284   3.14284' replies
 grep -qx '  STOPPED for lots. The officer draws who is excluded, from: cy, di.' replies
 grep -qx '  The count is complete. Elected: Ann Okafor and Di Mehta.' replies
+grep -qx '  Rounding loss     0.00     0.02     0.01     0.01' replies
