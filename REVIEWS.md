@@ -30,3 +30,28 @@ The rest stand as built, and so do the counting rules in NOTES.md, and that a vo
 - **A data file that has lost its end looks like a crash.** The server starts from an earlier point, with just a line in its log. Cutting 400 bytes undid a count and its lot, and 800 undid the seal. README.md gives this limit, and the next two.
 - **Late rounds are slow at the largest size,** because each recounts from the start. With a million papers that nearly all follow one slate of 100, the slowest round took 3 s for 50 seats. For 99 seats it took 7 s, and the count 5 minutes. Observers were answered throughout.
 - **A box can fit in memory when its count doesn't.** With 256 MB, the largest box was sealed, and then `COUNT` dropped the connection with no reply. Nothing was lost, and it counted after a restart with more.
+
+## 2027-01-07: second review, after checks and the result sheet
+
+Tried on the built server: 1,000 random elections with checks, changed decisions, voids, lots and kills, against a separate count, with every total on the sheets and the result sheet compared. Two checks racing a `VOID`, a check racing the seal, and two `COUNT`s at once. Thirty kills while four clerks keyed, a data file that can't grow, too little memory, a folder reached through a link, and a stop in mid-round. Names in several scripts, the largest numbers, two elections of a million papers and 99 rounds, and crowds of up to 14,000 observers. I found no wrong total or winner, and nothing saved was lost.
+
+### Bugs
+
+Both are small, and neither touches the count.
+
+1. **With the limit on open files raised, observers who ask for `RESULT` hold staff up for over ten seconds.** Start the server with 20,000 open files. For one seat, add 100 candidates named "Candidate Name 0" and so on, key one paper for each, and count all 100 rounds by lot. Open 14,000 connections, wait 2 s, and send one `RESULT` on each. Then connect as the officer, and send a right `LOGIN` 50 ms later, as it could arrive through the tunnel that README.md advises.
+   - Right: signed in within ten seconds. README.md promises that "however many connections observers hold", and suggests raising the limit.
+   - Seen: 15 to 20 s, and 30 s with names and accounts of lots that are about 200 bytes long. A gap of 15 ms did it once. With no gap the officer was in at once, but their next command took 17 s. With 30 candidates the wait was under 2 s, and with 1,024 open files under 1 s. It can only happen once the count is complete.
+2. **Some names that differ only in case or spacing are both taken.** Send `CANDIDATE a: Ayşe Yıldız` and `CANDIDATE b: AYŞE YILDIZ`, which is that name in capitals. Or send `CANDIDATE c: Ann McKay` and `CANDIDATE d: Ann Mc Kay`.
+   - Right: `ERR exists` for the second of each pair, as `ANN MCKAY` gets. NOTES.md says that two candidates can't have names that differ only in case or spacing.
+   - Seen: all four were added, so one person can stand twice. Their rows can be told apart.
+
+### For the owner to decide
+
+- **The result sheet's `Rounding loss` isn't the round's.** This is the open question in NOTES.md. For two seats, key `a b`, `a c`, six `a d`, four `b`, four `c` and two `d`. `SHEET 2` shows a loss of 0.00000, and `RESULT` shows 0.01. With 100 candidates I saw 0.59626 and 0.97. Nothing on the noticeboard sheet says why, so a member who compares the two could think that one is wrong.
+- **A check can't catch a slip on a paper that was first keyed as doubtful.** The first clerk keys `DOUBT: 1 beside A or B`, the officer accepts it as `a`, and the checker keys a plain `b`. The check reports nothing for that paper, and even the officer's `SHOW` leaves the `b` out. So a mistyped `ACCEPT` is counted, even when checks are required.
+- **A paper that both clerks ranked alike can't be rejected,** even if the officer then finds that the voter signed it. `REJECT` gets `ERR missing`, so the whole batch has to be voided and keyed again.
+- **`DOUBTS` and `DIFFERENCES` have no second page.** They list the first 200, so an observer can't read a later paper's note until earlier ones are ruled on. The officer can use `SHOW`.
+- **A clerk isn't told when memory is the trouble.** With 100 MB, `END` got only `ERR down: that wasn't saved` after 531,000 papers that ranked all 100 candidates. The officer could still rule and void, and nothing saved was lost.
+
+The gaps that the first review left as built still stand. The slowest round, with a million checked papers that follow one slate for 99 seats, took 7.9 s.
