@@ -170,15 +170,17 @@ There's no defence against an endless flood of new connections. A token under 16
 - `COUNT`, or a `LOT` that names its round, gives the next round whenever the last sheet calls for it. That round is saved unless another got there first, or the save itself fails.
 
 **The result sheet**
-- It's given just when the count is complete, and is the same whoever asks. It's made from the last round's sheet, which has the winners, and a column for every round in order, with any drawing of lots.
-- A column has each candidate's total and the exhausted votes, cut to two places. With its rounding loss, they add up exactly to the valid vote. A total seems to reach the quota just when it did.
+- It's refused until the count is complete. After that it's always given, and is the same whoever asks.
+- It's made from the last round's sheet, which has the winners, and a column for every round in order, with any drawing of lots.
+- A column has each candidate's total and the exhausted votes, cut to two places. A cut total reaches the quota if the exact one did, and not otherwise.
+- Each column adds up exactly to the valid vote. Its rounding loss is whatever makes up that sum, so it can be more than the round's own.
 
 **Who may do what**
 - Only someone signed in as the officer sets up, rules, settles, voids, seals, counts, enters lots and uses `DIFFERENCES`, and only a clerk enters or checks papers. An observer changes nothing, and can't use `SHOW`.
 - Who is signed in on a connection never changes while it has an unfinished batch or check, and that's handed in under that name.
 - Until the first round is counted, nothing that observers are sent depends on the rankings that clerks keyed, apart from which papers differ, so they see no totals. They do see each doubtful paper's note, and each ruling and decision.
-- What `SHOW` gives a clerk never depends on the rankings in another clerk's batch or in a check, voided or not. Until the first round is counted, nor does anything else that they can look up, apart from which papers differ.
-- A check is blind. The replies to `CHECK` and to each line of keying never depend on the first keying's rankings, and nor does whether `END` is refused, or why.
+- `SHOW` tells a clerk nothing of the rankings in another clerk's batch or in any check, voided or not, beyond which papers differ. Until the first round is counted, the same goes for everything else that they can look up. That `SHOW` hides even which papers differ is only tested.
+- A check is blind. The first keying's rankings make no difference to the replies to `CHECK` or to each line of keying, or to whether `END` is refused, and why.
 
 **Connections**
 - A connection that's marked as staff is never picked to make room, and none is picked while there's room.
@@ -187,12 +189,23 @@ There's no defence against an endless flood of new connections. A token under 16
 ### Where the proofs stop
 - They're about calls that return. They don't rule out a panic or running out of memory, which would end that connection with no reply.
 - They take the store library on trust, and a data folder that only this server has written. If a data file loses its end, the server may start from an earlier point, even before the seal, and say so only in its log. So keep a backup, and observers' copies of the record.
-- They begin with a parsed line and a signed-in role, and end with a sheet's totals and who is elected or excluded, before those are put into words.
-- The proof about observers and checkers ends at the first sheet, and says nothing of timing. When a candidate has very few papers, a sheet can show part of one voter's ranking. An officer can read every paper.
+- They begin with a parsed line and a signed-in role, and end with a sheet's totals and who is elected or excluded, before those are put into words. So the totals on a sheet or the result sheet are proved, but printing them in the right rows, beside the right names, is only tested.
+- The proofs of what observers and clerks can't learn say nothing of what the sheets give away, or of how long a reply takes. When a candidate has very few papers, a sheet can show part of one voter's ranking. An officer can read every paper.
 
 **Checked as it runs:** each save is checked against the rules in state_rules.stet, including those that are proved. Two things are only checked. A sheet's valid vote has to equal the box's total less the rejections. And each round begins with a recount from the sealed papers, which has to match every earlier sheet.
 
-**Only tested:** parsing and signing in; that staff get in within ten seconds and are marked as staff, that 500 watchers keep their places, and that whoever is picked is dropped; that a clerk can read their own batches, and gets `ERR denied` for another's; that the first clerk's `SHOW` has no trace of a check; the check's lines in the officer's `SHOW`, and what `DIFFERENCES`, `STATUS` and `BATCHES` say of checks; opening older data; that a ruling comes before the clerk's note; refusing a name that's taken; taking a `LOT` that names no round; listing the candidates in the order of their codes; that session.stet hands each draft, lot and reply on unchanged; the words of the record; the printed sheets, their working, and the round that they cite for breaking a tie; the result sheet as it's printed, including its heading, its winners' names and its lines for lots, and that it reads the same after a restart; watching; and races, crashes and disk failures. Other tests compare 3,000 random elections with a separate plain count, 500 result sheets with their rounds' sheets, the server's box with a plain list, and all that observers and checkers are sent when the papers are changed.
+**Only tested**
+- Reading a line, signing in, and handing each batch, check, lot and reply unchanged between the connection and the proved code.
+- That staff are marked as staff, and that whoever is picked to make room is dropped. That staff get in within ten seconds, and 500 watchers keep their places, is tested only with 1,024 open files. With many more, staff have waited longer (see REVIEWS.md).
+- That a clerk can read their own batches, gets `ERR denied` for another's, and sees no trace of a check in `SHOW`.
+- What the officer's `SHOW`, `DIFFERENCES`, `STATUS` and `BATCHES` say of checks.
+- Refusing a name that's taken, listing the candidates in the order of their codes, and taking a `LOT` that names no round.
+- The words of the record, including that a ruling comes before the clerk's note, and watching.
+- The printed sheets, their working, and the round that they cite for breaking a tie.
+- The printed result sheet, including its numbers of papers, its quota, its winners' names and its lines for lots, and that it reads the same after a restart.
+- Opening older data, races, crashes and disk failures.
+
+Other tests compare 3,000 random elections with a separate plain count, 500 result sheets with their rounds' sheets, and the server's box with a plain list. They also change the papers, and compare all that observers and checkers are sent.
 
 ## The code
 
