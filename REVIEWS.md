@@ -55,3 +55,32 @@ Both are small, and neither touches the count.
 - **A clerk isn't told when memory is the trouble.** With 100 MB, `END` got only `ERR down: that wasn't saved` after 531,000 papers that ranked all 100 candidates. The officer could still rule and void, and nothing saved was lost.
 
 The gaps that the first review left as built still stand. The slowest round, with a million checked papers that follow one slate for 99 seats, took 7.9 s.
+
+## 2027-01-07: third review, where the second didn't look
+
+Tried on the built server: 500 random elections against a separate count, comparing the working, the reason given for each choice, the declarations and a watcher's news. Four staff sending random commands at once in 120 elections, with syncs that fail or lag, and then a kill. Changed bytes and missing files in the data folder, a folder that's moved, replaced or copied while in use, and new data under the build from before checks. A million checked batches of one paper, a million rulings, rounds of up to 11,829 bundles, and a recount slowed to five minutes. Observers who stop reading while memory is short, odd staff lists, and the sheets as they look once they're laid out. I found no wrong total or winner, and no saved change was lost unless I had destroyed it on disk.
+
+The second review's two bugs are still open, as the code hasn't changed since.
+
+### Bug
+
+1. **A name in Hebrew or Arabic script puts that candidate's figures under the wrong headings.** Run case 1 of the result sheet's ticket with `CANDIDATE bob: שרה כהן` or `CANDIDATE bob: محمد علي`. Then look at `RESULT` in anything that follows Unicode's rules for right-to-left text, as one would to print it for the noticeboard. I used Pango and FriBidi.
+   - Right: Bob's row has 3.00 under `Round 1`, 4.25 under `Round 2` and 6.25 under `Round 3`. The ticket gives each round a column with the totals that it ended on, and the name was accepted.
+   - Seen: his row runs backward, while the headings and the rows with Latin names don't. Pango drew it like this, with the name where NAME is:
+
+           Candidate      Round 1  Round 2  Round 3
+           Ann               8.00     6.00     6.00  elected in round 1
+         elected in round 3  6.25     4.25     3.00     NAME
+
+     So he seems to pass the quota of 6 in round 1 and to win on 3.00, and those columns don't add up. His rows in `SHEET 2` and its working are reversed too. The bytes are in the right order, so a terminal that never reorders text isn't affected.
+   - A left-to-right mark after the name gets `ERR usage`. Ending the name in Latin letters, as in `שרה כהן (Sara)`, keeps the row straight, but a name can't be changed after `OPEN`.
+
+### For the owner to decide
+
+- **Five minutes' pause in the middle of a line loses the unfinished batch.** A clerk keyed 999 papers and then `PAPER b` with no line end, as a client that sends each keystroke would. After 300 s the connection closed, with no message and nothing in the log. NOTES.md mentions only an hour of silence.
+- **README.md's way of playing a file stalls on a large one.** With ten preferences a paper, 50,000 papers went in at once. With 100,000, it hung for a minute and was cut off, because that command reads no reply until it has sent everything. Five batches were saved, but the clerk saw the `OK` for only one. `BATCHES` was right.
+- **README.md says to keep a backup, but not how.** Of 360 copies made with `cp -a` while a script keyed, one was refused as damaged when it was opened, though `cp` had reported nothing. The rest had every batch that was saved before the copy began.
+- **A token with a space in it is taken at startup, but can never sign in.** With `OFFICERS="olga:correct horse battery staple"`, there's no warning, and the right `LOGIN` gets `ERR usage`.
+- **A pasted name with an invisible direction mark is refused without saying why.** The officer is told to "write 1 to 200 bytes of plain text", which is what they seem to have done.
+- **Names with the surname first run together in the declaration.** Three winners read `Elected: Okafor, Ann, Lee, Martin and Thomas, Grace.` The table above it is clear.
+- **The seal's line writes large numbers in two ways,** as in `1,200 papers, 1000 valid, 200 rejected`, and it stays in the record.
