@@ -1,0 +1,97 @@
+#!/usr/bin/env python3
+"""Lays the sheets out with FriBidi, by Unicode's rules for right-to-left text, and reads them."""
+import ctypes
+import os
+import shutil
+import sys
+from contextlib import contextmanager
+from pathlib import Path
+
+from harness import Client, start
+
+try:
+    FRIBIDI = ctypes.CDLL("libfribidi.so.0")
+except OSError:
+    Path(os.environ["SKIP_FILE"]).write_text("FriBidi isn't installed")
+    sys.exit()
+
+LEFT_TO_RIGHT, GUESSED = 0x110, 0x40  # how a viewer takes a line's direction
+MARKS = set("\u061c\u200e\u200f\u202a\u202b\u202c\u202d\u202e\u2066\u2067\u2068\u2069")
+HEBREW, ARABIC = "שרה כהן", "محمد علي"
+
+
+def laid_out(line, direction=GUESSED):
+    """Returns the line's characters as they stand from left to right, less the invisible marks."""
+    codes, order = (ctypes.c_uint32 * len(line))(*map(ord, line)), (ctypes.c_int * len(line))()
+    base = ctypes.byref(ctypes.c_uint32(direction))
+    assert FRIBIDI.fribidi_log2vis(codes, len(line), base, None, None, order, None)
+    return "".join(line[at] for at in order if line[at] not in MARKS)
+
+
+def expect_line(reply, expected):
+    for direction in [LEFT_TO_RIGHT, GUESSED]:
+        lines = [laid_out(line, direction) for line in reply.splitlines()]
+        assert expected in lines, "\n".join(["no line reads", expected, "in", *lines])
+
+
+@contextmanager
+def counted(title, seats, names, papers):
+    """Yields the officer of a new election, once it's counted. The codes are c0, c1 and so on."""
+    shutil.rmtree("data", ignore_errors=True)
+    server = start()
+    try:
+        officer = Client("officer", "olga")
+        added = [f"CANDIDATE c{at}: {name}" for at, name in enumerate(names)]
+        officer.accept(f"ELECTION {seats}: {title}", *added, "OPEN")
+        size = len(papers) + 1
+        keyed = [f"PAPER {paper}" for paper in papers]
+        Client("clerk", "carl").accept(f"BATCH b1 {size}", *keyed, "DOUBT: blank", "END b1")
+        sheets = [officer.accept(f"REJECT b1/{size}: blank", f"SEAL {size}", "COUNT")]
+        while "The count is complete" not in sheets[-1]:
+            tied = sheets[-1].partition("from: ")[2]
+            lot = f"LOT {tied.split(',')[0]} {len(sheets) + 1}: a hat"
+            sheets.append(officer.accept(lot if tied else "COUNT"))
+        yield officer
+    finally:
+        server.kill()
+        server.wait()
+
+
+def news():
+    """Returns what a watcher is sent of the sheets, without the lines of the record."""
+    watcher, lines = Client(), [""]
+    watcher.accept("WATCH 1")
+    while "The count is complete" not in lines[-1]:
+        lines.append(watcher.input.readline())
+    return "".join(line for line in lines if not line.startswith("* #"))
+
+
+def executive(ann, bob):
+    papers = ["c0 c1"] * 5 + ["c0 c2"] * 2 + ["c0"] + ["c1"] * 3 + ["c2"] * 3 + ["c3 c1"] * 2
+    return counted("Executive", 2, [ann, bob, "Cy", "Di"], papers)
+
+
+def figures_stay_under_their_headings():
+    with executive("Ann", HEBREW) as officer:
+        bob, result = HEBREW[::-1], officer.ask("RESULT")
+        expect_line(result, "  Candidate      Round 1  Round 2  Round 3")
+        expect_line(result, f"  {bob}           3.00     4.25     6.25  elected in round 3")
+        total = f"{bob}         3.00000  +1.25000   4.25000"
+        working = f"{bob}         5    1.00000    0.25000  1.25000"
+        expect_line(officer.ask("SHEET 2"), f"  {total}")
+        expect_line(officer.ask("WORKING 2"), f"  {working}")
+        expect_line(news(), f"* {total}")
+        expect_line(news(), f"* {working}")
+
+
+def sentences_read_from_the_left():
+    with executive(ARABIC, HEBREW) as officer:
+        ann, bob, sheet = ARABIC[::-1], HEBREW[::-1], officer.ask("SHEET 2")
+        keeps = f"  {ann} keeps the quota of 6.00000, and passes on 2.00000."
+        expect_line(sheet.splitlines()[2], keeps)
+        expect_line(sheet, f"  {ann}        8.00000  -2.00000   6.00000  elected in round 1")
+        expect_line(officer.ask("RESULT"), f"  The count is complete. Elected: {ann} and {bob}.")
+
+
+figures_stay_under_their_headings()
+sentences_read_from_the_left()
