@@ -12,10 +12,10 @@ def token(name):
     return f"{name}-0123456789abcdef"
 
 
-def start(open_files=None):
+def start(open_files=None, clerks=CLERKS):
     tokens = {
         "OFFICERS": f"olga:{token('olga')}",
-        "CLERKS": ",".join(f"{name}:{token(name)}" for name in CLERKS),
+        "CLERKS": ",".join(f"{name}:{token(name)}" for name in clerks),
     }
     command = [os.environ["PROGRAM"], "--listen", f"127.0.0.1:{PORT}"]
     if open_files:

@@ -2,8 +2,11 @@
 """Lays the sheets out with FriBidi, by Unicode's rules for right-to-left text, and reads them."""
 import ctypes
 import os
+import random
+import re
 import shutil
 import sys
+import unicodedata
 from contextlib import contextmanager
 from pathlib import Path
 
@@ -93,5 +96,69 @@ def sentences_read_from_the_left():
         expect_line(officer.ask("RESULT"), f"  The count is complete. Elected: {ann} and {bob}.")
 
 
+def all_sheets(title, seats, names, papers):
+    with counted(title, seats, names, papers) as officer:
+        rounds = range(1, officer.ask("RECORD").count("counted round") + 1)
+        asked = [f"{verb} {number}" for number in rounds for verb in ["SHEET", "WORKING"]]
+        return "".join([*map(officer.accept, [*asked, "RESULT"]), news()]).splitlines()
+
+
+def stand_in(number, text):
+    """Returns Latin text that takes up as many columns."""
+    width = sum(unicodedata.category(char) not in ["Mn", "Me", "Cf"] for char in text)
+    return f"Q{number:03}".ljust(width, "~")
+
+
+def expect_to_read_as_in_latin(title, seats, names, papers):
+    """Each line looks as it does with Latin stand-ins, with the name whole in place of each."""
+    texts = [title, *names]
+    latin = [stand_in(number, text) for number, text in enumerate(texts)]
+    models = all_sheets(latin[0], seats, latin[1:], papers)
+    for line, model in zip(all_sheets(title, seats, names, papers), models, strict=True):
+        expected = re.sub(r"Q(\d{3})~*", lambda match: laid_out(texts[int(match[1])]), model)
+        expect_line(line, expected)
+        assert line[:2] == model[:2], line
+
+
+def any_names_read_as_latin_ones_do():
+    words = [
+        *["שרה", "שָׂרָה", "ג'", "محمد", "عَلِيّ", "علی\u200cرضا", "ܡܪܝܡ", "ޢަލީ", "ߊߟߌ", "𞤀𞤤𞤭", "ﻣﺤﻤﺪ"],
+        *["Sara", "Jr.", "Иван", "7", "2.50", "٣٤", "۳۴", "(2)", "(", ")", "-", "+", "%"],
+    ]
+    rng = random.Random(2027)
+    for _ in range(40):
+        texts = {" ".join(rng.choices(words, k=rng.randint(3, 4))) for _ in range(7)}
+        title, *names = rng.sample(sorted(texts), len(texts))
+        codes = [f"c{at}" for at in range(len(names))]
+        papers = [" ".join(rng.sample(codes, rng.randint(1, 4))) for _ in range(rng.randint(1, 20))]
+        expect_to_read_as_in_latin(title, rng.randint(1, 4), names, papers)
+
+
+def one_character_is_enough():
+    """Tries every character that can turn a line round, as the only one in a name."""
+    every = (chr(code) for code in range(0x110000) if chr(code) not in MARKS)
+    turning = [char for char in every if unicodedata.bidirectional(char) in ["R", "AL", "AN"]]
+    for first in range(0, len(turning), 100):
+        names = [f"{char} {at:03}" for at, char in enumerate(turning[first : first + 100])]
+        expect_to_read_as_in_latin("Chair", len(names), names, ["c0"])
+
+
+def clerks_stay_under_their_headings():
+    clerk, checker = "שרה", "רחל"
+    shutil.rmtree("data", ignore_errors=True)
+    server = start(clerks=[clerk, checker])
+    try:
+        Client("officer", "olga").accept("ELECTION 1: Chair", "CANDIDATE a: Ann", "OPEN")
+        Client("clerk", clerk).accept("BATCH 1 1", "PAPER a", "END 1")
+        Client("clerk", checker).accept("CHECK 1", "PAPER a", "END 1")
+        expect_line(Client().ask("BATCHES"), f"  1           1  {clerk[::-1]}    {checker[::-1]}")
+    finally:
+        server.kill()
+        server.wait()
+
+
+any_names_read_as_latin_ones_do()
+one_character_is_enough()
 figures_stay_under_their_headings()
 sentences_read_from_the_left()
+clerks_stay_under_their_headings()
