@@ -30,6 +30,7 @@ SPEC.md is silent on these, and the owner has settled them as they stand.
 16. The box isn't sealed while a difference waits, or while checks are required and a batch in it has none.
 17. The result sheet names the same winners as the count, and shows every round and every drawing of lots. It never shows a candidate with more votes than they had, so nobody seems to have reached a quota that they missed.
 18. `RESULT` is refused until the count is complete. It changes nothing, and gives the same answer to everyone, every time.
+19. A figure on a sheet stands under its own heading, whatever script the names are in.
 
 ## Other rules
 - When no more candidates remain than seats, they're elected without the quota. An uncontested election ends in round 1. The round that fills the last seat still completes its transfer, and later surpluses stay where they are.
@@ -46,6 +47,7 @@ SPEC.md is silent on these, and the owner has settled them as they stand.
 - Observers don't sign in. They see doubtful papers' notes and rulings. A sheet's working shows where each bundle of papers went, even a bundle of one, since they have to be able to check it.
 - The officer and the clerks can't share a name or a token. If OFFICERS lists deputies, each has all of the officer's powers.
 - Verbs, their fixed words, codes and labels ignore case. A code or a label is 1 to 16 letters, digits or hyphens, and text after a colon is 1 to 200 bytes with no control characters, and can't be blank. Two candidates can't have names that differ only in case, spacing or invisible characters. The officer answers for names that merely look alike, or that match a row's heading, such as "Exhausted". Candidates are listed in the order of their codes.
+- A right-to-left title gets the same invisible marks as a name. So do the title and the last line of `STATUS`, and a clerk's name in `BATCHES`. The record, and the `OK` lines that repeat it, never do.
 - Lists come 200 lines at a time, but the result sheet comes whole. A round's sheet leaves its working to `WORKING` if there are more than 24 bundles.
 - A wrong token or a line over 4,096 bytes closes the connection. So does an unknown command from someone who hasn't signed in.
 - When the server is full, a newcomer replaces an observer. Connections that are closing go first, then the oldest that have sent no command, then the oldest that aren't watching, and then the latest watcher. The last few arrivals who aren't watching go only after the watchers, since they may be about to sign in.

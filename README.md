@@ -103,6 +103,10 @@ Each column has the totals that its round ended on. The candidates' and the exha
 
 The table is never split. With 100 candidates it can have 100 columns, and be over 1,000 characters wide.
 
+### Names
+
+A name may be in any script. On the sheets, one in a right-to-left script, such as Hebrew or Arabic, has invisible direction marks around it (U+200E, and U+202A to U+202C). Each line then reads from left to right, with the name whole and the figures under their headings, whether a viewer guesses the line's direction or takes it as left to right. Keep those characters when you copy a sheet, and print it in a fixed-width font that has the script.
+
 ### Checking
 
 A hand count can't catch a miskeyed preference, but a second keying can. Checks are optional unless the officer sends `CHECKS required` before `OPEN`. Then every batch in the box needs one before the seal, so have at least two clerks.
@@ -203,13 +207,14 @@ There's no defence against an endless flood of new connections. A token under 16
 - The words of the record, including that a ruling comes before the clerk's note, and watching.
 - The printed sheets, their working, and the round that they cite for breaking a tie.
 - The printed result sheet, including its numbers of papers, its quota, its winners' names and its lines for lots, and that it reads the same after a restart.
+- How right-to-left names are laid out. test/layout.py does that with FriBidi, and is skipped on a machine without it.
 - Opening older data, races, crashes and disk failures.
 
 Other tests compare 3,000 random elections with a separate plain count, 500 result sheets with their rounds' sheets, and the server's box with a plain list. They also change the papers, and compare all that observers and checkers are sent.
 
 ## The code
 
-- **The count** is in src/count.stet, with choice.stet (ties), piles.stet (transfers), tally.stet and sheet.stet. rounds.stet runs the count on the saved election. report.stet prints the sheets, and column.stet cuts a round's figures for the result sheet.
+- **The count** is in src/count.stet, with choice.stet (ties), piles.stet (transfers), tally.stet and sheet.stet. rounds.stet runs the count on the saved election. report.stet prints the sheets, column.stet cuts a round's figures for the result sheet, and direction.stet keeps right-to-left names in their places.
 - **The saved election** is in state.stet, with papers.stet and terms.stet. state_checks.stet has checks and differences, and state_rules.stet the rules for every save.
 - **A line** goes from talk.stet through session.stet and protocol.stet to queries.stet, orders.stet or keying.stet.
 - **Who keeps a connection** when the server is full is in room.stet.

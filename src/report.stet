@@ -2,6 +2,7 @@
 import unicode
 import ./choice { Choice, Next }
 import ./column { Column }
+import ./direction
 import ./reply { table_lines }
 import ./sheet { Bundle, Sheet }
 import ./state { Election }
@@ -41,7 +42,7 @@ fn explanation(sheet: Sheet, slate: [Candidate]) -> List<Text> {
     "The quota is {quota}: {sheet.valid_papers} valid / ({sheet.seats} to elect + 1), rounded down, plus 1.",
   ]
 
-  name = slate[chosen.candidate].name
+  name = name_of(chosen.candidate, slate)
   total = sheet.before.rows[chosen.candidate].votes
   match chosen.task {
     :surplus => {
@@ -62,7 +63,7 @@ fn explanation(sheet: Sheet, slate: [Candidate]) -> List<Text> {
 }
 
 fn grounds(chosen: Choice, slate: [Candidate]) -> Text {
-  name = slate[chosen.candidate].name
+  name = name_of(chosen.candidate, slate)
   (extreme, comparison) = match chosen.task {
     :surplus => ("the largest surplus", "more")
     :exclusion => ("the fewest votes", "fewer")
@@ -135,7 +136,7 @@ fn declarations(sheet: Sheet, slate: [Candidate]) -> List<Text> {
       "as no more candidates remain than seats"
     }
 
-    lines.push("{slate[at].name} is elected, {why}.")
+    lines.push("{name_of(at, slate)} is elected, {why}.")
   }
 
   lines
@@ -160,7 +161,7 @@ pub fn result_lines(
   lines.push("")
   for at, column in columns {
     if column.lot is some(lot) {
-      lines.push("Round {at + 1}: {slate[lot.drawn].name} was drawn by lot: {lot.how}")
+      lines.push("Round {at + 1}: {name_of(lot.drawn, slate)} was drawn by lot: {lot.how}")
     }
   }
 
@@ -182,16 +183,16 @@ fn result_table(columns: [Column], last: Sheet, slate: [Candidate]) -> List<Text
 }
 
 pub fn title(election: Election) -> Text {
-  "{election.title}, {election.seats.with_noun("seat", "seats")}"
+  "{direction.isolated(election.title)}, {election.seats.with_noun("seat", "seats")}"
 }
 
 // Says what comes after this sheet.
 pub fn outlook(sheet: Sheet, slate: [Candidate]) -> Text {
   match sheet.next {
     :ready(Choice { task: :surplus, candidate, .. }) =>
-      "Next: the surplus of {slate[candidate].name}."
+      "Next: the surplus of {name_of(candidate, slate)}."
     :ready(Choice { task: :exclusion, candidate, .. }) =>
-      "Next: the exclusion of {slate[candidate].name}."
+      "Next: the exclusion of {name_of(candidate, slate)}."
     :tied(task, tied) => {
       stake = if task is :surplus { "whose surplus goes first" } else { "who is excluded" }
       codes = tied.map(candidate => slate[candidate].code).join(", ")
@@ -205,9 +206,14 @@ pub fn outlook(sheet: Sheet, slate: [Candidate]) -> Text {
   }
 }
 
+// A name as it's put in a sentence. A table is given the bare name.
+fn name_of(candidate: Size, slate: [Candidate]) -> Text {
+  direction.isolated(slate[candidate].name)
+}
+
 // As in "Ann, Bob and Cy".
 fn names(candidates: [Size], slate: [Candidate]) -> Text {
-  var all = candidates.map(candidate => slate[candidate].name)
+  var all = candidates.map(candidate => name_of(candidate, slate))
   last = all.pop() else panic("there's nobody to name")
   if all.is_empty() { last } else { "{all.join(", ")} and {last}" }
 }

@@ -73,3 +73,20 @@ test "a tie of three is narrowed a round at a time" {
   expect grounds(chosen, slate)
     == "Bob Díaz, Cy and Di tie for the fewest votes. Going back a round at a time leaves Cy, in round 1."
 }
+
+test "a right-to-left name is isolated in rows and sentences, and the marks take up no columns" {
+  (_, sheet) = count.start([[0], [0], [1]], 2, 1)
+  rivals = [Candidate { code: "a", name: "שרה כהן" }, Candidate { code: "b", name: "Bob" }]
+  name = direction.isolated(rivals[0].name)
+  expect sheet_lines(sheet, none, rivals)[3..].join("\n") == """
+    Candidate       Before    Change    Total
+    {name}        0.00000  +2.00000  2.00000  elected in round 1
+    Bob            0.00000  +1.00000  1.00000  not elected
+    Exhausted      0.00000            0.00000
+    Rounding loss  0.00000            0.00000
+    Valid vote     0.00000  +3.00000  3.00000
+
+    {name} is elected, having reached the quota.
+    The count is complete. Elected: {name}.
+    """
+}
