@@ -130,6 +130,17 @@ test "a line that's too long closes the connection, after the replies to those b
   })
 }
 
+test "a clerk who pauses for six minutes in the middle of a line keeps their batch" {
+  with_server(() => {
+    open_box(["A", "B"])
+    accept("carl", ["BATCH b1 2", "PAPER a"])
+    expect write_bytes("carl", "PAPER b", 1s).bytes().is_empty()
+    scenarios.wait(6m)
+    expect send("carl", "") == "OK paper 2 of 2: b"
+    expect send("carl", "END b1") == "OK entered batch b1: 2 papers, 0 doubtful"
+  })
+}
+
 test "nobody can sign in over an unfinished batch, so it's recorded under the clerk who keyed it" {
   with_server(() => {
     open_box()
