@@ -39,7 +39,7 @@ SPEC.md is silent on these, and the owner has settled them as they stand.
 - A ranking that repeats a candidate or names an unknown one is refused as a keying slip. If the paper really says that, the clerk keys it as doubtful. Nothing is invalid until the officer rejects it.
 - The officer may change a ruling until the seal, and the record keeps both. A lot can't be changed.
 - A voided batch can still be read back. The rulings and decisions on its papers are then only in the record.
-- An unfinished batch or check is lost when its connection ends, as it does after an hour of silence. Until it's ended or cancelled, any well-formed `LOGIN` on that connection gets `ERR phase`, whatever its token, and changes nothing.
+- An unfinished batch or check is lost when its connection ends, as it does after an hour of silence, between lines or in the middle of one. Until it's ended or cancelled, any well-formed `LOGIN` on that connection gets `ERR phase`, whatever its token, and changes nothing.
 - `CHECKS` may be sent again until `OPEN`, and the latest stands.
 - A check doesn't reserve its batch or hold up the seal until it's saved. Once it can't be saved, its `END` says why even if the number of papers is wrong too, and it stays on the connection until `CANCEL`.
 - What a checker keys for a paper that was first keyed as doubtful is saved, but shown to nobody.
@@ -49,6 +49,6 @@ SPEC.md is silent on these, and the owner has settled them as they stand.
 - Verbs, their fixed words, codes and labels ignore case. A code or a label is 1 to 16 letters, digits or hyphens, and text after a colon is 1 to 200 bytes with no control characters, and can't be blank. Two candidates can't have names that differ only in case, spacing or invisible characters. The officer answers for names that merely look alike, or that match a row's heading, such as "Exhausted". Candidates are listed in the order of their codes.
 - A right-to-left title gets the same invisible marks as a name. So do the title and the last line of `STATUS`, and a clerk's name in `BATCHES`. The record, and the `OK` lines that repeat it, never do.
 - Lists come 200 lines at a time, but the result sheet comes whole. A round's sheet leaves its working to `WORKING` if there are more than 24 bundles.
-- A wrong token or a line over 4,096 bytes closes the connection. So does an unknown command from someone who hasn't signed in.
+- A wrong token or a line over 4,096 bytes closes the connection. So does an unknown command from someone who hasn't signed in, or a line that takes them over five minutes to send.
 - When the server is full, a newcomer replaces an observer. Connections that are closing go first, then the oldest that have sent no command, then the oldest that aren't watching, and then the latest watcher. The last few arrivals who aren't watching go only after the watchers, since they may be about to sign in.
 - Every `COUNT` counts one more round, even if it's sent again after a lost reply. If two overlap, one may get `ERR busy`.

@@ -13,12 +13,14 @@ import ./state { database }
 // A ranking of every candidate fits, with a remark.
 const max_line_size = 4_096
 
+// Staff have no such limit, so that only an hour of silence can cost them an unfinished batch.
+const time_for_observers_line = 5m
+
 const discard_size = 64 << 10
 const server_is_full = "ERR busy: the server is full\n"
 
 pub const options: listener.Options = listener.Options {
   idle_timeout: 1h,  // People sit at this console, and wait for each other.
-  request_read_timeout: 5m,
   shutdown_timeout: 10s,
   files_per_connection: 0,
   // The listener can't tell staff from observers, so room.stet alone decides who has to go. These
@@ -98,13 +100,24 @@ fn standing(session: Session) -> Standing {
 // Returns none if there's news first. A watcher reads it from the record at their own pace, so a
 // slow one misses nothing and holds nobody up.
 fn read_line_or_news(edit connection: listener.Connection, session: Session) -> List<u8>? {
-  awaited = session.next_news else return connection.read_line(max_line_size)
+  time_for_line = if session.user is none { time_for_observers_line } else { forever }
+  awaited = session.next_news else {
+    if connection.buffered_size() == 0 { connection.fill_buffer() }  // The line hasn't begun yet.
+    return tasks.limit_waits(time_for_line, () => connection.read_line(max_line_size))
+  }
+
   connection.idle_timeout = forever  // A watcher may only listen. TCP keepalive drops a dead one.
   news = database.watch(state => state.record.has(awaited)) catch _ {
     fail listener.EndReason.aborted
   }
 
-  connection.read_line_or(max_line_size, news.key, () => news.is_due())
+  match connection.wait_for_input_or(news.key, forever, () => news.is_due()) {
+    :input => tasks.limit_waits(time_for_line, () => {
+      connection.read_line_or(max_line_size, news.key, () => news.is_due())
+    })
+    :condition_met => none
+    :timed_out => fail listener.EndReason.idle
+  }
 }
 
 // A stranger whose line isn't a command may be speaking another protocol, so their later lines
