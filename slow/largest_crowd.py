@@ -1,0 +1,68 @@
+#!/usr/bin/env python3
+"""Has 14,000 observers ask at once, while the server may have 20,000 open files.
+
+Run it in an empty folder, with the built server in PROGRAM and a free port in PORT.
+"""
+import resource
+import socket
+import sys
+import time
+from contextlib import contextmanager
+from pathlib import Path
+
+sys.path.insert(0, str(Path(__file__).resolve().parent.parent / "test"))
+from harness import PORT, Client, start, token
+
+resource.setrlimit(resource.RLIMIT_NOFILE, (20_000, 20_000))
+
+
+def count_a_hundred_rounds():
+    officer, clerk = Client("officer", "olga"), Client("clerk", "carl")
+    added = [f"CANDIDATE c{number}: Candidate Name {number}" for number in range(100)]
+    officer.accept("ELECTION 1: Chair", *added, "OPEN")
+    clerk.accept("BATCH b1 100", *(f"PAPER c{number}" for number in range(100)), "END b1")
+    officer.accept("SEAL 100", "COUNT", *(f"LOT c{n} {n + 1}: a hat" for n in range(1, 100)))
+
+
+@contextmanager
+def crowd(lines):
+    """Connects the observers, waits for two seconds, and has each of them send the lines."""
+    observers = [socket.create_connection(("127.0.0.1", PORT)) for _ in range(14_000)]
+    try:
+        time.sleep(2)
+        for observer in observers:
+            observer.sendall(lines)
+        yield
+    finally:
+        for observer in observers:
+            observer.close()
+
+
+def expect_prompt_answers(role, name, gap):
+    began = time.monotonic()
+    client = Client()
+    time.sleep(gap)
+    for line in [f"LOGIN {role} {token(name)}", "STATUS"]:
+        client.accept(line)
+        waited, began = time.monotonic() - began, time.monotonic()
+        print(f"{name}, with a gap of {gap} s, waited {waited:.2f} s for {line.split()[0]}")
+        assert waited < 10
+
+
+@contextmanager
+def serving():
+    server = start(open_files=20_000)
+    try:
+        yield
+    finally:
+        server.kill()
+        server.wait()
+
+
+with serving():
+    count_a_hundred_rounds()
+
+for role, name in [("officer", "olga"), ("clerk", "carl")]:
+    for gap in [0.05, 0, 1]:
+        with serving(), crowd(b"RESULT\n"):
+            expect_prompt_answers(role, name, gap)
