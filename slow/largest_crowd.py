@@ -11,17 +11,9 @@ from contextlib import contextmanager
 from pathlib import Path
 
 sys.path.insert(0, str(Path(__file__).resolve().parent.parent / "test"))
-from harness import PORT, Client, start, token
+from harness import PORT, Client, count_a_hundred_rounds, start, token
 
 resource.setrlimit(resource.RLIMIT_NOFILE, (20_000, 20_000))
-
-
-def count_a_hundred_rounds():
-    officer, clerk = Client("officer", "olga"), Client("clerk", "carl")
-    added = [f"CANDIDATE c{number}: Candidate Name {number}" for number in range(100)]
-    officer.accept("ELECTION 1: Chair", *added, "OPEN")
-    clerk.accept("BATCH b1 100", *(f"PAPER c{number}" for number in range(100)), "END b1")
-    officer.accept("SEAL 100", "COUNT", *(f"LOT c{n} {n + 1}: a hat" for n in range(1, 100)))
 
 
 @contextmanager
@@ -66,3 +58,11 @@ for role, name in [("officer", "olga"), ("clerk", "carl")]:
     for gap in [0.05, 0, 1]:
         with serving(), crowd(b"RESULT\n"):
             expect_prompt_answers(role, name, gap)
+
+# Nor can observers get ahead by sending a lot, or lines that get no reply or look like a LOGIN.
+for line in [b"RESULT\n", b"\n", b"LOGIN\n", b"LOGIN clerk wrong\n", b"WATCH 1\n"]:
+    with serving(), crowd(line * 1_000):
+        print(f"all send {line} 1,000 times")
+        expect_prompt_answers("officer", "olga", 0.05)
+        time.sleep(5)
+        expect_prompt_answers("clerk", "carl", 1)

@@ -38,6 +38,10 @@ class Client:
         if role:
             self.accept(f"LOGIN {role} {token(name)}")
 
+    def close(self):
+        self.input.close()
+        self.socket.close()
+
     def reply(self):
         lines = [self.input.readline()]
         while lines[-1].startswith(" "):
@@ -58,3 +62,12 @@ class Client:
             assert reply.splitlines()[-1].startswith("OK"), reply
         sender.join()
         return reply
+
+
+def count_a_hundred_rounds():
+    """A hundred candidates for one seat have a vote each, so 99 go out by lot."""
+    officer, clerk = Client("officer", "olga"), Client("clerk", "carl")
+    added = [f"CANDIDATE c{number}: Candidate Name {number}" for number in range(100)]
+    officer.accept("ELECTION 1: Chair", *added, "OPEN")
+    clerk.accept("BATCH b1 100", *(f"PAPER c{number}" for number in range(100)), "END b1")
+    officer.accept("SEAL 100", "COUNT", *(f"LOT c{n} {n + 1}: a hat" for n in range(1, 100)))
