@@ -23,7 +23,7 @@ SPEC.md is silent on these, and the owner has settled them as they stand.
 9. Before the count, observers are shown no totals and nothing of an ordinary paper's ranking, in either keying. After that, they see only what the sheets and their working show. From a check, observers and clerks may learn which papers differed or are newly doubtful, and what the officer decided, but nothing more of anyone else's keying.
 10. A batch or a check is recorded under the clerk who keyed it, and no other clerk can read it back.
 11. A ruling reads as the officer made it, whatever a clerk's note says: the ruling comes first, and the note last.
-12. Observers' open connections never keep the officer or a clerk from signing in, and nobody who has signed in is dropped to make room.
+12. Observers' open connections, and what they ask on them, never keep the officer or a clerk from signing in and being answered, and nobody who has signed in is dropped to make room.
 13. A paper whose two rankings differ is counted or dropped only as the officer last decided. One whose two rankings agree counts once, as keyed, unless its batch is voided.
 14. A check is blind. It's another clerk's work, and nothing that they're sent before it's saved depends on the first keying's rankings.
 15. Neither keying is ever edited once it's saved.

@@ -143,11 +143,11 @@ A data folder from before there were checks opens with them optional. Once this 
 
 ### Connections
 
-However many connections observers hold, and whatever they send or leave unsent, an officer or clerk who connects and sends a right `LOGIN` at once is signed in within ten seconds. Nobody who has signed in is dropped to make room.
+However many connections observers hold, and whatever they send or leave unsent, an officer or clerk who connects and sends a right `LOGIN` within a second is signed in within ten seconds, and observers hold up no later command for longer. Observers take turns, so they may wait, and so may anything that staff send before their `LOGIN`. With 14,000 observers all asking for a result sheet of 100 rounds, staff waited under half a second. Nobody who has signed in is dropped to make room.
 
 With 1,024 open files, there's room for 660 connections, and 500 watchers always keep their places beside 50 staff. Beyond that, each newcomer replaces an observer, who gets `ERR busy` if they're still reading. A watcher can come back with `WATCH line`, and miss nothing. For more room, raise `ulimit -Hn`.
 
-There's no defence against an endless flood of new connections. A token under 16 bytes is refused for a while after 30 wrong tries from the same public address, whoever made them, so use full-length ones.
+There's no defence against a flood of new connections: in a full room of 660, someone who has yet to send their `LOGIN` is only sure to outlast the next 80 arrivals. A token under 16 bytes is refused for a while after 30 wrong tries from the same public address, whoever made them, so use full-length ones.
 
 ## What's proved
 
@@ -200,7 +200,7 @@ There's no defence against an endless flood of new connections. A token under 16
 
 **Only tested**
 - Reading a line, signing in, and handing each batch, check, lot and reply unchanged between the connection and the proved code.
-- That staff are marked as staff, and that whoever is picked to make room is dropped. That staff get in within ten seconds, and 500 watchers keep their places, is tested only with 1,024 open files. With many more, staff have waited longer (see REVIEWS.md).
+- That staff are marked as staff, and that whoever is picked to make room is dropped. That staff are answered ahead of observers, and within ten seconds, with 1,024 open files and with 20,000. That 500 watchers keep their places, and how long anyone may pause in a line.
 - That a clerk can read their own batches, gets `ERR denied` for another's, and sees no trace of a check in `SHOW`.
 - What the officer's `SHOW`, `DIFFERENCES`, `STATUS` and `BATCHES` say of checks.
 - Refusing a name that's taken, listing the candidates in the order of their codes, and taking a `LOT` that names no round.
@@ -217,6 +217,6 @@ Other tests compare 3,000 random elections with a separate plain count, 500 resu
 - **The count** is in src/count.stet, with choice.stet (ties), piles.stet (transfers), tally.stet and sheet.stet. rounds.stet runs the count on the saved election. report.stet prints the sheets, column.stet cuts a round's figures for the result sheet, and direction.stet keeps right-to-left names in their places.
 - **The saved election** is in state.stet, with papers.stet and terms.stet. state_checks.stet has checks and differences, and state_rules.stet the rules for every save.
 - **A line** goes from talk.stet through session.stet and protocol.stet to queries.stet, orders.stet or keying.stet.
-- **Who keeps a connection** when the server is full is in room.stet.
+- **Who keeps a connection** when the server is full, and how observers take turns, is in room.stet.
 - privacy.stet is only a proof, of what observers and clerks can't tell. It covers `queries.run`, `queries.news`, `Keying.run`, `State.add_batch`, `State.add_check` and `orders.run`, so add any new way to send or save to it.
-- test/ drives the built server, and slow/largest.sh does so at the largest size. test/crowd.py tries to lock the staff out.
+- test/ drives the built server, and slow/largest.sh does so at the largest size. test/crowd.py and test/turns.py try to lock the staff out or hold them up, and slow/largest_crowd.py does so with 14,000 observers.

@@ -10,7 +10,7 @@ import tasks
 import server/listener
 import server/saved_state
 import ./privacy
-import ./room { Room, Turnstile }
+import ./room { Pacer, Room, Turnstile }
 import ./staff { Staff }
 import ./state { database }
 import ./talk
@@ -29,7 +29,9 @@ fn serve(address: net.Address, staff: Staff) {
 
   port = LocalPort.of_conn(socket) else address.port.number()
   Console.line("listening on {address.line_with_port(port)}")
-  with Room = room.new(talk.options.effective_max_connections()), Turnstile = Semaphore.new(1) {
+  with Room = room.new(talk.options.effective_max_connections()),
+      Turnstile = Semaphore.new(1),
+      Pacer = room.Pace() {
     listener.serve_on(
       socket,
       talk.options,

@@ -118,8 +118,28 @@ pub fn wait_until_lost(number: Int) {
 
 pub shared port Turnstile = semaphore.Semaphore
 
-// Observers pass one at a time, and everyone else gets to run in between. Otherwise each newcomer
-// would wait for all of them. Returns false if the task is canceled.
+pub shared port Pacer = Pace { pause_at }
+
+pub type Pace { last_stop: MonotonicTime? = none }
+
+pub fn Pace.new() -> Pace { Pace {} }
+
+// A pause of 0s lets ready tasks run, but those whose input has just come are woken only a few at a
+// time until nothing else is ready. Staff could be behind thousands of them, so every millisecond
+// the observers stop altogether. Doing that at each turn would cost far more than most replies do.
+fn Pace.pause_at(edit self, now: MonotonicTime) -> Duration {
+  if @last_stop is some(last) and now - last < 1ms { return 0s }
+  @last_stop = now
+  1us
+}
+
+// Observers pass one at a time, and everyone else gets to run in between. Otherwise staff would
+// wait for all of them. Returns false if the task is canceled.
 pub fn wait_for_turn() -> Bool {
-  semaphore.with_permit(Turnstile, () => tasks.sleep(0s) is :woke) catch _ { false }
+  semaphore.with_permit(
+    Turnstile,
+    () => tasks.sleep(Pacer.pause_at(Clock.monotonic())) is :woke,
+  ) catch _ {
+    false
+  }
 }

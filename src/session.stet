@@ -97,6 +97,21 @@ pub fn Session.respond(edit self, staff: Staff, socket: net.Conn, bytes: [u8]) -
   }
 }
 
+// Whether the line is answered ahead of the observers who are waiting. A LOGIN is, and so is a
+// first WATCH, which earns a safer place in the room. Both are quick, and an observer can't repeat
+// either, since a wrong token ends the connection.
+pub fn Session.goes_first(self, bytes: [u8]) -> Bool {
+  line = bytes.utf8() else return false
+  verb = protocol.parse_verb(line) else return false
+  if not (verb is :login or (verb is :watch and @next_news is none)) { return false }
+  _ = protocol.parse(verb, line) catch _ { return false }
+  true
+}
+
+pub fn Session.has_news(self) -> Bool {
+  @next_news is some(number) and database.state().record.has(number)
+}
+
 // Returns the next piece of news, if the client is watching and there is any.
 pub fn Session.take_news(edit self) -> List<Text>? {
   number = try @next_news

@@ -59,18 +59,24 @@ fn converse_to_the_end(edit connection: listener.Connection, staff: Staff, place
 }
 
 fn converse(edit connection: listener.Connection, staff: Staff, place: Int) {
-  var session = Session(), is_newcomer = true
+  var session = Session()
   while not session.has_quit {
-    // A newcomer's first line may be a LOGIN, so it doesn't wait behind the observers.
-    if session.user is none and not is_newcomer and not room.wait_for_turn() {
-      fail listener.EndReason.draining
+    if session.has_news() {
+      take_turn(session)
+      if session.take_news() is some(lines) { connection.send(reply.news_on_wire(lines)) }
     }
 
-    is_newcomer = false
-    if session.take_news() is some(lines) { connection.send(reply.news_on_wire(lines)) }
     connection.mark_idle()  // A shutdown doesn't wait for a connection that is between requests.
     line = read_line_or_news(edit connection, session) else continue
-    if line.trim().is_empty() { continue }
+    if line.trim().is_empty() {
+      take_turn(session)
+      continue
+    }
+
+    if not session.goes_first(line) {
+      _ = Room.set_standing(place, standing(session))  // They aren't silent while they wait.
+      take_turn(session)
+    }
 
     answer = session.respond(staff, connection.socket, line).on_wire() catch e {
       match e {
@@ -90,6 +96,12 @@ fn converse(edit connection: listener.Connection, staff: Staff, place: Int) {
     if not Room.set_standing(place, standing(session)) { fail listener.EndReason.full }
     connection.send(answer)
   }
+}
+
+// An observer's turn has to come straight before the work. With a read in between, any number of
+// them could be past the turnstile at once, and staff would wait for them all.
+fn take_turn(session: Session) {
+  if session.user is none and not room.wait_for_turn() { fail listener.EndReason.draining }
 }
 
 fn standing(session: Session) -> Standing {
