@@ -202,6 +202,18 @@ test "two candidates can't have the same name" {
   desk.accept(["CANDIDATE js2: John Smith (Leeds)"])
 }
 
+test "a name is still taken in Turkish capitals, or with a space more or less" {
+  var desk = console.after([
+    "CANDIDATE a: Ayşe Yıldız",
+    "CANDIDATE b: Ann McKay",
+    "CANDIDATE c: İpek Can",
+    "CANDIDATE d: José Díaz",
+  ])
+  name = each("AYŞE YILDIZ", "Ann Mc Kay", "AnnMcKay", "ipek can")
+  expect desk.send("CANDIDATE e: {name}").starts_with("ERR exists")
+  desk.accept(["CANDIDATE e: Jose Diaz"])
+}
+
 test "a name that's pasted with a no-break space is still the same name" {
   var desk = console.after(["CANDIDATE ann: Ann Okafor"])
   expect desk.send("CANDIDATE ann2: Ann\u{a0}Okafor").starts_with("ERR exists")
