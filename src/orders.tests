@@ -1,3 +1,4 @@
+import sim
 import unicode
 import ./console
 import ./papers { Ranking }
@@ -212,6 +213,47 @@ test "a name is still taken in Turkish capitals, or with a space more or less" {
   name = each("AYŞE YILDIZ", "Ann Mc Kay", "AnnMcKay", "ipek can")
   expect desk.send("CANDIDATE e: {name}").starts_with("ERR exists")
   desk.accept(["CANDIDATE e: Jose Diaz"])
+}
+
+// Each row has ways of writing one letter. No two rows are the same letter.
+const spellings: List<List<Text>> = [
+  ["i", "I", "ı", "İ", "I\u{307}", "i\u{307}"],
+  ["í", "Í", "i\u{301}", "ı\u{301}", "İ\u{301}"],
+  ["ị", "Ị", "ı\u{323}", "İ\u{323}"],
+  ["z", "Z"],
+  ["ż", "Ż", "z\u{307}"],
+  ["ş", "Ş", "S\u{327}"],
+  ["σ", "ς", "Σ"],
+]
+
+const gaps = ["", " ", "  ", "\u{a0}", "\u{3000}", "\u{200b}"]
+
+type Letter = Size where it < spellings.size
+type Letters = List<Letter> where 1 <= it.size <= 4
+
+fn written_anyhow(letters: [Letter]) -> Text {
+  letters.map(letter => "{sim.one_of(gaps)}{sim.one_of(spellings[letter])}").join("")
+}
+
+test "a name is taken just when another has the same letters, however either is written" (
+  letters: Letters,
+  change: Letter?,
+) {
+  var others = copy letters
+  if change is some(letter) { others[Sim.below(others.size)] = letter }
+  var desk = console.after(["CANDIDATE a: {written_anyhow(letters)}"])
+  reply = desk.send("CANDIDATE b: {written_anyhow(others)}")
+  expect reply.starts_with(if others == letters { "ERR exists" } else { "OK" })
+}
+
+test "in every script, a name is taken in capitals and in small letters" {
+  for char in allowed_chars("Cased") {
+    name = "x{char}x"
+    var desk = console.after(["CANDIDATE a: {name}"])
+    for other in [unicode.upper(name), unicode.lower(name)] {
+      expect desk.send("CANDIDATE b: {other}").starts_with("ERR exists")
+    }
+  }
 }
 
 test "a name that's pasted with a no-break space is still the same name" {
