@@ -9,6 +9,8 @@ import ./reply { Refusal }
 import ./sheet { Sheet }
 import ./terms { Candidate, Checking, Code, max_candidates, max_papers, Remark, Seats }
 
+const dot_above = '\u{307}'
+
 pub table Phase | description: Str {
   setup         | "the box hasn't been opened"
   entry         | "the box is open"
@@ -118,7 +120,17 @@ pub fn State.add_candidate(edit self, code: Code, name: Remark) {
   @candidates.insert(code, name)
 }
 
-fn name_key(name: Remark) -> Text { unicode.name_key(terms.as_seen(name)) }
+// Leaves out case and spaces. Turkish pairs i with İ and ı with I, so those four are one letter.
+fn name_key(name: Remark) -> Text {
+  var key = "", is_on_i = false
+  for char in unicode.nfd(unicode.name_key(terms.as_seen(name).replace(" ", ""))).chars {
+    if unicode.category(char) is not :nonspacing_mark { is_on_i = char is 'i' | 'ı' }
+    if is_on_i and char == dot_above { continue }
+    key.push_char(if char == 'ı' { 'i' } else { char })
+  }
+
+  key
+}
 
 pub fn State.strike(edit self, code: Code) {
   @check_phase(:setup)
