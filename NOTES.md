@@ -48,6 +48,7 @@ SPEC.md is silent on these, and the owner has settled them as they stand.
 - The officer and the clerks can't share a name or a token. If OFFICERS lists deputies, each has all of the officer's powers.
 - Verbs, their fixed words, codes and labels ignore case. A code or a label is 1 to 16 letters, digits or hyphens, and text after a colon is 1 to 200 bytes with no control characters, and can't be blank. The officer answers for a name that matches a row's heading, such as "Exhausted". Candidates are listed in the order of their codes.
 - A right-to-left title gets the same invisible marks as a name. So do the title and the last line of `STATUS`, and a clerk's name in `BATCHES`. The record, and the `OK` lines that repeat it, never do.
+- The Arabic comma, and the full-width and ideographic ones, count as commas in a list of names. A semicolon in a name changes nothing.
 - Lists come 200 lines at a time, but the result sheet comes whole. A round's sheet leaves its working to `WORKING` if there are more than 24 bundles.
 - A wrong token or a line over 4,096 bytes closes the connection. So does an unknown command from someone who hasn't signed in, or a line that takes them over five minutes to send.
 - When the server is full, a newcomer replaces an observer. Connections that are closing go first, then the oldest that have sent no command, then the oldest that aren't watching, and then the latest watcher. The last few arrivals who aren't watching go only after the watchers, since they may be about to sign in.

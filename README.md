@@ -109,6 +109,8 @@ The table is never split. With 100 candidates it can have 100 columns, and be ov
 
 **That can't stop every case of one person standing twice.** Other accents and punctuation still tell names apart, so `Jose Diaz` is added beside `José Díaz`, and so is a name in capitals that drops its accents. The same goes for another spelling or order, or a lookalike letter from another script. The officer answers for those. An election that already has a pair that would now be refused still opens and counts.
 
+Where a sentence lists names and any of them has a comma, it has semicolons between them, as in `Elected: Okafor, Ann; Lee, Martin; and Thomas, Grace.`
+
 A name may be in any script. On the sheets, one in a right-to-left script, such as Hebrew or Arabic, has invisible direction marks around it (U+200E, and U+202A to U+202C). Each line then reads from left to right, with the name whole and the figures under their headings, whether a viewer guesses the line's direction or takes it as left to right. Keep those characters when you copy a sheet, and print it in a fixed-width font that has the script.
 
 ### Checking

@@ -211,9 +211,14 @@ fn name_of(candidate: Size, slate: [Candidate]) -> Text {
   direction.isolated(slate[candidate].name)
 }
 
-// As in "Ann, Bob and Cy".
+// As in "Ann, Bob and Cy", or if any name has a comma, "Okafor, Ann; Bob; and Cy".
 fn names(candidates: [Size], slate: [Candidate]) -> Text {
   var all = candidates.map(candidate => name_of(candidate, slate))
+  has_comma = all.any(name => name.chars.any(char => is_comma(char)))
+  (between, before_last) = if has_comma { ("; ", "; and ") } else { (", ", " and ") }
   last = all.pop() else panic("there's nobody to name")
-  if all.is_empty() { last } else { "{all.join(", ")} and {last}" }
+  if all.is_empty() { last } else { "{all.join(between)}{before_last}{last}" }
 }
+
+// Arabic, Chinese and Japanese have commas of their own.
+fn is_comma(char: Char) -> Bool { char is ',' | '\u{60c}' | '，' | '、' }
