@@ -1,8 +1,5 @@
 # Notes
 
-## Open question
-**Is `Rounding loss` the right row for what the result sheet cuts off?** The ticket has every figure cut to two places. Done to each figure alone, that can leave a column short: round 2 of example.txt would add up to 12.98, above a valid vote of 13.00. SPEC.md and rule 1 forbid that, so they win. Candidates' totals and exhausted votes are cut as the ticket says, and what's cut from them is added to that column's `Rounding loss`. It reads 0.02 there, where the round's own sheet has 0.00003. A column with nothing to cut is just as the ticket has it. The owner may prefer a row of its own, or a footnote.
-
 ## Counting rules
 SPEC.md is silent on these, and the owner has settled them as they stand.
 
@@ -10,6 +7,7 @@ SPEC.md is silent on these, and the owner has settled them as they stand.
 - **A tie is broken by the most recent round** in which the tied candidates differed. If it separates only some of three or more, the rounds before it are tried on those who are left, and lots are drawn among those who were level in every round.
 - **Lots are drawn even when they can't matter,** as between two candidates who have no votes.
 - **A paper with a repeated preference,** or with no clear first choice, is left to the officer's ruling.
+- **What the result sheet cuts off** a column's figures is added to its `Rounding loss`, so that it still adds up.
 
 ## Rules that must always hold
 1. No vote is made or mislaid. On every sheet, the candidates' totals, the exhausted votes and the rounding losses add up to the valid vote exactly. So do the printed figures in each column of the result sheet.

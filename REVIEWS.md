@@ -35,7 +35,7 @@ The rest stand as built, and so do the counting rules in NOTES.md, and that a vo
 
 Tried on the built server: 1,000 random elections with checks, changed decisions, voids, lots and kills, against a separate count, with every total on the sheets and the result sheet compared. Two checks racing a `VOID`, a check racing the seal, and two `COUNT`s at once. Thirty kills while four clerks keyed, a data file that can't grow, too little memory, a folder reached through a link, and a stop in mid-round. Names in several scripts, the largest numbers, two elections of a million papers and 99 rounds, and crowds of up to 14,000 observers. I found no wrong total or winner, and nothing saved was lost.
 
-### Bugs
+### Bugs, both now fixed
 
 Both are small, and neither touches the count.
 
@@ -46,9 +46,11 @@ Both are small, and neither touches the count.
    - Right: `ERR exists` for the second of each pair, as `ANN MCKAY` gets. NOTES.md says that two candidates can't have names that differ only in case or spacing.
    - Seen: all four were added, so one person can stand twice. Their rows can be told apart.
 
-### For the owner to decide
+### Left to the owner, and now settled
 
-- **The result sheet's `Rounding loss` isn't the round's.** This is the open question in NOTES.md. For two seats, key `a b`, `a c`, six `a d`, four `b`, four `c` and two `d`. `SHEET 2` shows a loss of 0.00000, and `RESULT` shows 0.01. With 100 candidates I saw 0.59626 and 0.97. Nothing on the noticeboard sheet says why, so a member who compares the two could think that one is wrong.
+These stand as built.
+
+- **The result sheet's `Rounding loss` isn't the round's.** The owner has since settled this as built. For two seats, key `a b`, `a c`, six `a d`, four `b`, four `c` and two `d`. `SHEET 2` shows a loss of 0.00000, and `RESULT` shows 0.01. With 100 candidates I saw 0.59626 and 0.97. Nothing on the noticeboard sheet says why, so a member who compares the two could think that one is wrong.
 - **A check can't catch a slip on a paper that was first keyed as doubtful.** The first clerk keys `DOUBT: 1 beside A or B`, the officer accepts it as `a`, and the checker keys a plain `b`. The check reports nothing for that paper, and even the officer's `SHOW` leaves the `b` out. So a mistyped `ACCEPT` is counted, even when checks are required.
 - **A paper that both clerks ranked alike can't be rejected,** even if the officer then finds that the voter signed it. `REJECT` gets `ERR missing`, so the whole batch has to be voided and keyed again.
 - **`DOUBTS` and `DIFFERENCES` have no second page.** They list the first 200, so an observer can't read a later paper's note until earlier ones are ruled on. The officer can use `SHOW`.
@@ -60,9 +62,9 @@ The gaps that the first review left as built still stand. The slowest round, wit
 
 Tried on the built server: 500 random elections against a separate count, comparing the working, the reason given for each choice, the declarations and a watcher's news. Four staff sending random commands at once in 120 elections, with syncs that fail or lag, and then a kill. Changed bytes and missing files in the data folder, a folder that's moved, replaced or copied while in use, and new data under the build from before checks. A million checked batches of one paper, a million rulings, rounds of up to 11,829 bundles, and a recount slowed to five minutes. Observers who stop reading while memory is short, odd staff lists, and the sheets as they look once they're laid out. I found no wrong total or winner, and no saved change was lost unless I had destroyed it on disk.
 
-The second review's two bugs are still open, as the code hasn't changed since.
+The second review's two bugs were still open, as the code hadn't changed since.
 
-### Bug
+### Bug, now fixed
 
 1. **A name in Hebrew or Arabic script puts that candidate's figures under the wrong headings.** Run case 1 of the result sheet's ticket with `CANDIDATE bob: שרה כהן` or `CANDIDATE bob: محمد علي`. Then look at `RESULT` in anything that follows Unicode's rules for right-to-left text, as one would to print it for the noticeboard. I used Pango and FriBidi.
    - Right: Bob's row has 3.00 under `Round 1`, 4.25 under `Round 2` and 6.25 under `Round 3`. The ticket gives each round a column with the totals that it ended on, and the name was accepted.
@@ -75,7 +77,9 @@ The second review's two bugs are still open, as the code hasn't changed since.
      So he seems to pass the quota of 6 in round 1 and to win on 3.00, and those columns don't add up. His rows in `SHEET 2` and its working are reversed too. The bytes are in the right order, so a terminal that never reorders text isn't affected.
    - A left-to-right mark after the name gets `ERR usage`. Ending the name in Latin letters, as in `שרה כהן (Sara)`, keeps the row straight, but a name can't be changed after `OPEN`.
 
-### For the owner to decide
+### Left to the owner, and now settled
+
+The pause in mid-line and the names with the surname first were then fixed. The rest need no change to the program.
 
 - **Five minutes' pause in the middle of a line loses the unfinished batch.** A clerk keyed 999 papers and then `PAPER b` with no line end, as a client that sends each keystroke would. After 300 s the connection closed, with no message and nothing in the log. NOTES.md mentions only an hour of silence.
 - **README.md's way of playing a file stalls on a large one.** With ten preferences a paper, 50,000 papers went in at once. With 100,000, it hung for a minute and was cut off, because that command reads no reply until it has sent everything. Five batches were saved, but the clerk saw the `OK` for only one. `BATCHES` was right.
