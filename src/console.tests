@@ -1,4 +1,5 @@
 // Helpers that run commands as session.stet does, but with no disk and no sign-in.
+import ./commands
 import ./keying { Keying }
 import ./orders
 import ./papers { Batch }
@@ -34,30 +35,27 @@ pub fn Desk.key_twice(edit self, label: Str, papers: [(Str, Str)]) {
 }
 
 // Returns a desk that has accepted each of these lines.
-pub fn after(lines: [Str]) -> Desk {
+pub fn after(lines: [Text]) -> Desk {
   var desk = Desk {}
   desk.accept(lines)
   desk
 }
 
-// Returns a desk whose box is open, and whose candidates are Ann, Bob, Cy and Di.
-pub fn opened(seats: Int) -> Desk {
-  var desk = after(["ELECTION {seats}: Executive"])
-  for name in ["Ann", "Bob", "Cy", "Di"] { desk.accept(["CANDIDATE {name}: {name}"]) }
-  desk.accept(["OPEN"])
-  desk
+const four_rivals = commands.named(["Ann", "Bob", "Cy", "Di"])
+
+// Returns a desk whose box is open.
+pub fn opened(seats: Int, candidates: [Text] = four_rivals) -> Desk {
+  after(commands.setup(seats, "Executive", candidates) + ["OPEN"])
 }
 
 // Returns a desk whose box is sealed with these rankings in it.
-pub fn sealed(seats: Int, rankings: [Str]) -> Desk {
-  var desk = opened(seats)
-  desk.accept(["BATCH b1 {rankings.size}"])
-  for ranking in rankings { desk.accept(["PAPER {ranking}"]) }
-  desk.accept(["END b1", "SEAL {rankings.size}"])
+pub fn sealed(seats: Int, rankings: [Str], candidates: [Text] = four_rivals) -> Desk {
+  var desk = opened(seats, candidates)
+  desk.accept(commands.batch("b1", rankings) + ["SEAL {rankings.size}"])
   desk
 }
 
-pub fn Desk.accept(edit self, lines: [Str]) {
+pub fn Desk.accept(edit self, lines: [Text]) {
   for line in lines {
     expect @send(line).lines().last() is some(last) and last.starts_with("OK")
   }

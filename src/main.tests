@@ -3,6 +3,7 @@ import sim
 import tasks
 import time
 import server/scenarios { checkpoint, close, power_loss, start, write_bytes }
+import ./commands
 import ./console
 import ./papers { Side }
 import ./protocol { Verb }
@@ -35,17 +36,17 @@ fn sign_in(name: Str) {
   expect send(name, "LOGIN {role} {name}-0123456789abcdef") == "OK signed in as {role} {name}"
 }
 
-// Sends the lines together, and expects an OK for each.
-fn accept(connection: Str, lines: [Str]) {
-  replies = send(connection, lines.join("\n")).lines().filter(line => not line.starts_with("  "))
-  expect replies.size == lines.size and replies.all(reply => reply.starts_with("OK"))
+// Sends the lines together, and expects an OK for each. An item may hold several.
+fn accept(connection: Str, lines: [Text]) {
+  sent = lines.join("\n")
+  replies = send(connection, sent).lines().filter(line => not line.starts_with("  "))
+  expect replies.size == sent.split('\n').count() and replies.all(reply => reply.starts_with("OK"))
 }
 
 // Signs in the officer and both clerks, and opens an election for one seat.
 fn open_box(candidates: [Str] = ["Ann", "Bob", "Cy"]) {
   for name in ["olga", "carl", "cora"] { sign_in(name) }
-  added = candidates.map(name => "CANDIDATE {name}: {name}").join("\n")
-  accept("olga", "ELECTION 1: Chair\n{added}\nOPEN".lines())
+  accept("olga", commands.setup(1, "Chair", commands.named(candidates)) + ["OPEN"])
 }
 
 test "a candidate is kept through a power failure, and the record says who added them" {
@@ -314,8 +315,7 @@ test "a batch that races the seal either stops it or stays out" {
 }
 
 fn count_first_round(rankings: [Str]) {
-  papers = rankings.map(ranking => "PAPER {ranking}").join("\n")
-  accept("carl", "BATCH b1 {rankings.size}\n{papers}\nEND b1".lines())
+  accept("carl", commands.batch("b1", rankings))
   accept("olga", ["SEAL {rankings.size}", "COUNT"])
 }
 
@@ -525,7 +525,7 @@ fn seen_by_observers(rankings: [Str]) -> (Text, Text) {
       ("olga", "REJECT b1/2: torn\nVOID b1: a copy\nACCEPT b2/2 bob: clear"),
       ("olga", "SEAL 4"),
     ] {
-      accept(name, lines.lines())
+      accept(name, [lines])
       seen.add(pry() + receive("watcher"))
     }
 
@@ -556,10 +556,9 @@ fn expect_replies(exchanges: [(Str, Str, Str)]) {
 }
 
 fn enter_a_batch_that_needs_a_check() {
-  for name in ["olga", "carl", "cora", "cleo"] { sign_in(name) }
+  for name in ["olga", "cleo"] { sign_in(name) }
   expect send("olga", "CHECKS required") == "OK made checks required"
-  accept("olga", ["ELECTION 1: Chair", "CANDIDATE ann: Ann", "CANDIDATE bob: Bob"])
-  accept("olga", ["CANDIDATE cy: Cy", "OPEN"])
+  open_box()
   accept("carl", ["BATCH b1 6", "PAPER ann bob", "PAPER ann bob", "PAPER ann", "PAPER bob"])
   accept("carl", ["DOUBT: smudged", "PAPER cy ann", "END b1"])
   accept("olga", ["ACCEPT b1/5 ann: a clear 1"])
@@ -710,9 +709,7 @@ fn seen_by_checkers(ranking: Str) -> (Text, Text) {
     seen.add(send("watcher", "WATCH 1"))
     open_box()
     sign_in("cleo")
-    for label in ["b1", "b2"] {
-      accept("carl", "BATCH {label} 1\nPAPER {ranking}\nEND {label}".lines())
-    }
+    for label in ["b1", "b2"] { accept("carl", commands.batch(label, [ranking])) }
 
     for (name, lines, ending) in [
       ("cora", "CHECK b1\nPAPER bob\nEND b1", "1 paper, 1 differing, 0 newly doubtful"),
@@ -763,7 +760,7 @@ test "a check that has been overtaken is told why, whether or not its count is r
   with_server(() => {
     begin_a_check()
     sign_in("cleo")
-    accept(name, lines.lines())
+    accept(name, [lines])
     expect send("cora", "END b1") == refusal
     accept("cora", ["UNDO"])
     expect send("cora", "END b1") == refusal
@@ -853,20 +850,20 @@ const executive_result = console.indented("""
 // Stops with one round to go. There's no result at any stage on the way.
 fn nearly_count_the_executive() {
   for name in ["olga", "carl"] { sign_in(name) }
-  candidates = ["Ann", "Bob", "Cy", "Di"].map(name => "CANDIDATE {name}: {name}").join("\n")
+  setup = commands.setup(2, "Executive", commands.named(["Ann", "Bob", "Cy", "Di"]))
   papers = [(5, "ann bob"), (2, "ann cy"), (1, "ann"), (3, "bob"), (3, "cy"), (2, "di bob")]
     .map(((size, ranking)) => "PAPER {ranking}\n".repeat(size))
     .join("")
   for (name, lines) in [
     ("olga", "HELP"),
-    ("olga", "ELECTION 2: Executive\n{candidates}"),
+    ("olga", setup.join("\n")),
     ("olga", "OPEN"),
     ("carl", "BATCH b1 17\n{papers}DOUBT: blank\nEND b1"),
     ("olga", "REJECT b1/17: blank\nSEAL 17"),
     ("olga", "COUNT"),
     ("olga", "COUNT"),
   ] {
-    accept(name, lines.lines())
+    accept(name, [lines])
     for asker in ["observer", "carl", "olga"] { expect send(asker, "RESULT") == no_result_yet }
   }
 }
@@ -906,10 +903,9 @@ test "those who ask for the result as the last round is counted get all of it or
 test "the result sheet counts the box as it was sealed, and gives the drawing of lots" {
   with_server(() => {
     open_box()
-    first_four = "PAPER ann\nPAPER ann\nPAPER bob ann\nPAPER cy"
-    accept("carl", "BATCH b1 5\n{first_four}\nPAPER cy\nEND b1".lines())
-    accept("carl", ["BATCH b2 1", "PAPER bob", "END b2"])
-    accept("cora", "CHECK b1\n{first_four}\nPAPER bob\nEND b1".lines())
+    accept("carl", commands.batch("b1", ["ann", "ann", "bob ann", "cy", "cy"]))
+    accept("carl", commands.batch("b2", ["bob"]))
+    accept("cora", commands.check("b1", ["ann", "ann", "bob ann", "cy", "bob"]))
     accept("olga", ["REJECT b1/5: torn", "VOID b2: twice", "SEAL 5", "COUNT"])
     expect send("observer", "RESULT") == no_result_yet
 

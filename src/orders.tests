@@ -1,5 +1,6 @@
 import sim
 import unicode
+import ./commands
 import ./console
 import ./papers { Ranking }
 
@@ -127,7 +128,9 @@ test "the box is sealed only when every doubt is ruled on and the totals agree, 
 test "checks are optional unless the officer's last word before opening was to require them" {
   (orders, is_required) =
     each(("STATUS", false), ("CHECKS Required", true), ("CHECKS required\nCHECKS optional", false))
-  var desk = console.after("ELECTION 1: Chair\nCANDIDATE ann: Ann\n{orders}\nOPEN".lines())
+  var desk = console.after(commands.setup(1, "Chair", ["ann: Ann"]))
+  for order in orders.lines() { desk.accept([order]) }
+  desk.accept(["OPEN"])
   expect desk.send("CHECKS {each("required", "optional")}") == "ERR phase: the box is open"
 
   desk.accept(["BATCH b1 1", "PAPER ann", "END b1"])
@@ -140,7 +143,7 @@ test "checks are optional unless the officer's last word before opening was to r
 }
 
 test "a voided batch needs no check, and its check doesn't stand in for another's" {
-  var desk = console.after(["ELECTION 1: Chair", "CANDIDATE ann: Ann", "CHECKS required", "OPEN"])
+  var desk = console.after(commands.setup(1, "Chair", ["ann: Ann"]) + ["CHECKS required", "OPEN"])
   for label in ["b1", "b2"] { desk.key_twice(label, [("PAPER ann", "PAPER ann")]) }
   desk.accept(["BATCH b3 1", "PAPER ann", "END b3", "VOID b2: a copy"])
   expect desk.send("STATUS").contains("Batches checked: 1 of 2, required\n")

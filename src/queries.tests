@@ -1,4 +1,5 @@
 import random
+import ./commands
 import ./console
 import ./rounds
 import ./sheet { Bundle }
@@ -182,11 +183,8 @@ test "in 500 elections, the result sheet agrees with the rounds' own sheets, and
 
 // Returns a desk that has counted the first round. The candidates' codes are a, b, c and so on.
 fn after_one_round(seats: Int, names: [Str], rankings: [Str]) -> console.Desk {
-  var desk = console.after(["ELECTION {seats}: Auditors"])
-  for at, name in names { desk.accept(["CANDIDATE {Char(u8('a') + u8(at))}: {name}"]) }
-  desk.accept(["OPEN", "BATCH b1 {rankings.size}"])
-  for ranking in rankings { desk.accept(["PAPER {ranking}"]) }
-  desk.accept(["END b1", "SEAL {rankings.size}", "COUNT"])
+  var desk = console.sealed(seats, rankings, commands.lettered(names))
+  desk.accept(["COUNT"])
   desk
 }
 

@@ -1,5 +1,6 @@
 import sim
 import tasks
+import ./commands
 import ./console
 
 test "nothing is counted before the seal" {
@@ -81,11 +82,9 @@ test "equal surpluses stop the count too, and the one that's drawn goes first" {
 }
 
 test "each drawing among three equal surpluses needs its own lot" {
-  var desk = console.after(["ELECTION 4: Executive"])
-  for code in ["a", "b", "c", "d", "e"] { desk.accept(["CANDIDATE {code}: {code}"]) }
-  desk.accept(["OPEN", "BATCH b1 9"])
-  for at in 0..9 { desk.accept(["PAPER {["a", "b", "c"][at % 3]}"]) }
-  desk.accept(["END b1", "SEAL 9", "COUNT", "LOT a: a hat"])
+  rankings = List.filled_by(9, at => ["a", "b", "c"][at % 3])
+  var desk = console.sealed(4, rankings, commands.named(["a", "b", "c", "d", "e"]))
+  desk.accept(["COUNT", "LOT a: a hat"])
   expect desk.send("LOT b: a hat").starts_with("ERR tie")
   expect desk.send("LOT b 3: a hat").starts_with("  ROUND 3: surplus of b\n")
 }

@@ -178,7 +178,7 @@ test "the first sheet is saved only after the seal, and with its line of the rec
 }
 
 // Cy and Di tie in round 1. If Di is drawn, Cy goes in round 3, and Ann wins in round 4.
-fn counted(lines: [Str]) -> State {
+fn counted(lines: [Text]) -> State {
   var desk = console.sealed(1, ["ann", "ann", "ann", "bob", "bob", "cy bob", "di cy"])
   desk.accept(lines)
   desk.state
