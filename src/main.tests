@@ -1,17 +1,19 @@
 // These tests run the real main on a simulated network, disk and clock.
-import sim
 import tasks
-import time
-import server/scenarios { checkpoint, close, power_loss, start, write_bytes }
+import server/scenarios { checkpoint, close, power_loss, start }
 import ./commands
 import ./console
 import ./papers { Side }
 import ./protocol { Verb }
 import ./terms { max_remark_size, Remark }
+import ./scenes/clients {
+  accept, count_a_round, count_first_round, count_to_a_tie, expect_replies, open_box, receive, send,
+  sign_in, without_times,
+}
 
 with scenarios
 
-fn with_server(scenario: fn()) {
+pub fn with_server(scenario: fn()) {
   scenarios.run(
     main,
     settings: [
@@ -22,31 +24,6 @@ fn with_server(scenario: fn()) {
     ],
     scenario,
   )
-}
-
-// Sends a line on the named connection, which stays open. Returns the reply, which is empty if
-// there wasn't one.
-fn send(connection: Str, line: Str) -> Text {
-  write_bytes(connection, "{line}\n", 10s).bytes().utf8_lossy().trim_end()
-}
-
-// Signs in on a connection that has the user's name.
-fn sign_in(name: Str) {
-  role = if name == "olga" { "officer" } else { "clerk" }
-  expect send(name, "LOGIN {role} {name}-0123456789abcdef") == "OK signed in as {role} {name}"
-}
-
-// Sends the lines together, and expects an OK for each. An item may hold several.
-fn accept(connection: Str, lines: [Text]) {
-  sent = lines.join("\n")
-  replies = send(connection, sent).lines().filter(line => not line.starts_with("  "))
-  expect replies.size == sent.split('\n').count() and replies.all(reply => reply.starts_with("OK"))
-}
-
-// Signs in the officer and both clerks, and opens an election for one seat.
-fn open_box(candidates: [Str] = ["Ann", "Bob", "Cy"]) {
-  for name in ["olga", "carl", "cora"] { sign_in(name) }
-  accept("olga", commands.setup(1, "Chair", commands.named(candidates)) + ["OPEN"])
 }
 
 test "a candidate is kept through a power failure, and the record says who added them" {
@@ -65,196 +42,12 @@ test "a candidate is kept through a power failure, and the record says who added
   })
 }
 
-test "each command is open to just those it's meant for" {
-  for_anyone = [
-    "help", "login", "quit", "record", "status", "doubts", "batches", "sheet", "working", "result",
-    "watch",
-  ]
-  for_clerks = ["batch", "check", "paper", "doubt", "undo", "cancel", "end"]
-  for_officer = [
-    "election", "candidate", "strike", "checks", "open", "accept", "reject", "differences",
-    "settle", "void", "seal", "count", "lot",
-  ]
-  with_server(() => {
-    for name in ["olga", "carl"] { sign_in(name) }
-    for verb in Verb.all {
-      // The colon makes it malformed, so it does nothing even where it's allowed.
-      admitted = ["observer", "carl", "olga"].filter(
-        name => send(name, "{verb.name} :").starts_with("ERR usage")
-      )
-      if for_anyone.has(verb.name) {
-        expect admitted == ["observer", "carl", "olga"]
-      } else if verb is :show {
-        expect admitted == ["carl", "olga"]
-      } else if for_clerks.has(verb.name) {
-        expect admitted == ["carl"]
-      } else {
-        expect for_officer.has(verb.name) and admitted == ["olga"]
-      }
-    }
-  })
-}
-
-test "a wrong token closes the connection, even one for the other role" {
-  with_server(() => {
-    reply = write_bytes("carl", "LOGIN officer carl-0123456789abcdef\nHELP\n", 1s)
-    expect reply.bytes() == "ERR token: that's no officer's token\n"
-    expect reply.is_closed()
-  })
-}
-
 test "the server won't start if the officer's token is a clerk's too" {
   with_server(() => {
     scenarios.send_sigterm()
     since = checkpoint()
     start(["CLERKS=carl:olga-0123456789abcdef"])
     expect since.exit_codes() == [2]
-  })
-}
-
-test "a line that isn't a command closes a stranger's connection, but not a clerk's" {
-  with_server(() => {
-    reply = write_bytes("stranger", "HELLO\nHELP\n", 1s)
-    expect reply.bytes() == "ERR unknown: no such command, see HELP\n"
-    expect reply.is_closed()
-
-    sign_in("carl")
-    expect send("carl", "HELLO\n\nQUIT\nHELP")
-      == "ERR unknown: no such command, see HELP\nOK goodbye"
-  })
-}
-
-test "a line that's too long closes the connection, after the replies to those before it" {
-  with_server(() => {
-    reply = write_bytes("observer", "DOUBTS\n{"x".repeat(5_000)}\nDOUBTS\n", 1s)
-    expect reply.bytes() == "OK 0 shown of 0 waiting\nERR usage: that line is too long\n"
-    expect reply.is_closed()
-  })
-}
-
-test "a clerk who pauses for six minutes in the middle of a line keeps their batch" {
-  with_server(() => {
-    open_box(["A", "B"])
-    accept("carl", ["BATCH b1 2", "PAPER a"])
-    expect write_bytes("carl", "PAPER b", 1s).bytes().is_empty()
-    scenarios.wait(6m)
-    expect send("carl", "") == "OK paper 2 of 2: b"
-    expect send("carl", "END b1") == "OK entered batch b1: 2 papers, 0 doubtful"
-  })
-}
-
-// Each is who is signed in, what they've sent so far, and the line that they're typing.
-const typists = [
-  ("carl", "BATCH b2 1", "PAPER bob"),
-  ("cora", "CHECK b1", "DOUBT: torn"),
-  ("carl", "STATUS", "SHOW b1"),
-  ("olga", "STATUS", "VOID b1: twice"),
-  ("olga", "WATCH", "DOUBTS"),
-]
-
-// Sends part of a line and waits. Returns whether the connection is still open.
-fn survives_pause(connection: Str, typed: Str, pause: Duration) -> Bool {
-  if write_bytes(connection, typed, 1s).is_closed() { return false }
-  scenarios.wait(pause, jumps: 4)
-  not write_bytes(connection, "", 1s).is_closed()
-}
-
-type Minutes = Int where 0 <= it < 60
-type Pauses = List<Minutes> where it.size <= 3
-
-test "staff may pause anywhere in any line, as often as they like, for up to an hour" (
-  pauses: Pauses,
-) {
-  (name, earlier, line) = each(typists)
-  with_server(() => {
-    open_box()
-    accept("carl", ["BATCH b1 1", "PAPER ann", "END b1"])
-    accept(name, [earlier])
-
-    var rest = line
-    for minutes in pauses {
-      if rest.is_empty() { break }
-      typed = rest.first_bytes(1 + Sim.below(rest.size))
-      expect survives_pause(name, typed, 1m * minutes)
-      rest = rest[typed.size..]
-    }
-
-    accept(name, [rest])
-  })
-}
-
-test "an hour of silence in the middle of a line ends a clerk's connection" {
-  with_server(() => {
-    sign_in("carl")
-    expect survives_pause("carl", "BAT", 59m)
-    expect not survives_pause("carl", "", 2m)
-  })
-}
-
-test "an observer has five minutes in all for a line, from when they begin it" {
-  with_server(() => {
-    accept("observer", [each("DOUBTS", "WATCH")])
-    expect survives_pause("observer", "", 50m)
-    expect survives_pause("observer", "STA", 4m)
-    expect not survives_pause("observer", "T", 2m)
-  })
-}
-
-test "nobody can sign in over an unfinished batch, so it's recorded under the clerk who keyed it" {
-  with_server(() => {
-    open_box()
-    accept("carl", ["BATCH b3 1", "PAPER ann"])
-    for login in [
-      "clerk cora-0123456789abcdef",
-      "officer olga-0123456789abcdef",
-      "clerk wrong",
-      "clerk carl-0123456789abcdef",
-    ] {
-      expect send("carl", "LOGIN {login}") == "ERR phase: END or CANCEL batch b3 first"
-    }
-
-    expect send("carl", "LOGIN clerk").starts_with("ERR usage")
-    expect send("carl", "END b3") == "OK entered batch b3: 1 paper, 0 doubtful"
-    expect send("observer", "BATCHES").contains("b3          1  carl   -\n")
-    expect send("carl", "LOGIN clerk cora-0123456789abcdef") == "OK signed in as clerk cora"
-    expect send("carl", "SHOW b3") == "ERR denied: batch b3 is another clerk's"
-
-    accept("carl", ["BATCH b4 1"])
-    expect send("carl", "LOGIN clerk carl-0123456789abcdef").starts_with("ERR phase")
-    accept("carl", ["CANCEL", "LOGIN clerk carl-0123456789abcdef"])
-  })
-}
-
-// Carl's b1 is in the box, and his b2 is voided. Everyone asks on a new connection.
-fn expect_only_carl_and_olga_to_read() {
-  for name in ["olga", "carl", "cora"] {
-    close(name)
-    sign_in(name)
-    expect send(name, "SHOW b9") == "ERR missing: there's no batch b9 in the box"
-  }
-
-  for label in ["b1", "b2"] {
-    expect send("cora", "SHOW {label}") == "ERR denied: batch {label} is another clerk's"
-  }
-
-  for name in ["olga", "carl"] {
-    expect send(name, "SHOW b1") == "  1. ann bob\nOK batch b1, entered by carl, is in the box"
-    expect send(name, "SHOW b2") == "  1. cy\nOK batch b2, entered by carl, was voided"
-  }
-}
-
-test "a clerk reads back only their own batches, voided or not, and an officer reads them all" {
-  with_server(() => {
-    open_box()
-    accept("carl", ["BATCH b1 1", "PAPER ann bob", "END b1", "BATCH b2 1", "PAPER cy", "END b2"])
-    accept("olga", ["VOID b2: wrong pile"])
-    expect_only_carl_and_olga_to_read()
-
-    start([])
-    expect_only_carl_and_olga_to_read()
-
-    accept("olga", ["SEAL 1", "COUNT"])
-    expect_only_carl_and_olga_to_read()
   })
 }
 
@@ -314,17 +107,6 @@ test "a batch that races the seal either stops it or stays out" {
   })
 }
 
-fn count_first_round(rankings: [Str]) {
-  accept("carl", commands.batch("b1", rankings))
-  accept("olga", ["SEAL {rankings.size}", "COUNT"])
-}
-
-// Counts the first round of an election in which Bob and Cy are level, and whoever stays wins.
-fn count_to_a_tie() {
-  open_box()
-  count_first_round(["ann", "ann", "ann", "bob cy", "bob cy", "cy bob", "cy bob"])
-}
-
 test "of two lots that are entered at once, only one stands" {
   with_server(() => {
     count_to_a_tie()
@@ -373,9 +155,6 @@ test "whatever fails, a tie waits for its lot, and a confirmed lot can't be draw
     expect send("observer", "SHEET 1").starts_with(first_sheet)
   })
 }
-
-// Returns what has arrived on the connection.
-fn receive(connection: Str) -> Text { write_bytes(connection, "", 1s).bytes().utf8_lossy() }
 
 test "a watcher is sent each sheet as it's counted, however long the wait, and can still ask" {
   with_server(() => {
@@ -536,11 +315,6 @@ fn seen_by_observers(rankings: [Str]) -> (Text, Text) {
   (without_times(seen), first_sheet)
 }
 
-// The simulated network's delays differ from one run to the next, whatever is sent.
-fn without_times(text: Str) -> Text {
-  text.split(' ').map(word => if time.parse(word) is none { word } else { "TIME" }).join(" ")
-}
-
 test "until the count, observers are sent the same whatever the ordinary papers say" {
   (seen, first_sheet) = seen_by_observers(["ann", "ann", "ann", "ann"])
   expect seen.contains("b2/2 a tick") and seen.contains("olga sealed the box: 4 papers, 4 valid")
@@ -549,10 +323,6 @@ test "until the count, observers are sent the same whatever the ordinary papers 
   (seen_there, first_sheet_there) = seen_by_observers(others)
   expect seen_there == seen
   expect first_sheet_there != first_sheet
-}
-
-fn expect_replies(exchanges: [(Str, Str, Str)]) {
-  for (name, line, reply) in exchanges { expect send(name, line) == reply }
 }
 
 fn enter_a_batch_that_needs_a_check() {
@@ -675,9 +445,6 @@ fn void_a_checked_batch() {
   expect send("olga", "SHOW b2")
     .starts_with("  1. ann\n  1. check: cy\n  2. bob\n  2. check: doubtful: faint\nOK")
 }
-
-// Counts a round, and returns its sheet with one space between the words.
-fn count_a_round() -> Text { send("olga", "COUNT").words().list().join(" ") }
 
 test "a batch is keyed twice, and counted as the officer settles it" {
   with_server(() => {
