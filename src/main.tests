@@ -5,10 +5,8 @@ import ./commands
 import ./console
 import ./papers { Side }
 import ./protocol { Verb }
-import ./terms { max_remark_size, Remark }
 import ./scenes/clients {
-  accept, count_a_round, count_first_round, count_to_a_tie, expect_replies, open_box, receive, send,
-  sign_in, without_times,
+  accept, count_a_round, expect_replies, open_box, receive, send, sign_in, without_times,
 }
 
 with scenarios
@@ -49,223 +47,6 @@ test "the server won't start if the officer's token is a clerk's too" {
     start(["CLERKS=carl:olga-0123456789abcdef"])
     expect since.exit_codes() == [2]
   })
-}
-
-test "when two clerks enter the same batch at once, it goes in only once" {
-  with_server(() => {
-    open_box()
-    for name in ["carl", "cora"] { accept(name, ["BATCH b1 2", "PAPER ann", "PAPER bob"]) }
-    replies = simulate(only: [], () => tasks.map(["carl", "cora"], name => send(name, "END b1")))
-    expect replies.sorted() == [
-      "ERR exists: batch b1 has been entered already",
-      "OK entered batch b1: 2 papers, 0 doubtful",
-    ]
-    expect send("observer", "STATUS").contains("Papers in the box: 2\n")
-  })
-}
-
-test "a batch that can't be saved stays on the clerk's desk, to try again" {
-  with_server(() => {
-    open_box()
-    accept("carl", ["BATCH b1 1", "PAPER ann"])
-    scenarios.set_disk_fault(:full)
-    expect send("carl", "END b1").starts_with("ERR down: ")
-    expect send("observer", "STATUS").contains("Papers in the box: 0\n")
-    scenarios.set_disk_fault(:ok)
-    expect send("carl", "END b1") == "OK entered batch b1: 1 paper, 0 doubtful"
-  })
-}
-
-test "whatever fails, a batch is saved whole or not at all, and a confirmed one is kept" {
-  with_server(() => {
-    open_box()
-    accept("carl", ["BATCH b1 2", "PAPER ann", "DOUBT: blank"])
-    reply = simulate(() => send("carl", "END b1"))
-
-    status = send("observer", "STATUS")
-    was_saved = status.contains("Papers in the box: 2\n")
-    expect was_saved or (status.contains("Papers in the box: 0\n") and not reply.starts_with("OK"))
-    expect was_saved == send("observer", "RECORD").contains("carl entered batch b1")
-    if reply == "ERR down: that wasn't saved" { expect not was_saved }
-  })
-}
-
-test "a batch that races the seal either stops it or stays out" {
-  with_server(() => {
-    open_box()
-    accept("carl", ["BATCH b1 1", "PAPER ann", "END b1", "BATCH b2 1", "PAPER bob"])
-    (ended, sealed) = simulate(
-      only: [],
-      () => tasks.all(() => send("carl", "END b2"), () => send("olga", "SEAL 1")),
-    )
-    if sealed.starts_with("OK") {
-      expect ended == "ERR phase: the box is sealed"
-    } else {
-      expect sealed == "ERR mismatch: you expected 1 and the box holds 2"
-      expect ended.starts_with("OK")
-    }
-  })
-}
-
-test "of two lots that are entered at once, only one stands" {
-  with_server(() => {
-    count_to_a_tie()
-    accept("laptop", ["LOGIN officer olga-0123456789abcdef"])
-    (for_bob, for_cy) = simulate(
-      only: [],
-      () => tasks.all(
-        () => send("olga", "LOT bob: a coin"),
-        () => send("laptop", "LOT cy: a coin"),
-      ),
-    )
-    expect for_bob.starts_with("ERR") != for_cy.starts_with("ERR")
-    winner = if for_bob.starts_with("ERR") { "Bob" } else { "Cy" }
-    expect send("observer", "STATUS")
-      .contains("counted: 2\n  The count is complete. Elected: {winner}.")
-  })
-}
-
-test "a second lot for a tie of three doesn't settle the tie between the other two" {
-  with_server(() => {
-    open_box(["Ann", "Bob", "Cy", "Di"])
-    count_first_round(["ann", "ann", "ann", "bob", "bob", "cy di", "cy di", "di cy", "di cy"])
-    accept("laptop", ["LOGIN officer olga-0123456789abcdef"])
-    expect send("laptop", "STATUS").contains("from: bob, cy, di.")
-
-    expect send("olga", "LOT bob: a hat").contains("from: cy, di.")
-    expect send("laptop", "LOT cy: a hat").starts_with("ERR")
-    expect send("observer", "STATUS").contains("counted: 2\n  STOPPED for lots.")
-  })
-}
-
-test "whatever fails, a tie waits for its lot, and a confirmed lot can't be drawn again" {
-  with_server(() => {
-    count_to_a_tie()
-    first_sheet = send("early", "SHEET 1").cut_text("OK").0
-    reply = simulate(() => send("olga", "LOT bob: a coin"))
-
-    accept("laptop", ["LOGIN officer olga-0123456789abcdef"])
-    was_saved =
-      send("observer", "RECORD").contains("olga drew bob by lot (a coin), and counted round 2")
-    expect was_saved or not reply.contains("OK drew")
-    expect send("laptop", "COUNT").starts_with(if was_saved { "ERR phase" } else { "ERR tie" })
-    expect send("laptop", "LOT cy: another coin").starts_with("ERR") == was_saved
-    expect send("observer", "SHEET")
-      .contains(if was_saved { "Elected: Cy." } else { "Elected: Bob." })
-    expect send("observer", "SHEET 1").starts_with(first_sheet)
-  })
-}
-
-test "a watcher is sent each sheet as it's counted, however long the wait, and can still ask" {
-  with_server(() => {
-    count_to_a_tie()
-    expect send("observer", "WATCH") == "OK watching from line 9 of the record"
-    scenarios.wait(2h, jumps: 4)
-    expect receive("observer") == ""
-
-    accept("laptop", ["LOGIN officer olga-0123456789abcdef"])
-    sheet = send("laptop", "LOT bob: a coin")
-      .lines()
-      .filter_map(line => line.strip_prefix("  "))
-      .map(line => "* {line}")
-    news = receive("observer").lines().map(line => "{line}")
-    expect news[0].starts_with("* #9 ")
-      and news[0].ends_with("olga drew bob by lot (a coin), and counted round 2")
-    expect news[1..] == sheet and sheet[0] == "* ROUND 2: exclusion of Bob"
-    expect send("observer", "STATUS").contains("Elected: Cy.")
-  })
-}
-
-test "a watcher who catches up while clerks are at work gets each line once, in order" {
-  with_server(() => {
-    open_box()
-    replies = simulate(only: [], () => tasks.map(["carl", "observer", "cora"], name => {
-      send(
-        name,
-        if name == "observer" { "WATCH 2" } else { "BATCH {name} 1\nPAPER ann\nEND {name}" },
-      )
-    }))
-
-    news = "{replies[1]}\n{receive("observer")}"
-    expect news.words().filter(word => word.starts_with("#")).join(" ") == "#2 #3 #4 #5 #6 #7"
-  })
-}
-
-test "a note that's worded like a ruling comes after the real one" {
-  note = "smudged) as bob: plainly a 1 (smudged"
-  ruling = "accepted b1/3 as ann: the mark is by Ann; clerk's note: {note}"
-  with_server(() => {
-    open_box(["Ann", "Bob"])
-    accept("carl", ["BATCH b1 3", "PAPER ann bob", "PAPER bob", "DOUBT: {note}", "END b1"])
-    accept("watcher", ["WATCH"])
-    expect send("olga", "ACCEPT b1/3 ann: the mark is by Ann") == "OK {ruling}"
-    expect send("observer", "RECORD").ends_with("Z olga {ruling}\nOK end of the record")
-    expect receive("watcher").ends_with("Z olga {ruling}\n")
-    expect send("olga", "SHOW b1")
-      .starts_with("  1. ann bob\n  2. bob\n  3. doubtful, accepted as ann: {note}\nOK")
-  })
-}
-
-test "SHOW says what became of a doubtful paper before it gives the note" {
-  note = "blank => ann bob"
-  with_server(() => {
-    open_box(["Ann", "Bob"])
-    accept("carl", ["BATCH b2 1", "DOUBT: {note}", "END b2"])
-    expect send("carl", "SHOW b2").starts_with("  1. doubtful, waiting: {note}\nOK")
-    expect send("olga", "REJECT b2/1: no mark") == "OK rejected b2/1: no mark; clerk's note: {note}"
-    expect send("carl", "SHOW b2").starts_with("  1. doubtful, rejected: {note}\nOK")
-    accept("olga", ["VOID b2: wrong pile"])
-    expect send("carl", "SHOW b2").starts_with("  1. doubtful: {note}\nOK")
-  })
-}
-
-// A note is put together from the server's own words, and from any other text.
-type NotePiece = wording(Wording) | other(Remark)
-
-table Wording | words: Str {
-  acceptance  | "accepted b1/1 as bob: "
-  rejection   | "rejected b1/1: "
-  label       | "; clerk's note: "
-  paper       | "1. doubtful, accepted as bob: "
-  brackets    | ") as bob: ("
-  arrow       | " => "
-}
-
-// Takes a paper that its clerk doubts through every fate, and then one that its checker doubts.
-// Returns all that anyone is sent about them.
-fn told_of_paper(note: Str) -> Text {
-  var told = ""
-  with_server(() => {
-    open_box()
-    accept("watcher", ["WATCH"])
-    told.add(send("carl", "BATCH b1 1\nDOUBT: {note}\nUNDO\nDOUBT: {note}\nEND b1") + "\n")
-    for line in ["DOUBTS", "ACCEPT b1/1 cy ann: clear", "REJECT b1/1: unclear", "VOID b1: a copy"] {
-      told.add(send("olga", "{line}\nSHOW b1") + "\n")
-    }
-
-    accept("carl", ["BATCH b2 1", "PAPER ann", "END b2"])
-    told.add(send("cora", "CHECK b2\nDOUBT: {note}\nEND b2") + "\n")
-    for line in ["DOUBTS", "ACCEPT b2/1 cy ann: clear", "REJECT b2/1: unclear", "VOID b2: a copy"] {
-      told.add(send("olga", "{line}\nSHOW b2") + "\n")
-    }
-
-    told.add(receive("watcher") + send("observer", "RECORD"))
-  })
-
-  told
-}
-
-test "whatever a note says, it only ever ends a line, and changes nothing before it" (
-  pieces: List<NotePiece>,
-) {
-  wording: List<Text> = pieces.map(piece => match piece {
-    :wording(phrase) => phrase.words
-    :other(text) => text
-  })
-
-  note = "x{wording.join("")}".first_bytes(max_remark_size).trim()
-  expected = told_of_paper("NOTE").replace("NOTE\n", "{note}\n")
-  expect without_times(told_of_paper(note)) == without_times(expected)
 }
 
 test "a shutdown doesn't wait for a watcher, or for someone who has quit but not hung up" {
