@@ -38,6 +38,34 @@ test "long working is left off the sheet, and comes in pages" {
   expect desk.send("WORKING 2 9223372036854775807").ends_with("Votes\nOK end of the working")
 }
 
+// Each of Wyn's papers has another second preference, and Wyn's surplus has been passed on.
+fn after_a_surplus(paper_count: Int) -> console.Desk {
+  others: List<Text> = List.filled_by(25, at => "c{at + 1}: c{at + 1}")
+  rankings: List<Text> = List.filled_by(paper_count, at => "w c{at + 1}")
+  var desk = console.sealed(2, rankings.map(ranking => ranking[..]), others + ["w: Wyn"])
+  desk.accept(["COUNT", "COUNT"])
+  desk
+}
+
+// Returns what a reply's working says of each bundle, less who got it.
+fn bundles_in(reply: Str) -> List<Text> {
+  rows = reply.lines().filter(line => line.starts_with("  c") and line.contains(" 1.00000 "))
+  rows.map(row => row.words().list()[1..].join(" "))
+}
+
+test "a sheet lists up to 24 bundles, and leaves any more to WORKING" {
+  var fits = after_a_surplus(24)
+  expect bundles_in(fits.send("SHEET 2")) == List.filled(24, Text("1 1.00000 0.62500 0.62500"))
+
+  var overflows = after_a_surplus(25)
+  sheet = overflows.send("SHEET 2")
+  expect bundles_in(sheet).is_empty()
+  expect sheet.contains("  WORKING 2 lists the 25 bundles of papers that moved.\n")
+  expect bundles_in(overflows.send("WORKING 2"))
+    == List.filled(25, Text("1 1.00000 0.64000 0.64000"))
+  expect overflows.send("WORKING 3") == "ERR missing: there's no such round, with 2 counted"
+}
+
 test "differences come 200 at a time, in the order of their batches and numbers" {
   var desk = console.opened(1)
   desk.key_twice("b2", [("PAPER cy", "PAPER di")])

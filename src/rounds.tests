@@ -88,3 +88,20 @@ test "each drawing among three equal surpluses needs its own lot" {
   expect desk.send("LOT b: a hat").starts_with("ERR tie")
   expect desk.send("LOT b 3: a hat").starts_with("  ROUND 3: surplus of b\n")
 }
+
+test "equal surpluses need no lot if an earlier round separates them" {
+  rankings = List.filled(10, "a c") + List.filled(7, "b") + ["c", "c", "d", "e"]
+  var desk = console.sealed(4, rankings, commands.lettered(["Ann", "Bob", "Cy", "Di", "Ed"]))
+  desk.accept(["COUNT"])
+  second = desk.send("COUNT")
+  expect second.contains("  Bob             7.00000             7.00000  elected in round 1\n")
+  expect second.contains("  Cy              2.00000  +5.00000   7.00000  elected in round 2\n")
+  expect second.ends_with("  Next: the surplus of Bob.\nOK counted round 2")
+
+  third = desk.send("COUNT")
+  expect third.lines()[1]
+    == "  Bob and Cy tie for the largest surplus. Looking back, Bob had more in round 1."
+  expect third.contains("  Exhausted       0.00000  +1.99997   1.99997\n")
+  expect third.contains("  Rounding loss   0.00000  +0.00003   0.00003\n")
+  expect third.ends_with("  Next: the surplus of Cy.\nOK counted round 3")
+}

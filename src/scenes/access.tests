@@ -44,6 +44,20 @@ test "a wrong token closes the connection, even one for the other role" {
   })
 }
 
+test "a deputy acts under their own name, and a token may have a colon in it" {
+  with_server(() => {
+    start(["OFFICERS=olga:olga-0123456789abcdef,dev:dev:0123456789abcdef"])
+    sign_in("olga")
+    expect send("dev", "LOGIN officer dev:0123456789abcdef") == "OK signed in as officer dev"
+    accept("olga", ["ELECTION 1: Chair"])
+    accept("dev", ["CANDIDATE a: Ann"])
+
+    record = send("observer", "RECORD")
+    expect record.lines()[0].ends_with("Z olga called the election for 1 seat: Chair")
+    expect record.ends_with("Z dev added candidate a: Ann\nOK end of the record")
+  })
+}
+
 test "nobody can sign in over an unfinished batch, so it's recorded under the clerk who keyed it" {
   with_server(() => {
     open_box()

@@ -26,6 +26,29 @@ test "a line that's too long closes the connection, after the replies to those b
   })
 }
 
+test "a line may end in a carriage return too, and may have up to 4,096 bytes" {
+  with_server(() => {
+    for line in ["STATUS\r", "STATUS".pad_end(4_096)] {
+      expect send("observer", line) == "OK the box hasn't been opened"
+    }
+
+    expect send("observer", "STATUS".pad_end(4_097)) == "ERR usage: that line is too long"
+  })
+}
+
+test "a line that isn't UTF-8 closes an observer's connection, but not a clerk's" {
+  with_server(() => {
+    sign_in("carl")
+    for name in ["observer", "carl"] {
+      reply = write_bytes(name, concat(["STATUS", [0xff], "\n"]), 1s)
+      expect reply.bytes() == "ERR unknown: that isn't UTF-8 text\n"
+      expect reply.is_closed() == (name == "observer")
+    }
+
+    expect send("carl", "STATUS") == "OK the box hasn't been opened"
+  })
+}
+
 test "a clerk who pauses for six minutes in the middle of a line keeps their batch" {
   with_server(() => {
     open_box(["A", "B"])

@@ -1,10 +1,10 @@
-// The result sheet, as the server gives it.
+// The result, as the server gives it.
 import tasks
 import server/scenarios { start }
 import ../commands
 import ../console
 import ../main { with_server }
-import ./clients { accept, open_box, receive, send, sign_in }
+import ./clients { accept, count_first_round, open_box, receive, send, sign_in }
 
 with scenarios
 
@@ -107,5 +107,21 @@ test "the result sheet counts the box as it was sealed, and gives the drawing of
         The count is complete. Elected: Ann.
         """)
         + "OK result after 2 rounds"
+  })
+}
+
+test "STATUS marks a right-to-left title and winner, and nothing in the record is marked" {
+  with_server(() => {
+    for name in ["olga", "carl"] { sign_in(name) }
+    expect send("olga", "ELECTION 1: ועד") == "OK called the election for 1 seat: ועד"
+    expect send("olga", "CANDIDATE a: שרה") == "OK added candidate a: שרה"
+    accept("olga", ["OPEN"])
+    count_first_round(["a"])
+
+    (before, after) = ("\u{200e}\u{202b}", "\u{202c}\u{200e}")
+    status = send("observer", "STATUS")
+    expect status.starts_with("  {before}ועד{after}, 1 seat\n  a  שרה\n")
+    expect status.ends_with("Elected: {before}שרה{after}.\nOK the box is sealed")
+    expect send("observer", "RECORD").replace("ועד", "").replace("שרה", "").is_ascii()
   })
 }
