@@ -11,9 +11,10 @@ from contextlib import contextmanager
 from pathlib import Path
 
 sys.path.insert(0, str(Path(__file__).resolve().parent.parent / "test"))
-from harness import PORT, Client, count_a_hundred_rounds, start, token
+from harness import PORT, Client, count_a_hundred_rounds, serving, token
 
-resource.setrlimit(resource.RLIMIT_NOFILE, (20_000, 20_000))
+OPEN_FILES = 20_000
+resource.setrlimit(resource.RLIMIT_NOFILE, (OPEN_FILES, OPEN_FILES))
 
 
 @contextmanager
@@ -41,27 +42,17 @@ def expect_prompt_answers(role, name, gap):
         assert waited < 10
 
 
-@contextmanager
-def serving():
-    server = start(open_files=20_000)
-    try:
-        yield
-    finally:
-        server.kill()
-        server.wait()
-
-
-with serving():
+with serving(".", OPEN_FILES):
     count_a_hundred_rounds()
 
 for role, name in [("officer", "olga"), ("clerk", "carl")]:
     for gap in [0.05, 0, 1]:
-        with serving(), crowd(b"RESULT\n"):
+        with serving(".", OPEN_FILES), crowd(b"RESULT\n"):
             expect_prompt_answers(role, name, gap)
 
 # Nor can observers get ahead by sending a lot, or lines that get no reply or look like a LOGIN.
 for line in [b"RESULT\n", b"\n", b"LOGIN\n", b"LOGIN clerk wrong\n", b"WATCH 1\n"]:
-    with serving(), crowd(line * 1_000):
+    with serving(".", OPEN_FILES), crowd(line * 1_000):
         print(f"all send {line} 1,000 times")
         expect_prompt_answers("officer", "olga", 0.05)
         time.sleep(5)

@@ -10,7 +10,7 @@ from contextlib import contextmanager
 from os import chdir
 from pathlib import Path
 
-from harness import Client, start
+from harness import Client, serving
 
 ARCHIVE = Path(__file__).resolve().with_name("before_checks.tar.gz")
 HOME = Path.cwd()
@@ -22,16 +22,12 @@ def officer_of(folder):
     unpacked = tempfile.mkdtemp(dir=HOME)
     subprocess.run(["tar", "-xzf", ARCHIVE, "-C", unpacked], check=True)
     chdir(Path(unpacked, folder))
-    server = start()
-    try:
+    with serving("."):
         officer = Client("officer", "olga")
         assert officer.ask("RECORD") == Path("record.txt").read_text()
         status = officer.ask("STATUS")
         assert "checked: 0 of 2, optional\n  Differences: 0 settled, 0 waiting" in status
         yield officer
-    finally:
-        server.kill()
-        server.wait()
 
 
 with officer_of("open") as officer:

@@ -5,23 +5,18 @@ In one, "Okafor, Ann" and a candidate with a Hebrew name have won, and beside it
 the sheets as that build gave them. The other is being set up, with one person standing twice.
 """
 import subprocess
-from contextlib import chdir, contextmanager
+from contextlib import contextmanager
 from pathlib import Path
 
-from harness import Client, start
+from harness import Client, serving
 
 HEBREW = "שרה כהן"
 
 
 @contextmanager
 def officer_of(folder):
-    with chdir(folder):
-        server = start()
-    try:
+    with serving(folder):
         yield Client("officer", "olga")
-    finally:
-        server.kill()
-        server.wait()
 
 
 subprocess.run(["tar", "-xzf", Path(__file__).with_name("before_names.tar.gz")], check=True)

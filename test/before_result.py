@@ -3,7 +3,7 @@
 import subprocess
 from pathlib import Path
 
-from harness import Client, start
+from harness import Client, serving
 
 SHEET = """\
 RESULT: Executive, 2 seats
@@ -22,9 +22,6 @@ The count is complete. Elected: Ann and Bob.
 """
 
 subprocess.run(["tar", "-xzf", Path(__file__).with_name("before_result.tar.gz")], check=True)
-server = start()
-try:
+with serving("."):
     indented = "".join(f"  {line}\n" for line in SHEET.splitlines())
     assert Client().ask("RESULT") == f"{indented}OK result after 3 rounds\n"
-finally:
-    server.kill()

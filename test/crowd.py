@@ -2,14 +2,13 @@
 """Crowds the built server with observers, while it has only 1,024 open files."""
 import contextlib
 import resource
-import shutil
 import signal
 import socket
 import threading
 import time
 from concurrent.futures import ThreadPoolExecutor
 
-from harness import CLERKS, PORT, Client, start, token
+from harness import CLERKS, PORT, Client, count_a_hundred_rounds, opening, serving, shut_down, token
 
 resource.setrlimit(resource.RLIMIT_NOFILE, (4_096, 4_096))
 
@@ -82,7 +81,7 @@ def is_sent(watcher, news):
 
 def open_box():
     officer, clerk = sign_in("officer", "olga"), sign_in("clerk", "carl")
-    officer.accept("ELECTION 1: Chair", "CANDIDATE ann: Ann", "CANDIDATE bob: Bob", "OPEN")
+    officer.accept(*opening(1, "Chair", {"ann": "Ann", "bob": "Bob"}))
     clerk.accept("BATCH b1 4", "PAPER ann bob", "PAPER bob", "PAPER ann", "PAPER ann", "END b1")
 
 
@@ -125,7 +124,7 @@ def staff_get_in_whatever_observers_do():
                 client.accept("QUIT")
 
 
-def staff_get_in_during_a_rush(habits):
+def staff_get_in_during_a_rush(server, habits):
     # The server is held up, so that it finds them all waiting at once.
     for habit in habits:
         server.send_signal(signal.SIGSTOP)
@@ -158,44 +157,33 @@ def watchers_keep_their_places():
         client.accept("QUIT")
 
 
-def count_the_most_rounds():
-    """A hundred candidates with the longest names have a vote each, so 99 go out by lot."""
-    officer, clerk = sign_in("officer", "olga"), sign_in("clerk", "carl")
-    names = [f"{number:x>200}" for number in range(100)]
-    added = [f"CANDIDATE c{number}: {name}" for number, name in enumerate(names)]
-    officer.accept("ELECTION 1: Chair", *added, "OPEN")
-    clerk.accept("BATCH b1 100", *(f"PAPER c{number}" for number in range(100)), "END b1")
-    officer.accept("SEAL 100", "COUNT", *(f"LOT c{n} {n + 1}: {'y' * 200}" for n in range(1, 100)))
-
-    lots = [f"  Round {n + 1}: {names[n]} was drawn by lot: {'y' * 200}" for n in range(1, 100)]
+def make_the_longest_result():
+    names, how = [f"{number:x>200}" for number in range(100)], "y" * 200
+    count_a_hundred_rounds(names, how)
+    lots = [f"  Round {n + 1}: {names[n]} was drawn by lot: {how}" for n in range(1, 100)]
     ending = [f"  The count is complete. Elected: {names[0]}.", "OK result after 100 rounds"]
-    assert officer.ask("RESULT").splitlines()[108:] == lots + ending
+    assert sign_in("officer", "olga").ask("RESULT").splitlines()[108:] == lots + ending
 
 
-def staff_get_in_while_all_ask_for_the_result():
+def staff_get_in_while_all_ask_for_the_result(server):
     habit = (b"RESULT\n" * 1_000, b"RESULT\n" * 1_000)
     with crowd(1_000, [habit]):
         sign_in("officer", "olga")
         time.sleep(2)
         sign_in("clerk", "carl").accept("RESULT")
-    staff_get_in_during_a_rush([habit])
+    staff_get_in_during_a_rush(server, [habit])
 
 
-server = start(open_files=1_024)
-try:
+with serving(open_files=1_024) as server:
     staff_get_in_whatever_observers_do()
-    staff_get_in_during_a_rush([HABITS["watching"], HABITS["asking without a pause"]])
+    staff_get_in_during_a_rush(server, [HABITS["watching"], HABITS["asking without a pause"]])
     observers_give_way_to_more_staff()
     watchers_keep_their_places()
     open_box()
     staff_work_among_idlers()
     staff_count_before_watchers()
-    server.terminate()
-    assert server.wait(timeout=30) == 0
+    shut_down(server)
 
-    shutil.rmtree("data")
-    server = start(open_files=1_024)
-    count_the_most_rounds()
-    staff_get_in_while_all_ask_for_the_result()
-finally:
-    server.kill()
+with serving(open_files=1_024) as server:
+    make_the_longest_result()
+    staff_get_in_while_all_ask_for_the_result(server)

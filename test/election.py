@@ -12,7 +12,7 @@ import time
 from concurrent.futures import ThreadPoolExecutor
 from decimal import Decimal
 
-from harness import CLERKS, Client, restart, start
+from harness import CLERKS, Client, opening, serving, shut_down
 
 PAPERS, CANDIDATES, SEATS = map(int, sys.argv[1:4] or [1_000_000, 8, 3])
 SLIPS = int(sys.argv[4]) if sys.argv[4:] else None
@@ -45,7 +45,7 @@ def settle_batches(turn):
         officer.accept(*(f"SETTLE b{batch}/{at + 2} {side}: seen" for at, side in sides), "STATUS")
 
 
-def check_sheet(sheet, valid):
+def balanced_totals(sheet, valid):
     """Returns the totals, with the exhausted votes and the rounding loss."""
     table = re.search(r"  Candidate .*?\n(.*?)  Valid vote", sheet, re.S)[1]
     totals = [Decimal(re.findall(r"\d+\.\d{5}", row)[-1]) for row in table.splitlines()]
@@ -53,8 +53,8 @@ def check_sheet(sheet, valid):
     return totals
 
 
-def check_result(result, rounds, valid):
-    """`rounds` has what check_sheet returned for each round."""
+def expect_result(result, rounds, valid):
+    """`rounds` has what balanced_totals returned for each round."""
     table = re.search(r"  Candidate .*?\n(.*?)\n  \n", result, re.S)[1]
     rows = [map(Decimal, re.findall(r"\d+\.\d\d\b", row)) for row in table.splitlines()]
     for column, totals in zip(zip(*rows, strict=True), rounds, strict=True):
@@ -73,13 +73,12 @@ def watch(observer):
             return headings
 
 
-server = start()
-try:
+with serving("."):
     began = time.monotonic()
     officer = Client("officer", "olga")
     if SLIPS is not None:
         officer.accept("CHECKS required")
-    officer.accept(f"ELECTION {SEATS}: Executive", *(f"CANDIDATE {c}: {c}" for c in CODES), "OPEN")
+    officer.accept(*opening(SEATS, "Executive", {code: code for code in CODES}))
     with ThreadPoolExecutor() as pool:
         list(pool.map(key_batches, range(len(CLERKS)), CLERKS))
     if PAPERS == 1_000_000:
@@ -96,11 +95,11 @@ try:
     officer.accept("REJECT b0/1: illegible", "BATCHES", "RECORD", "SHOW b0", f"SEAL {PAPERS}")
     print(f"sealed after {time.monotonic() - began:.1f} s")
 
-    server = restart(server)
+with serving("."):
     sheet = Client("officer", "olga").accept("COUNT")
-    totals = [check_sheet(sheet, PAPERS - 1)]
+    totals = [balanced_totals(sheet, PAPERS - 1)]
 
-    server = restart(server)
+with serving(".") as server:
     officer, observers = Client("officer", "olga"), [Client() for _ in range(50)]
     for observer in observers:
         observer.accept("WATCH 1")
@@ -113,7 +112,7 @@ try:
                 began = time.monotonic()
                 sheet = officer.accept(f"LOT {tie[1]} {rounds + 1}: a hat" if tie else "COUNT")
                 rounds, slowest = rounds + 1, max(slowest, time.monotonic() - began)
-                totals.append(check_sheet(sheet, PAPERS - 1))
+                totals.append(balanced_totals(sheet, PAPERS - 1))
                 officer.accept(f"WORKING {rounds}")
         except BaseException:
             server.kill()  # so that the observers stop waiting
@@ -127,9 +126,6 @@ try:
     began = time.monotonic()
     result = Client().accept("RESULT")
     print(f"sent a result sheet of {len(result)} bytes in {time.monotonic() - began:.3f} s")
-    check_result(result, totals, PAPERS - 1)
+    expect_result(result, totals, PAPERS - 1)
     assert result.splitlines()[-2] == sheet.splitlines()[-2], result
-    server.terminate()
-    assert server.wait(timeout=30) == 0
-finally:
-    server.kill()
+    shut_down(server)

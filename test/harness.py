@@ -3,32 +3,51 @@ import os
 import socket
 import subprocess
 import threading
+from contextlib import contextmanager, nullcontext
+from pathlib import Path
+from tempfile import TemporaryDirectory
 
 CLERKS = ["carl", "cora", "cleo", "cato"]
 PORT = int(os.environ["PORT"])
+PROGRAM = Path(os.environ["PROGRAM"]).resolve()
 
 
 def token(name):
     return f"{name}-0123456789abcdef"
 
 
-def start(open_files=None, clerks=CLERKS):
-    tokens = {
+@contextmanager
+def running(command, **options):
+    """Yields a server's process once it's listening, and kills it afterward."""
+    with subprocess.Popen(command, stdout=subprocess.PIPE, **options) as server:
+        try:
+            assert server.stdout.readline().startswith(b"listening on")
+            yield server
+        finally:
+            server.kill()
+
+
+def environment(clerks=CLERKS):
+    return os.environ | {
         "OFFICERS": f"olga:{token('olga')}",
         "CLERKS": ",".join(f"{name}:{token(name)}" for name in clerks),
     }
-    command = [os.environ["PROGRAM"], "--listen", f"127.0.0.1:{PORT}"]
+
+
+@contextmanager
+def serving(folder=None, open_files=None, clerks=CLERKS):
+    """Serves the election in the folder's data/, or a new one that's then thrown away."""
+    command = [PROGRAM, "--listen", f"127.0.0.1:{PORT}"]
     if open_files:
         command = ["sh", "-c", f'ulimit -n {open_files} && exec "$@"', "sh", *command]
-    server = subprocess.Popen(command, env=os.environ | tokens, stdout=subprocess.PIPE)
-    assert server.stdout.readline().startswith(b"listening on")
-    return server
+    with nullcontext(folder) if folder else TemporaryDirectory(dir=".") as home:
+        with running(command, cwd=home, env=environment(clerks)) as server:
+            yield server
 
 
-def restart(server):
-    server.kill()
-    server.wait()
-    return start()
+def shut_down(server):
+    server.terminate()
+    assert server.wait(timeout=30) == 0
 
 
 class Client:
@@ -64,10 +83,20 @@ class Client:
         return reply
 
 
-def count_a_hundred_rounds():
-    """A hundred candidates for one seat have a vote each, so 99 go out by lot."""
+def opening(seats, title, names):
+    """Returns the lines that open an election. `names` has each candidate's, under their code."""
+    added = [f"CANDIDATE {code}: {name}" for code, name in names.items()]
+    return [f"ELECTION {seats}: {title}", *added, "OPEN"]
+
+
+def numbered(names):
+    """Gives the candidates the codes c0, c1 and so on."""
+    return {f"c{at}": name for at, name in enumerate(names)}
+
+
+def count_a_hundred_rounds(names=tuple(f"Candidate Name {n}" for n in range(100)), how="a hat"):
+    """A hundred candidates for one seat have a vote each, so all but the first go out by lot."""
     officer, clerk = Client("officer", "olga"), Client("clerk", "carl")
-    added = [f"CANDIDATE c{number}: Candidate Name {number}" for number in range(100)]
-    officer.accept("ELECTION 1: Chair", *added, "OPEN")
+    officer.accept(*opening(1, "Chair", numbered(names)))
     clerk.accept("BATCH b1 100", *(f"PAPER c{number}" for number in range(100)), "END b1")
-    officer.accept("SEAL 100", "COUNT", *(f"LOT c{n} {n + 1}: a hat" for n in range(1, 100)))
+    officer.accept("SEAL 100", "COUNT", *(f"LOT c{n} {n + 1}: {how}" for n in range(1, 100)))

@@ -4,13 +4,12 @@ import ctypes
 import os
 import random
 import re
-import shutil
 import sys
 import unicodedata
 from contextlib import contextmanager
 from pathlib import Path
 
-from harness import Client, start
+from harness import Client, numbered, opening, serving
 
 try:
     FRIBIDI = ctypes.CDLL("libfribidi.so.0")
@@ -40,12 +39,9 @@ def expect_line(reply, expected):
 @contextmanager
 def counted(title, seats, names, papers):
     """Yields the officer of a new election, once it's counted. The codes are c0, c1 and so on."""
-    shutil.rmtree("data", ignore_errors=True)
-    server = start()
-    try:
+    with serving():
         officer = Client("officer", "olga")
-        added = [f"CANDIDATE c{at}: {name}" for at, name in enumerate(names)]
-        officer.accept(f"ELECTION {seats}: {title}", *added, "OPEN")
+        officer.accept(*opening(seats, title, numbered(names)))
         size = len(papers) + 1
         keyed = [f"PAPER {paper}" for paper in papers]
         Client("clerk", "carl").accept(f"BATCH b1 {size}", *keyed, "DOUBT: blank", "END b1")
@@ -55,9 +51,6 @@ def counted(title, seats, names, papers):
             lot = f"LOT {tied.split(',')[0]} {len(sheets) + 1}: a hat"
             sheets.append(officer.accept(lot if tied else "COUNT"))
         yield officer
-    finally:
-        server.kill()
-        server.wait()
 
 
 def news():
@@ -145,16 +138,11 @@ def one_character_is_enough():
 
 def clerks_stay_under_their_headings():
     clerk, checker = "שרה", "רחל"
-    shutil.rmtree("data", ignore_errors=True)
-    server = start(clerks=[clerk, checker])
-    try:
-        Client("officer", "olga").accept("ELECTION 1: Chair", "CANDIDATE a: Ann", "OPEN")
+    with serving(clerks=[clerk, checker]):
+        Client("officer", "olga").accept(*opening(1, "Chair", {"a": "Ann"}))
         Client("clerk", clerk).accept("BATCH 1 1", "PAPER a", "END 1")
         Client("clerk", checker).accept("CHECK 1", "PAPER a", "END 1")
         expect_line(Client().ask("BATCHES"), f"  1           1  {clerk[::-1]}    {checker[::-1]}")
-    finally:
-        server.kill()
-        server.wait()
 
 
 any_names_read_as_latin_ones_do()

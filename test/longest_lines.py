@@ -1,15 +1,14 @@
 #!/usr/bin/env python3
 """Reads back the largest batch, with every paper differing and every line as long as can be."""
-from harness import Client, start
+from harness import Client, opening, serving
 
 CODES = [f"c{number:015}" for number in range(100)]
 FIRST, SECOND, RULED = (" ".join(CODES[at:] + CODES[:at]) for at in range(3))
 LABEL, NUMBERS = "b" * 16, range(1, 1_001)
 
-server = start()
-try:
+with serving():
     officer = Client("officer", "olga")
-    officer.accept("ELECTION 1: Chair", *(f"CANDIDATE {c}: {c}" for c in CODES), "OPEN")
+    officer.accept(*opening(1, "Chair", {code: code for code in CODES}))
     for clerk, begin, ranking in [
         ("carl", f"BATCH {LABEL} 1000", FIRST),
         ("cora", f"CHECK {LABEL}", SECOND),
@@ -24,5 +23,3 @@ try:
     shown = "".join(f"  {n}. {FIRST}\n  {n}. {check}\n" for n in NUMBERS)
     assert officer.ask(f"SHOW {LABEL}").startswith(f"{shown}OK")
     officer.accept(f"VOID {LABEL}: a trial", f"SHOW {LABEL}")
-finally:
-    server.kill()

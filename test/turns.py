@@ -9,7 +9,7 @@ import signal
 import socket
 import time
 
-from harness import Client, count_a_hundred_rounds, start, token
+from harness import Client, count_a_hundred_rounds, serving, token
 
 CROWD = 400
 
@@ -29,7 +29,7 @@ def client_after(lines):
     return client
 
 
-def answered_ahead(observers, asked, member, line):
+def answered_ahead(server, observers, asked, member, line):
     """Holds the server up while all send, and returns how many hear from it before the member."""
     time.sleep(0.05)
     server.send_signal(signal.SIGSTOP)
@@ -44,13 +44,12 @@ def answered_ahead(observers, asked, member, line):
     return order.index(member.socket.fileno())
 
 
-server = start()
-try:
+with serving() as server:
     count_a_hundred_rounds()
     for earlier, asked, (members_earlier, line) in itertools.product(EARLIER, ASKED, STAFF):
         observers = [client_after(earlier) for _ in range(CROWD)]
         member = client_after(members_earlier)
-        ahead = answered_ahead(observers, asked, member, line)
+        ahead = answered_ahead(server, observers, asked, member, line)
         assert ahead < CROWD * 3 / 4, f"{ahead} who sent {[*earlier, asked]} went before {line}"
 
         # Observers may be made to wait, but they're all answered.
@@ -58,5 +57,3 @@ try:
             assert observer.reply()
         for client in [*observers, member]:
             client.close()
-finally:
-    server.kill()
