@@ -1,4 +1,5 @@
 // Parses a line into a request. A line is a verb, some words, and perhaps a colon and a remark.
+import ./names
 import ./papers { PaperId, Side }
 import ./reply { Refusal }
 import ./staff { Role }
@@ -201,7 +202,7 @@ fn parse_paper_id(word: Str) -> PaperId {
 }
 
 fn parse_remark(text: Str) -> Remark {
-  if terms.as_seen(text).is_empty() { fail Refusal(:usage, "write something after the colon") }
+  if names.as_seen(text).is_empty() { fail Refusal(:usage, "write something after the colon") }
   Remark.of(text.trim())
     else fail Refusal(:usage, "write 1 to {max_remark_size} bytes of plain text after the colon")
 }

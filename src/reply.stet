@@ -1,7 +1,7 @@
 // What the server answers. A reply is any number of indented lines, and then one that begins with
 // OK or ERR. News for a watcher comes between replies, in lines that begin with a star.
 import unicode
-import ./direction
+import ./names
 
 pub data Reply { lines: List<Text> = [], summary: Text }
 
@@ -38,19 +38,5 @@ fn prefixed(prefix: Str, lines: [Text]) -> Text {
 pub fn table_lines(rows: [List<Text>], alignments: [unicode.Align]) -> List<Text> {
   text = unicode.format_table(rows, alignments)
   lines = text.lines()
-  List.filled_by(lines.size, at => with_cells_in_order(lines[at], rows[at]))
-}
-
-// Isolates each right-to-left cell that has another after it. That can't be done beforehand, since
-// `format_table` takes out the marks.
-fn with_cells_in_order(line: Str, cells: [Text]) -> Text {
-  var done = "", rest = line
-  for cell in cells[..cells.size - 1] {
-    if direction.has_right_to_left(cell) and rest.cut_text(cell) is (before, some(after)) {
-      done.add("{before}{direction.isolated(cell)}")
-      rest = after
-    }
-  }
-
-  done + rest
+  List.filled_by(lines.size, at => names.isolated_in_row(lines[at], rows[at]))
 }

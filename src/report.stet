@@ -2,7 +2,7 @@
 import unicode
 import ./choice { Choice, Next }
 import ./column { Column }
-import ./direction
+import ./names
 import ./reply { table_lines }
 import ./sheet { Bundle, Sheet }
 import ./state { Election }
@@ -72,9 +72,9 @@ fn grounds(chosen: Choice, slate: [Candidate]) -> Text {
   match chosen.grounds {
     :outright => "{name} has {extreme}."
     // Later rounds may have taken some of these out of the tie, whatever they had in this one.
-    :earlier_round(round, tied) if tied.size > 2 => "{names(tied, slate)} tie for {extreme}. Going back a round at a time leaves {name}, in round {round}."
-    :earlier_round(round, tied) => "{names(tied, slate)} tie for {extreme}. Looking back, {name} had {comparison} in round {round}."
-    :lot(tied) => "{names(tied, slate)} were level in every round, and {name} was drawn by lot."
+    :earlier_round(round, tied) if tied.size > 2 => "{names_of(tied, slate)} tie for {extreme}. Going back a round at a time leaves {name}, in round {round}."
+    :earlier_round(round, tied) => "{names_of(tied, slate)} tie for {extreme}. Looking back, {name} had {comparison} in round {round}."
+    :lot(tied) => "{names_of(tied, slate)} were level in every round, and {name} was drawn by lot."
   }
 }
 
@@ -183,7 +183,7 @@ fn result_table(columns: [Column], last: Sheet, slate: [Candidate]) -> List<Text
 }
 
 pub fn title(election: Election) -> Text {
-  "{direction.isolated(election.title)}, {election.seats.with_noun("seat", "seats")}"
+  "{names.isolated(election.title)}, {election.seats.with_noun("seat", "seats")}"
 }
 
 // Says what comes after this sheet.
@@ -201,24 +201,14 @@ pub fn outlook(sheet: Sheet, slate: [Candidate]) -> Text {
     :finished => {
       winners =
         List.filled_by(slate.size, at => Size(at)).filter(at => sheet.after.rows[at].is_elected())
-      "The count is complete. Elected: {names(winners, slate)}."
+      "The count is complete. Elected: {names_of(winners, slate)}."
     }
   }
 }
 
 // A name as it's put in a sentence. A table is given the bare name.
-fn name_of(candidate: Size, slate: [Candidate]) -> Text {
-  direction.isolated(slate[candidate].name)
-}
+fn name_of(candidate: Size, slate: [Candidate]) -> Text { names.isolated(slate[candidate].name) }
 
-// As in "Ann, Bob and Cy", or if any name has a comma, "Okafor, Ann; Bob; and Cy".
-fn names(candidates: [Size], slate: [Candidate]) -> Text {
-  var all = candidates.map(candidate => name_of(candidate, slate))
-  has_comma = all.any(name => name.chars.any(char => is_comma(char)))
-  (between, before_last) = if has_comma { ("; ", "; and ") } else { (", ", " and ") }
-  last = all.pop() else panic("there's nobody to name")
-  if all.is_empty() { last } else { "{all.join(between)}{before_last}{last}" }
+fn names_of(candidates: [Size], slate: [Candidate]) -> Text {
+  names.listed(candidates.map(candidate => name_of(candidate, slate)))
 }
-
-// Arabic, Chinese and Japanese have commas of their own.
-fn is_comma(char: Char) -> Bool { char is ',' | '\u{60c}' | '，' | '、' }

@@ -77,7 +77,7 @@ test "a tie of three is narrowed a round at a time" {
 test "a right-to-left name is isolated in rows and sentences, and the marks take up no columns" {
   (_, sheet) = count.start([[0], [0], [1]], 2, 1)
   rivals = [Candidate { code: "a", name: "שרה כהן" }, Candidate { code: "b", name: "Bob" }]
-  name = direction.isolated(rivals[0].name)
+  name = names.isolated(rivals[0].name)
   expect sheet_lines(sheet, none, rivals)[3..].join("\n") == """
     Candidate       Before    Change    Total
     {name}        0.00000  +2.00000  2.00000  elected in round 1

@@ -1,15 +1,13 @@
 // The saved election, and the changes that commands make to it.
 part state_checks, state_rules
 
-import unicode
 import server/saved_state
 import server/store
+import ./names
 import ./papers { Batch, Decision, Paper, PaperId, Ranking, Ruling }
 import ./reply { Refusal }
 import ./sheet { Sheet }
 import ./terms { Candidate, Checking, Code, max_candidates, max_papers, Remark, Seats }
-
-const dot_above = '\u{307}'
 
 pub table Phase | description: Str {
   setup         | "the box hasn't been opened"
@@ -109,7 +107,7 @@ pub fn State.add_candidate(edit self, code: Code, name: Remark) {
   if @candidates.has(code) { fail Refusal(:exists, "there's already a candidate {code}") }
 
   // The sheets show names, so two that read alike would make the result unclear.
-  if @slate().any(other => name_key(other.name) == name_key(name)) {
+  if @slate().any(other => names.are_same(other.name, name)) {
     fail Refusal(:exists, "another candidate has that name, so add a branch or an initial")
   }
 
@@ -118,18 +116,6 @@ pub fn State.add_candidate(edit self, code: Code, name: Remark) {
   }
 
   @candidates.insert(code, name)
-}
-
-// Leaves out case and spaces. Turkish pairs i with İ and ı with I, so those four are one letter.
-fn name_key(name: Remark) -> Text {
-  var key = "", is_on_i = false
-  for char in unicode.nfd(unicode.name_key(terms.as_seen(name).replace(" ", ""))).chars {
-    if unicode.category(char) is not :nonspacing_mark { is_on_i = char is 'i' | 'ı' }
-    if is_on_i and char == dot_above { continue }
-    key.push_char(if char == 'ı' { 'i' } else { char })
-  }
-
-  key
 }
 
 pub fn State.strike(edit self, code: Code) {

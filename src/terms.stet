@@ -1,6 +1,5 @@
 // The election's basic terms. Each one's limits are part of its type, so they're checked where it's
 // read from a client or from the disk. SPEC.md gives no sizes, so these are meant to be generous.
-import unicode
 
 pub const max_candidates = 100
 pub const max_papers = 1_000_000
@@ -21,17 +20,6 @@ pub type BatchSize = Int where 1 <= it <= max_batch_size
 pub type Checking = optional | required
 
 pub data Candidate { code: Code, name: Remark }
-
-// What a reader can make out, which is the words, with one space between them and nothing
-// invisible.
-pub fn as_seen(text: Str) -> Text {
-  var visible = ""
-  for char in text.chars {
-    if not unicode.is_default_ignorable(char) { visible.push_char(char) }
-  }
-
-  unicode.words(visible).join(" ")
-}
 
 fn is_code(text: Str) -> Bool {
   1 <= text.size <= max_code_size and text.bytes.all(byte => byte is 'a'..='z' | '0'..='9' | '-')
