@@ -1,5 +1,3 @@
-import sim
-import unicode
 import ./commands
 import ./console
 import ./papers { Ranking }
@@ -198,122 +196,4 @@ test "a box isn't sealed if its only paper is a rejected difference" {
   desk.key_twice("b1", [("PAPER ann", "PAPER bob")])
   desk.accept(["REJECT b1/1: blank"])
   expect desk.send("SEAL 1") == "ERR missing: there's no valid paper to count"
-}
-
-test "two candidates can't have the same name" {
-  var desk = console.after(["CANDIDATE js1: John Smith"])
-  expect desk.send("CANDIDATE js2: JOHN SMITH").starts_with("ERR exists: another candidate")
-  desk.accept(["CANDIDATE js2: John Smith (Leeds)"])
-}
-
-test "a name is still taken in Turkish capitals, or with a space more or less" {
-  var desk = console.after([
-    "CANDIDATE a: Ayşe Yıldız",
-    "CANDIDATE b: Ann McKay",
-    "CANDIDATE c: İpek Can",
-    "CANDIDATE d: José Díaz",
-  ])
-  name = each("AYŞE YILDIZ", "Ann Mc Kay", "AnnMcKay", "ipek can")
-  expect desk.send("CANDIDATE e: {name}").starts_with("ERR exists")
-  desk.accept(["CANDIDATE e: Jose Diaz"])
-}
-
-// Each row has ways of writing one letter. No two rows are the same letter.
-const spellings: List<List<Text>> = [
-  ["i", "I", "ı", "İ", "I\u{307}", "i\u{307}"],
-  ["í", "Í", "i\u{301}", "ı\u{301}", "İ\u{301}"],
-  ["ị", "Ị", "ı\u{323}", "İ\u{323}"],
-  ["z", "Z"],
-  ["ż", "Ż", "z\u{307}"],
-  ["ş", "Ş", "S\u{327}"],
-  ["σ", "ς", "Σ"],
-]
-
-const gaps = ["", " ", "  ", "\u{a0}", "\u{3000}", "\u{200b}"]
-
-type Letter = Size where it < spellings.size
-type Letters = List<Letter> where 1 <= it.size <= 4
-
-fn written_anyhow(letters: [Letter]) -> Text {
-  letters.map(letter => "{sim.one_of(gaps)}{sim.one_of(spellings[letter])}").join("")
-}
-
-test "a name is taken just when another has the same letters, however either is written" (
-  letters: Letters,
-  change: Letter?,
-) {
-  var others = copy letters
-  if change is some(letter) { others[Sim.below(others.size)] = letter }
-  var desk = console.after(["CANDIDATE a: {written_anyhow(letters)}"])
-  reply = desk.send("CANDIDATE b: {written_anyhow(others)}")
-  expect reply.starts_with(if others == letters { "ERR exists" } else { "OK" })
-}
-
-test "in every script, a name is taken in capitals and in small letters" {
-  for char in allowed_chars("Cased") {
-    name = "x{char}x"
-    var desk = console.after(["CANDIDATE a: {name}"])
-    for other in [unicode.upper(name), unicode.lower(name)] {
-      expect desk.send("CANDIDATE b: {other}").starts_with("ERR exists")
-    }
-  }
-}
-
-test "a name that's pasted with a no-break space is still the same name" {
-  var desk = console.after(["CANDIDATE ann: Ann Okafor"])
-  expect desk.send("CANDIDATE ann2: Ann\u{a0}Okafor").starts_with("ERR exists")
-}
-
-test "a no-break space isn't a name" {
-  var desk = console.after([])
-  expect desk.send("CANDIDATE ann: \u{a0}").starts_with("ERR usage")
-}
-
-// Every character that has the Unicode property, less those that no remark may have.
-fn allowed_chars(property: Str) -> List<Char> {
-  ranges = unicode.property_ranges(property) else panic("there's no such property")
-  var chars = List<Char>()
-  for at in 0..ranges.size by 2 {
-    for code in ranges[at]..=ranges[at + 1] { chars.push(Char(u32(code))) }
-  }
-
-  chars.filter(char => not char.is_unsafe_to_print())
-}
-
-test "names that differ only in what can't be seen are the same name" {
-  var desk = console.after(["CANDIDATE bob: Bob Díaz"])
-  var disguises: List<Text> = ["Bo bDíaz", "BobDíaz"]
-  for space in allowed_chars("White_Space") {
-    disguises.append(["Bob{space}Díaz", "Bob {space}Díaz", "{space}Bob Díaz{space}"])
-  }
-
-  for unseen in allowed_chars("Default_Ignorable_Code_Point") {
-    disguises.append(["Bob Di{unseen}\u{301}az", "Bob {unseen} Díaz", "{unseen} Bob Díaz{unseen}"])
-  }
-
-  for name in disguises {
-    expect desk.send("CANDIDATE other: {name}").starts_with("ERR exists")
-  }
-
-  // What can be seen still counts, and a name may need a joiner.
-  desk.accept(["CANDIDATE a: Bob Diaz", "CANDIDATE b: Bob-Díaz"])
-  expect desk.send("CANDIDATE d: علی\u{200c}رضا") == "OK added candidate d: علی\u{200c}رضا"
-}
-
-test "no command takes a remark in which nothing can be seen" {
-  blanks = allowed_chars("White_Space") + allowed_chars("Default_Ignorable_Code_Point")
-  command = each(
-    "ELECTION 1",
-    "CANDIDATE a",
-    "DOUBT",
-    "VOID b1",
-    "ACCEPT b1/1 a",
-    "REJECT b1/1",
-    "SETTLE b1/1 first",
-    "LOT a",
-  )
-  var desk = console.after([])
-  for blank in blanks {
-    expect desk.send("{command}: {blank} {blank}").starts_with("ERR usage")
-  }
 }

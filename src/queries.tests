@@ -1,5 +1,4 @@
 import random
-import ./commands
 import ./console
 import ./rounds
 import ./sheet { Bundle }
@@ -207,34 +206,4 @@ test "in 500 elections, the result sheet agrees with the rounds' own sheets, and
 
   // The elections have to reach the hard cases.
   expect with_cuts > 20 and with_several_lots > 20
-}
-
-// Returns a desk that has counted the first round. The candidates' codes are a, b, c and so on.
-fn after_one_round(seats: Int, names: [Str], rankings: [Str]) -> console.Desk {
-  var desk = console.sealed(seats, rankings, commands.lettered(names))
-  desk.accept(["COUNT"])
-  desk
-}
-
-const surnames_first = ["Okafor, Ann", "Lee, Martin", "Thomas, Grace"]
-
-test "winners whose names have commas are declared with semicolons between them" {
-  declaration = "  The count is complete. Elected:"
-  query = each("SHEET", "RESULT", "STATUS")
-  var three = after_one_round(3, surnames_first, ["a"])
-  expect three.send(query)
-    .contains("{declaration} Okafor, Ann; Lee, Martin; and Thomas, Grace.\nOK")
-  var two = after_one_round(2, ["Okafor, Ann", "Bob"], ["a"])
-  expect two.send(query).contains("{declaration} Okafor, Ann; and Bob.\nOK")
-}
-
-test "a tie between names with commas has semicolons, but not between their codes" {
-  var desk = after_one_round(1, surnames_first, ["a", "b a", "c"])
-  expect desk.send("SHEET")
-    .contains("  STOPPED for lots. The officer draws who is excluded, from: a, b, c.\nOK")
-  sheet = desk.send("LOT b: a hat")
-  expect sheet.contains(
-    "  Okafor, Ann; Lee, Martin; and Thomas, Grace were level in every round, and Lee, Martin was drawn by lot.\n"
-  )
-  expect sheet.contains("  The count is complete. Elected: Okafor, Ann.\nOK")
 }

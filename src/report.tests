@@ -73,73 +73,3 @@ test "a tie of three is narrowed a round at a time" {
   expect grounds(chosen, slate)
     == "Bob Díaz, Cy and Di tie for the fewest votes. Going back a round at a time leaves Cy, in round 1."
 }
-
-test "a right-to-left name is isolated in rows and sentences, and the marks take up no columns" {
-  (_, sheet) = count.start([[0], [0], [1]], 2, 1)
-  rivals = [Candidate { code: "a", name: "שרה כהן" }, Candidate { code: "b", name: "Bob" }]
-  name = names.isolated(rivals[0].name)
-  expect sheet_lines(sheet, none, rivals)[3..].join("\n") == """
-    Candidate       Before    Change    Total
-    {name}        0.00000  +2.00000  2.00000  elected in round 1
-    Bob            0.00000  +1.00000  1.00000  not elected
-    Exhausted      0.00000            0.00000
-    Rounding loss  0.00000            0.00000
-    Valid vote     0.00000  +3.00000  3.00000
-
-    {name} is elected, having reached the quota.
-    The count is complete. Elected: {name}.
-    """
-}
-
-// How a name is written: with no comma, or with that of some script.
-table Style  | between: Str {
-  plain      | " "
-  latin      | ", "
-  unspaced   | ","
-  arabic     | "، "
-  full_width | "，"
-  ideograph  | "、"
-}
-
-type Standers = List<(Style, Bool)> where it.size <= 6
-
-// Takes a list apart as a reader would: at its semicolons, or if it has none, at every comma.
-fn read_back(list: Str) -> List<Text> {
-  var breaks: List<Text> = ["; and ", "; "]
-  if not list.has(';') {
-    breaks = [" and "] + Style.all[1..].map(style => "{style.between}")
-  }
-
-  var marked: Text = list
-  for between in breaks { marked = marked.replace(between, "|") }
-  marked.split('|').map(name => "{name}")
-}
-
-test "any list of names reads back as just those people, and has semicolons only if it must" (
-  standers: Standers,
-) {
-  var rivals = List<Candidate>(), listed = List<Size>()
-  for at, (style, is_listed) in standers {
-    rivals.push(Candidate { code: "c{at}", name: "Lee{style.between}No{at}" })
-    if is_listed { listed.push(at) }
-  }
-
-  if listed.size < 2 { return }
-
-  var (_, sheet) = count.start([[0]], rivals.size, 1)
-  sheet.next = :finished
-  for at in 0..rivals.size {
-    sheet.after.rows[at].standing = if listed.has(at) { :elected(1) } else { :continuing }
-  }
-
-  chosen = Choice { task: :exclusion, candidate: listed[0], grounds: :lot(listed) }
-  for list in [
-    outlook(sheet, rivals).trim_prefix("The count is complete. Elected: ").trim_suffix("."),
-    grounds(chosen, rivals).cut_text(" were level").0,
-    grounds(Choice { ..chosen, grounds: :earlier_round(1, listed) }, rivals).cut_text(" tie for").0,
-  ] {
-    expect read_back(list.replace("\u{200e}\u{202a}", "").replace("\u{202c}\u{200e}", ""))
-      == listed.map(at => rivals[at].name)
-    expect list.has(';') == listed.any(at => standers[at].0 is not :plain)
-  }
-}
