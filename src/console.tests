@@ -80,7 +80,7 @@ fn respond(edit state: State, edit keying: Keying, user: User, line: Str) -> Rep
     :query(query) => queries.run(state, user, query)
     :order(order) => Reply { summary: orders.run(edit state, order) }
     :key(keystroke) => Reply { summary: keying.run(state, user.name, keystroke) }
-    :end_batch(label) => {
+    :end(label) => {
       batch = Batch { clerk: user.name, papers: keying.finished(label) }
       summary = if keying.is_checking(label) {
         state.add_check(label, batch)

@@ -138,7 +138,7 @@ pub fn Count.advance(edit self, drawn: Size?) -> Sheet {
   }
 
   // The count comes to an end, since each round leaves fewer candidates with votes to pass on.
-  claim if succeeds { @unsettled() < (old self).unsettled() }
+  claim if succeeds { @yet_to_pass_on() < (old self).yet_to_pass_on() }
 
   // A winner stays elected and keeps the quota, and nobody comes back from exclusion.
   claim every candidate, was in old @tally.rows {
@@ -276,7 +276,8 @@ spec fn Count.has_passed_on(self, was: Count, chosen: Choice) -> Bool {
     }
 }
 
-spec fn Count.unsettled(self) -> Int {
+// How many candidates may still have votes to pass on.
+spec fn Count.yet_to_pass_on(self) -> Int {
   @tally.rows.count(row => row.standing is :continuing or row.votes > @quota)
 }
 

@@ -26,7 +26,7 @@ pub fn Keying.is_checking(self, label: Code) -> Bool {
   @draft is some(draft) and draft.is_check and draft.label == label
 }
 
-pub fn Keying.check_no_draft(self) {
+pub fn Keying.ensure_no_draft(self) {
   claim fails == @has_draft()
 
   if @draft is some(draft) {
@@ -67,12 +67,12 @@ pub fn Keying.run(edit self, state: State, clerk: Str, keystroke: Keystroke) -> 
 
   match keystroke {
     :begin(label, expected) => {
-      @check_no_draft()
-      state.check_can_add_batch(label, expected)
+      @ensure_no_draft()
+      state.ensure_can_add_batch(label, expected)
       @begin(Draft { label, is_check: false, expected, slate: state.slate() })
     }
     :begin_check(label) => {
-      @check_no_draft()
+      @ensure_no_draft()
       expected = state.batch_to_check(label, clerk).papers.size
       @begin(Draft { label, is_check: true, expected, slate: state.slate() })
     }

@@ -61,7 +61,7 @@ pub type Request =
   | query(Query)
   | order(Order)
   | key(Keystroke)
-  | end_batch(label: Code)
+  | end(label: Code)
   | count(draw: Draw?)
 
 // The result of a drawing of lots. `round` is the round that it's to decide, if the officer said.
@@ -111,7 +111,7 @@ pub fn parse(verb: Verb, line: Str) -> Request {
   claim if succeeds {
     match result {
       :order(_) | :count(_) | :query(:differences) => verb.access is :officer
-      :key(_) | :end_batch(_) => verb.access is :clerk
+      :key(_) | :end(_) => verb.access is :clerk
       :query(:show(_)) => verb.access is :staff
       :query(_) | :login(_, _) | :quit | :watch(_) => verb.access is :anyone
     }
@@ -142,7 +142,7 @@ pub fn parse(verb: Verb, line: Str) -> Request {
     (:doubt, [], some(note)) => :key(:doubt(parse_remark(note)))
     (:undo, [], none) => :key(:undo)
     (:cancel, [], none) => :key(:cancel)
-    (:end, [label], none) => :end_batch(parse_code(label))
+    (:end, [label], none) => :end(parse_code(label))
     (:batches, [], none) => :query(:batches(""))
     (:batches, [first], none) => :query(:batches(parse_code(first)))
     (:show, [label], none) => :query(:show(parse_code(label)))

@@ -12,7 +12,7 @@ pub type RefusalKind =
   | denied    // The command is for someone else.
   | phase     // The election isn't at that stage.
   | missing   // What it names or needs isn't there.
-  | exists    // That code is taken.
+  | exists    // That code, label or name is taken, or that batch has been checked.
   | mismatch  // It doesn't agree with what was entered.
   | tie       // The count is stopped for a drawing of lots.
   | busy      // Something else got in the way, so look again and retry.

@@ -1,5 +1,5 @@
 // Works out the next round of a saved election. Only the sheets are saved, and not the piles, so
-// each round begins with a recount from the sealed papers, which also checks the earlier sheets.
+// each round begins with a recount from the sealed papers, which has to match the earlier sheets.
 import ./choice { Totals }
 import ./count { Count, Halt }
 import ./papers
@@ -67,7 +67,7 @@ pub fn next_round(state: State, draw: Draw?) -> Counted {
     }
   }
 
-  state.check_phase(:sealed)
+  state.ensure_phase(:sealed)
   slate = state.slate()
   drawn: Size? = if draw is some(lot) { papers.position_of(lot.candidate, slate) } else { none }
   seats = state.election?.seats else panic("the box was opened with no election")

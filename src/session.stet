@@ -60,10 +60,10 @@ pub fn Session.respond(edit self, staff: Staff, socket: net.Conn, bytes: [u8]) -
 
   line = bytes.utf8() else fail Refusal(:unknown, "that isn't UTF-8 text")
   verb = protocol.parse_verb(line) else fail Refusal(:unknown, "no such command, see HELP")
-  @check_access(verb)
+  @ensure_access(verb)
   match protocol.parse(verb, line) {
     :login(wanted, token) => {
-      @keying.check_no_draft()
+      @keying.ensure_no_draft()
       user = staff.sign_in(socket, wanted, token)
       @user = user
       Reply { summary: "signed in as {wanted.name} {user.name}" }
@@ -80,7 +80,7 @@ pub fn Session.respond(edit self, staff: Staff, socket: net.Conn, bytes: [u8]) -
     :query(query) => queries.run(database.state(), @user, query)
     :order(order) => Reply { summary: @change(state => orders.run(edit state, order)) }
     :key(keystroke) => Reply { summary: @keying.run(database.state(), @name(), keystroke) }
-    :end_batch(label) => {
+    :end(label) => {
       // If a check can no longer be saved, there's no point in putting its count right first.
       is_check = @keying.is_checking(label)
       if is_check { _ = database.state().batch_to_check(label, @name()) }
@@ -121,7 +121,7 @@ pub fn Session.take_news(edit self) -> List<Text>? {
 }
 
 // The round is worked out before the change, so that observers are served meanwhile. The papers are
-// sealed, so all that can go stale is the round that it follows, which the change checks.
+// sealed, so all that can go stale is the round that it follows, which saving rules out.
 fn Session.count(self, draw: Draw?) -> Reply {
   snapshot = database.state()
   counted = cores.compute(() => rounds.next_round(snapshot, draw))
@@ -131,7 +131,7 @@ fn Session.count(self, draw: Draw?) -> Reply {
   Reply { ..queries.sheet(database.state(), number), summary }
 }
 
-fn Session.check_access(self, verb: Verb) {
+fn Session.ensure_access(self, verb: Verb) {
   if not verb.access.admits(@user?.role) {
     fail Refusal(:denied, "only {verb.access.name} logins may use {verb.name.upper_ascii()}")
   }

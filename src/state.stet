@@ -82,7 +82,7 @@ spec fn look_alike(one: Batch?, other: Batch?) -> Bool {
   if one is some(ours) { other is some(theirs) and ours.looks_like(theirs) } else { other is none }
 }
 
-pub fn State.check_phase(self, needed: Phase) {
+pub fn State.ensure_phase(self, needed: Phase) {
   if @phase != needed { fail Refusal(:phase, @phase.description) }
 }
 
@@ -93,17 +93,17 @@ pub fn State.add_to_record(edit self, take event: Event) {
 // ## Setting up
 
 pub fn State.describe(edit self, take election: Election) {
-  @check_phase(:setup)
+  @ensure_phase(:setup)
   @election = election
 }
 
 pub fn State.set_checking(edit self, checking: Checking) {
-  @check_phase(:setup)
+  @ensure_phase(:setup)
   @checking = checking
 }
 
 pub fn State.add_candidate(edit self, code: Code, name: Remark) {
-  @check_phase(:setup)
+  @ensure_phase(:setup)
   if @candidates.has(code) { fail Refusal(:exists, "there's already a candidate {code}") }
 
   // The sheets show names, so two that read alike would make the result unclear.
@@ -119,13 +119,13 @@ pub fn State.add_candidate(edit self, code: Code, name: Remark) {
 }
 
 pub fn State.strike(edit self, code: Code) {
-  @check_phase(:setup)
+  @ensure_phase(:setup)
   if not @candidates.has(code) { fail Refusal(:missing, "there's no candidate {code}") }
   @candidates.remove(code)
 }
 
 pub fn State.open(edit self) {
-  @check_phase(:setup)
+  @ensure_phase(:setup)
   election = @election else fail Refusal(:missing, "give the seats and the title with ELECTION")
   if @candidates.size() < election.seats {
     fail Refusal(:missing, "there are fewer candidates than seats")
@@ -141,8 +141,8 @@ pub fn State.slate(self) -> List<Candidate> {
 
 // ## Filling the box
 
-pub fn State.check_can_add_batch(self, label: Code, size: Size) {
-  @check_phase(:entry)
+pub fn State.ensure_can_add_batch(self, label: Code, size: Size) {
+  @ensure_phase(:entry)
   if @batches.has(label) {
     fail Refusal(:exists, "batch {label} has been entered already")
   }
@@ -168,7 +168,7 @@ pub fn State.add_batch(edit self, label: Code, batch: Batch) -> Text {
   claim identical(@decisions, old @decisions)
   claim if succeeds and (old self).tracks_papers() { @tracks_papers() }
 
-  @check_can_add_batch(label, batch.papers.size)
+  @ensure_can_add_batch(label, batch.papers.size)
   @batches.insert(label, batch)
   @paper_count += batch.papers.size
   list_doubts(edit @unruled, label, batch.notes())
@@ -218,7 +218,7 @@ pub fn State.void(edit self, label: Code) -> Size {
 
   claim if succeeds and (old self).tracks_papers() { @tracks_papers() }
 
-  @check_phase(:entry)
+  @ensure_phase(:entry)
   batch = @batch(label)
   _ = @unruled.remove_range(:under(label))
   _ = @rulings.remove_range(:under(label))
@@ -244,7 +244,7 @@ pub fn State.rule(edit self, id: PaperId, take ruling: Ruling) -> Remark {
 
   claim if succeeds and (old self).tracks_papers() { @tracks_papers() }
 
-  @check_phase(:entry)
+  @ensure_phase(:entry)
   if not @batches.has(id.0) { fail no_batch(id.0) }
   (first, second) = @keyings(id)
   note = papers.note_on(first, second)
@@ -259,7 +259,7 @@ pub fn State.rule(edit self, id: PaperId, take ruling: Ruling) -> Remark {
 // `expected` is the officer's own total, so a batch that's missing, or that came in at the last
 // moment, stops the sealing.
 pub fn State.seal(edit self, expected: Int) {
-  @check_phase(:entry)
+  @ensure_phase(:entry)
   if @unruled.size() > 0 { fail Refusal(:phase, "rule on every paper in DOUBTS first") }
   if @unsettled.size() > 0 {
     fail Refusal(:phase, "settle every paper in DIFFERENCES first")
@@ -373,7 +373,7 @@ pub fn State.latest_round(self) -> Round? { @rounds.get(@rounds.size()) }
 
 // `previous` is the round that was the latest when this one was worked out.
 pub fn State.add_round(edit self, previous: Round?, take round: Round) {
-  @check_phase(:sealed)
+  @ensure_phase(:sealed)
   number = round.sheet.round
   if number != @rounds.size() + 1 or previous != @latest_round() {
     fail Refusal(:busy, "round {number} has just been counted")

@@ -37,7 +37,7 @@ fn reopen_doubt(edit state: State) {
   state.unruled.put(("b1", 2), "blank")
 }
 
-// Saves a round with its line of the record, and with none of the checks that commands make.
+// Saves a round with its line of the record, and with none of the guards that commands have.
 fn file(edit state: State, round: Round) {
   number = round.sheet.round
   state.rounds.insert(number, round)

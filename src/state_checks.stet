@@ -25,7 +25,7 @@ pub fn State.batch_to_check(self, label: Code, clerk: Str) -> Batch {
   claim succeeds == @may_check(label, clerk)
   claim if succeeds { @batches.row(label) == some(result) }
 
-  @check_phase(:entry)
+  @ensure_phase(:entry)
   batch = @batch(label)
   if batch.clerk == clerk {
     fail Refusal(:denied, "another clerk has to check batch {label}")
@@ -102,7 +102,7 @@ pub fn State.settle(edit self, id: PaperId, take decision: Decision) {
 
   claim if succeeds and (old self).tracks_papers() { @tracks_papers() }
 
-  @check_phase(:entry)
+  @ensure_phase(:entry)
   if not @has_difference(id) {
     fail Refusal(:missing, "{papers.describe_id(id)} isn't a difference")
   }

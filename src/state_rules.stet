@@ -212,7 +212,7 @@ pub proof fn a_sealed_box_has_every_ruling(before: State, after: State, id: Pape
   }
 }
 
-// Checks `tracks_papers` for the papers that a change touched.
+// Whether `tracks_papers` holds for the papers that a change touched.
 fn keeps_tracking(before: State, after: State) -> Bool {
   after.unruled.all_changes(before.unruled, (id, _, _) => after.is_tracked(id))
     and after.rulings.all_changes(before.rulings, (id, _, _) => after.is_tracked(id))

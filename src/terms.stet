@@ -1,5 +1,6 @@
-// The election's basic terms. Each one's limits are part of its type, so they're checked where it's
-// read from a client or from the disk. SPEC.md gives no sizes, so these are meant to be generous.
+// The election's basic terms. Each one's limits are part of its type, so they're enforced where
+// it's read from a client or from the disk. SPEC.md gives no sizes, so these are meant to be
+// generous.
 
 pub const max_candidates = 100
 pub const max_papers = 1_000_000
