@@ -2,10 +2,9 @@
 import ./papers { PaperId, Ruling }
 import ./protocol { Order }
 import ./state { Election, State }
-import ./terms { Code }
+import ./terms { Code, Remark }
 
-// Returns what was done, in words that go both to the officer and into the record. A clerk's
-// note can say anything, so it has to come last.
+// Returns what was done, in words that go both to the officer and into the record.
 pub fn run(edit state: State, order: Order) -> Text {
   // A paper leaves the box only if the officer voids its batch.
   claim every label: Code {
@@ -77,12 +76,12 @@ pub fn run(edit state: State, order: Order) -> Text {
     }
     :accept(id, codes, reason) => {
       ranking = papers.ranking_of(codes, state.slate())
-      ending = rule(edit state, id, :accepted(ranking))
-      "accepted {papers.describe_id(id)} as {codes.join(" ")}: {reason}{ending}"
+      note = apply_ruling(edit state, id, :accepted(ranking))
+      with_note("accepted {papers.describe_id(id)} as {codes.join(" ")}: {reason}", note)
     }
     :reject(id, reason) => {
-      ending = rule(edit state, id, :rejected)
-      "rejected {papers.describe_id(id)}: {reason}{ending}"
+      note = apply_ruling(edit state, id, :rejected)
+      with_note("rejected {papers.describe_id(id)}: {reason}", note)
     }
     :settle(id, side, reason) => {
       state.settle(id, :stands(side))
@@ -97,12 +96,14 @@ pub fn run(edit state: State, order: Order) -> Text {
   }
 }
 
-// Returns what follows the officer's reason, which for a difference is nothing.
-fn rule(edit state: State, id: PaperId, ruling: Ruling) -> Text {
-  if state.has_difference(id) {
-    state.settle(id, :ruled(ruling))
-    return ""
-  }
+// Returns the clerk's note on the paper. A difference has none.
+fn apply_ruling(edit state: State, id: PaperId, ruling: Ruling) -> Remark? {
+  if not state.has_difference(id) { return state.rule(id, ruling) }
+  state.settle(id, :ruled(ruling))
+  none
+}
 
-  "; clerk's note: {state.rule(id, ruling)}"
+// A clerk's note can say anything, so it has to come last.
+fn with_note(ruling: Str, note: Remark?) -> Text {
+  if note is some(words) { "{ruling}; clerk's note: {words}" } else { ruling }
 }

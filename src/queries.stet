@@ -1,4 +1,5 @@
 // The commands that only read.
+import server/store
 import ./column { Column }
 import ./papers { Batch, Decision, Paper, PaperId, Ruling }
 import ./protocol { Query, Verb }
@@ -132,51 +133,67 @@ fn batch_page(listings: [Listing], total: Size) -> Reply {
   Reply { lines: table_lines(rows, [:left, :right]), summary }
 }
 
-fn may_read(reader: User?, batch: Batch) -> Bool {
-  reader is some(user) and (user.role is :officer or user.name == batch.clerk)
-}
-
 fn show(state: State, reader: User?, label: Code) -> Reply {
-  batch = state.voided.get(label) else state.batch(label)
-  if not may_read(reader, batch) { fail Refusal(:denied, "batch {label} is another clerk's") }
-
-  is_officer = reader?.role is some(:officer)
-  check: Batch? = if is_officer {
-    state.voided_checks.get(label) else state.checks.get(label)
-  } else {
-    none
-  }
-
-  is_voided = state.voided.has(label)
   slate = state.slate()
-  var lines = List<Text>()
-  for at, paper in batch.papers {
-    description: Text = match paper {
-      :doubtful(note) if not is_voided =>
-        "doubtful, {describe_ruling(state.rulings.get((label, at + 1)), slate)}: {note}"
-      else => paper.describe(slate)
-    }
-
-    lines.push("{at + 1}. {description}")
-    if paper is :ranked(_) and check?.papers.get(at) is some(second) and second != paper {
-      lines.push("{at + 1}. {describe_check(state, (label, at + 1), second, slate)}")
-    }
+  if state.voided.get(label) is some(batch) {
+    // What was decided about its papers left the box with it.
+    ensure_may_read(reader, label, batch)
+    check = check_to_show(reader, label, state.voided_checks)
+    lines = read_back(batch, check, slate, (_, _) => "")
+    return Reply { lines, summary: "batch {label}, entered by {batch.clerk}, was voided" }
   }
 
-  place = if is_voided { "was voided" } else { "is in the box" }
-  Reply { lines, summary: "batch {label}, entered by {batch.clerk}, {place}" }
+  batch = state.batch(label)
+  ensure_may_read(reader, label, batch)
+  check = check_to_show(reader, label, state.checks)
+  lines = read_back(batch, check, slate, (number, paper) => {
+    ", {describe_fate(state, (label, number), paper, slate)}"
+  })
+
+  Reply { lines, summary: "batch {label}, entered by {batch.clerk}, is in the box" }
 }
 
-// `second` is a ranking or a doubt that isn't what the first clerk keyed.
-fn describe_check(state: State, id: PaperId, second: Paper, slate: [Candidate]) -> Text {
-  if state.voided.has(id.0) { return "check: {second.describe(slate)}" }
+fn ensure_may_read(reader: User?, label: Code, batch: Batch) {
+  may_read = reader is some(user) and (user.role is :officer or user.name == batch.clerk)
+  if not may_read { fail Refusal(:denied, "batch {label} is another clerk's") }
+}
 
-  fate = match second {
-    :ranked(_) => describe_decision(state.decisions.get(id), slate)
-    :doubtful(_) => describe_ruling(state.rulings.get(id), slate)
+// The batch's own clerk reads it as if there were no check.
+fn check_to_show(reader: User?, label: Code, checks: store.Table<Code, Batch>) -> Batch? {
+  if reader?.role is some(:officer) { checks.get(label) } else { none }
+}
+
+// Gives each paper a line, and another if the checker keyed an ordinary paper in some other way.
+// `fate` has the words that follow "doubtful" or "check", for that keying of that paper.
+fn read_back(
+  batch: Batch,
+  check: Batch?,
+  slate: [Candidate],
+  fate: fn(Int, Paper) -> Text,
+) -> List<Text> {
+  var lines = List<Text>()
+  for at, first in batch.papers {
+    number = at + 1
+    match first {
+      :doubtful(note) => lines.push("{number}. doubtful{fate(number, first)}: {note}")
+      :ranked(_) => {
+        lines.push("{number}. {first.describe(slate)}")
+        if check?.papers.get(at) is some(second) and second != first {
+          lines.push("{number}. check{fate(number, second)}: {second.describe(slate)}")
+        }
+      }
+    }
   }
 
-  "check, {fate}: {second.describe(slate)}"
+  lines
+}
+
+// What the officer has made of a keying that raised a doubt, or else a difference.
+fn describe_fate(state: State, id: PaperId, keying: Paper, slate: [Candidate]) -> Text {
+  match keying {
+    :doubtful(_) => describe_ruling(state.rulings.get(id), slate)
+    :ranked(_) => describe_decision(state.decisions.get(id), slate)
+  }
 }
 
 fn describe_decision(decision: Decision?, slate: [Candidate]) -> Text {

@@ -11,6 +11,7 @@ import ./reply { Refusal, Reply }
 import ./rounds
 import ./staff { Staff, User }
 import ./state { database, Event, State }
+import ./terms { Code }
 
 pub type Session {
   pub readonly user: User? = none,
@@ -80,19 +81,7 @@ pub fn Session.respond(edit self, staff: Staff, socket: net.Conn, bytes: [u8]) -
     :query(query) => queries.run(database.state(), @user, query)
     :order(order) => Reply { summary: @change(state => orders.run(edit state, order)) }
     :key(keystroke) => Reply { summary: @keying.run(database.state(), @name(), keystroke) }
-    :end(label) => {
-      // If a check can no longer be saved, there's no point in putting its count right first.
-      is_check = @keying.is_checking(label)
-      if is_check { _ = database.state().batch_to_check(label, @name()) }
-
-      batch = Batch { clerk: @name(), papers: @keying.finished(label) }
-      summary = @change(state => {
-        if is_check { state.add_check(label, batch) } else { state.add_batch(label, batch) }
-      })
-
-      @keying = Keying()
-      Reply { summary }
-    }
+    :end(label) => @hand_in(label)
     :count(draw) => @count(draw)
   }
 }
@@ -118,6 +107,23 @@ pub fn Session.take_news(edit self) -> List<Text>? {
   lines = try queries.news(database.state(), number)
   @next_news = number + 1
   lines
+}
+
+// Saves the batch or check that's being keyed. If that fails, the clerk still has it.
+fn Session.hand_in(edit self, label: Code) -> Reply {
+  clerk = @name()
+  summary = if @keying.is_checking(label) {
+    // If it can no longer be saved, there's no point in putting its count right first.
+    _ = database.state().batch_to_check(label, clerk)
+    check = Batch { clerk, papers: @keying.finished(label) }
+    @change(state => state.add_check(label, check))
+  } else {
+    batch = Batch { clerk, papers: @keying.finished(label) }
+    @change(state => state.add_batch(label, batch))
+  }
+
+  @keying = Keying()
+  Reply { summary }
 }
 
 // The round is worked out before the change, so that observers are served meanwhile. The papers are
