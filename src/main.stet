@@ -3,17 +3,17 @@
 // Takes one union election from ballot entry to the declaration. README.md has the commands.
 import cli
 import net
-import semaphore { Semaphore }
 import serving
 import system
 import tasks
 import server/listener
 import server/saved_state
 import ./privacy
-import ./room { Pacer, Room, Turnstile }
+import ./room { Room }
 import ./staff { Staff }
 import ./state { database }
 import ./talk
+import ./turns { Turns }
 
 data Options is cli.Cli {
   listen: net.Address,  // where clerks, the officer and observers connect
@@ -29,9 +29,7 @@ fn serve(address: net.Address, staff: Staff) {
 
   port = LocalPort.of_conn(socket) else address.port.number()
   Console.line("listening on {address.line_with_port(port)}")
-  with Room = room.new(talk.options.effective_max_connections()),
-      Turnstile = Semaphore.new(1),
-      Pacer = room.Pace() {
+  with Room = room.new(talk.options.effective_max_connections()), Turns = turns.Queue() {
     listener.serve_on(
       socket,
       talk.options,

@@ -1,10 +1,9 @@
-// Shares out the server's connections and its time, so that observers can't keep staff out.
+// Shares out the server's connections, so that observers can't keep staff out.
 //
 // Nobody can tell staff from an observer before their first line. So everyone is let in, and once
 // the room is full, each newcomer takes the place of someone who hasn't signed in.
 must only panic explicitly  // A panic in here would end the whole server.
 
-import semaphore
 import tasks
 
 pub type Standing = silent | asking | watching | leaving | staff
@@ -114,32 +113,4 @@ pub fn wait_for_space() { _ = space_freed.wait_until(forever, () => Room.has_spa
 
 pub fn wait_until_lost(number: Int) {
   _ = place_lost.derive(number).wait_until(forever, () => not Room.has(number))
-}
-
-pub shared port Turnstile = semaphore.Semaphore
-
-pub shared port Pacer = Pace { pause_at }
-
-pub type Pace { last_stop: MonotonicTime? = none }
-
-pub fn Pace.new() -> Pace { Pace {} }
-
-// A pause of 0s lets ready tasks run, but those whose input has just come are woken only a few at a
-// time until nothing else is ready. Staff could be behind thousands of them, so every millisecond
-// the observers stop altogether. Doing that at each turn would cost far more than most replies do.
-fn Pace.pause_at(edit self, now: MonotonicTime) -> Duration {
-  if @last_stop is some(last) and now - last < 1ms { return 0s }
-  @last_stop = now
-  1us
-}
-
-// Observers pass one at a time, and everyone else gets to run in between. Otherwise staff would
-// wait for all of them. Returns false if the task is canceled.
-pub fn wait_for_turn() -> Bool {
-  semaphore.with_permit(
-    Turnstile,
-    () => tasks.sleep(Pacer.pause_at(Clock.monotonic())) is :woke,
-  ) catch _ {
-    false
-  }
 }

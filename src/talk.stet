@@ -9,6 +9,7 @@ import ./room { Room, Standing }
 import ./session { Session }
 import ./staff { Staff }
 import ./state { database }
+import ./turns
 
 // A ranking of every candidate fits, with a remark.
 const max_line_size = 4_096
@@ -99,9 +100,9 @@ fn converse(edit connection: listener.Connection, staff: Staff, place: Int) {
 }
 
 // An observer's turn has to come straight before the work. With a read in between, any number of
-// them could be past the turnstile at once, and staff would wait for them all.
+// them could be through the queue at once, and staff would wait for them all.
 fn take_turn(session: Session) {
-  if session.user is none and not room.wait_for_turn() { fail listener.EndReason.draining }
+  if session.user is none and not turns.wait() { fail listener.EndReason.draining }
 }
 
 fn standing(session: Session) -> Standing {
@@ -144,7 +145,7 @@ fn linger(edit connection: listener.Connection) {
   Net.shutdown(connection.socket)
   connection.idle_timeout = 2s
   tasks.limit_waits(8s, () => {
-    while room.wait_for_turn() {
+    while turns.wait() {
       connection.mark_idle()
       _ = connection.read_some(discard_size) catch _ { return }
     }
