@@ -76,7 +76,8 @@ pub fn Desk.send(edit self, line: Str) -> Text {
 }
 
 fn respond(edit state: State, edit keying: Keying, user: User, line: Str) -> Reply {
-  match protocol.parse(protocol.parse_verb(line) else panic("no such verb"), line) {
+  verb = protocol.parse_verb(line) else panic("no such verb")
+  match protocol.parse(line, if verb.access is :clerk { :clerk } else { :officer }) {
     :query(query) => queries.run(state, user, query)
     :order(order) => Reply { summary: orders.run(edit state, order) }
     :key(keystroke) => Reply { summary: keying.run(state, user.name, keystroke) }

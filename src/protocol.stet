@@ -102,20 +102,37 @@ pub type Keystroke =
   | undo
   | cancel
 
+// Who may make the request.
+pub spec fn Request.access(self) -> Access {
+  match self {
+    :order(_) | :count(_) | :query(:differences) => :officer
+    :key(_) | :end(_) => :clerk
+    :query(:show(_)) => :staff
+    :query(_) | :login(_, _) | :quit | :watch(_) => :anyone
+  }
+}
+
+// `role` is none for an observer. A verb that's meant for someone else is refused before the rest
+// of its line is read.
+pub fn parse(bytes: [u8], role: Role?) -> Request {
+  claim if succeeds { result.access().admits(role) }
+
+  line = bytes.utf8() else fail Refusal(:unknown, "that isn't UTF-8 text")
+  verb = parse_verb(line) else fail Refusal(:unknown, "no such command, see HELP")
+  if not verb.access.admits(role) {
+    fail Refusal(:denied, "only {verb.access.name} logins may use {verb.name.upper_ascii()}")
+  }
+
+  parse_request(verb, line)
+}
+
 pub fn parse_verb(line: Str) -> Verb? {
   Verb.from_name((try line.cut(':').0.words().first()).lower_ascii())
 }
 
-pub fn parse(verb: Verb, line: Str) -> Request {
+fn parse_request(verb: Verb, line: Str) -> Request {
   // Access goes by the verb, so no verb may lead to a request that's meant for someone else.
-  claim if succeeds {
-    match result {
-      :order(_) | :count(_) | :query(:differences) => verb.access is :officer
-      :key(_) | :end(_) => verb.access is :clerk
-      :query(:show(_)) => verb.access is :staff
-      :query(_) | :login(_, _) | :quit | :watch(_) => verb.access is :anyone
-    }
-  }
+  claim if succeeds { result.access() == verb.access }
 
   // A token may have a colon in it.
   (head, remark) = if verb is :login { (line, none) } else { line.cut(':') }

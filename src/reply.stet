@@ -17,8 +17,9 @@ pub type RefusalKind =
   | tie       // The count is stopped for a drawing of lots.
   | busy      // Something else got in the way, so look again and retry.
   | full      // A limit on size has been reached.
+  | down      // The change couldn't be saved, or may not have been.
 
-// A refused command changes nothing.
+// A refused command changes nothing, except that after `:down` it may have been saved.
 pub data Refusal { kind: RefusalKind, reason: Text }
 
 pub fn Refusal.new(kind: RefusalKind, take reason: Text) -> Refusal { Refusal { kind, reason } }

@@ -8,7 +8,7 @@ import tasks
 
 pub type Standing = silent | asking | watching | leaving | staff
 
-pub shared port Room = Places { enter, set_standing, has, leave, has_space }
+pub shared port Room = Places { enter, hear_from, set_standing, has, leave, has_space }
 
 // Places are numbered in order of arrival.
 pub type Places {
@@ -82,6 +82,15 @@ fn Places.right_to_stay(self, number: Int, standing: Standing) -> (Int, Int) {
     :silent | :asking => (4, number)
     :staff => (5, number)
   }
+}
+
+// Someone who has sent a command isn't silent, however long it waits for its answer.
+fn Places.hear_from(edit self, number: Int) {
+  claim every other: Int {
+    if (old @standings).get(other) is some(:staff) { @standings.get(other) is some(:staff) }
+  }
+
+  if @standings.get(number) is some(:silent) { @standings.put(number, :asking) }
 }
 
 // Returns false if the place has been lost. Staff stay staff until they've gone.

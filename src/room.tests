@@ -21,6 +21,14 @@ test "newcomers replace the leaving, the silent, the asking, and then the latest
   }
 }
 
+test "a command ends someone's silence, and changes no other standing" {
+  standing = each(Standing.all)
+  var places = new(1)
+  number = places.admit(standing)
+  places.hear_from(number)
+  expect places.standings.get(number) == some(if standing is :silent { :asking } else { standing })
+}
+
 test "staff who are leaving aren't cut short" {
   var places = new(1)
   clerk = places.admit(:staff)

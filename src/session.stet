@@ -1,11 +1,12 @@
 // One client's side of the console: who they are, and what their lines do.
 import cores
+import error
 import net
 import server/rules
 import ./keying { Keying }
 import ./orders
 import ./papers { Batch }
-import ./protocol { Draw, Verb }
+import ./protocol { Draw, Request }
 import ./queries
 import ./reply { Refusal, Reply }
 import ./rounds
@@ -15,14 +16,16 @@ import ./terms { Code }
 
 pub type Session {
   pub readonly user: User? = none,
-  pub readonly has_quit: Bool = false,
+  pub readonly is_over: Bool = false,
   pub readonly next_news: Int? = none,  // the line of the record that a watcher gets next
   keying: Keying = Keying(),
 }
 
 pub fn Session.new() -> Session { Session {} }
 
-pub fn Session.respond(edit self, staff: Staff, socket: net.Conn, bytes: [u8]) -> Reply {
+pub fn Session.respond(edit self, staff: Staff, socket: net.Conn, request: Request) -> Reply {
+  proved require request.access().admits(@user?.role)
+
   // Only the officer gives orders and counts, and only a clerk enters or checks papers.
   spec role = (old @user)?.role
   claim before orders.run(_, _) { role is some(:officer) }
@@ -59,10 +62,7 @@ pub fn Session.respond(edit self, staff: Staff, socket: net.Conn, bytes: [u8]) -
   // A query is answered for whoever is signed in, which is what privacy.stet goes by.
   claim before queries.run(_, reader, _) { reader == signed_in }
 
-  line = bytes.utf8() else fail Refusal(:unknown, "that isn't UTF-8 text")
-  verb = protocol.parse_verb(line) else fail Refusal(:unknown, "no such command, see HELP")
-  @ensure_access(verb)
-  match protocol.parse(verb, line) {
+  match request {
     :login(wanted, token) => {
       @keying.ensure_no_draft()
       user = staff.sign_in(socket, wanted, token)
@@ -70,7 +70,7 @@ pub fn Session.respond(edit self, staff: Staff, socket: net.Conn, bytes: [u8]) -
       Reply { summary: "signed in as {wanted.name} {user.name}" }
     }
     :quit => {
-      @has_quit = true
+      @is_over = true
       Reply { summary: "goodbye" }
     }
     :watch(first) => {
@@ -86,27 +86,22 @@ pub fn Session.respond(edit self, staff: Staff, socket: net.Conn, bytes: [u8]) -
   }
 }
 
-// Whether the line is answered ahead of the observers who are waiting. A LOGIN is, and so is a
-// first WATCH, which earns a safer place in the room. Both are quick, and an observer can't repeat
-// either, since a wrong token ends the connection.
-pub fn Session.goes_first(self, bytes: [u8]) -> Bool {
-  line = bytes.utf8() else return false
-  verb = protocol.parse_verb(line) else return false
-  if not (verb is :login or (verb is :watch and @next_news is none)) { return false }
-  _ = protocol.parse(verb, line) catch _ { return false }
-  true
+// Returns the refusal as it's sent, and ends the session if it has to. A stranger whose line isn't
+// a command may be speaking another protocol, so their later lines mustn't be run. From someone who
+// has signed in, it's just a typing mistake.
+pub fn Session.refuse(edit self, refusal: Refusal) -> Text {
+  if refusal.kind is :token or (refusal.kind is :unknown and @user is none) { @is_over = true }
+  refusal.on_wire()
 }
 
 pub fn Session.has_news(self) -> Bool {
   @next_news is some(number) and database.state().record.has(number)
 }
 
-// Returns the next piece of news, if the client is watching and there is any.
-pub fn Session.take_news(edit self) -> List<Text>? {
-  number = try @next_news
-  lines = try queries.news(database.state(), number)
+pub fn Session.take_news(edit self) -> List<Text> {
+  number = @next_news else panic("only a watcher has news")
   @next_news = number + 1
-  lines
+  queries.news(database.state(), number) else panic("the record only grows")
 }
 
 // Saves the batch or check that's being keyed. If that fails, the clerk still has it.
@@ -137,18 +132,12 @@ fn Session.count(self, draw: Draw?) -> Reply {
   Reply { ..queries.sheet(database.state(), number), summary }
 }
 
-fn Session.ensure_access(self, verb: Verb) {
-  if not verb.access.admits(@user?.role) {
-    fail Refusal(:denied, "only {verb.access.name} logins may use {verb.name.upper_ascii()}")
-  }
-}
-
 fn Session.name(self) -> Text {
   @user?.name else panic("a verb that changes the election is open to anyone")
 }
 
 // Runs `apply` on a draft of the election, and saves it along with a line of the record, which has
-// the words that `apply` returns. If it fails, nothing is saved.
+// the words that `apply` returns. If `apply` fails, nothing is saved.
 fn Session.change(self, apply: pure fn(edit State) -> Text fails Refusal uses nothing) -> Text {
   by = @name()
   database.change(rules.no_caller(), (state, tx) => {
@@ -157,5 +146,9 @@ fn Session.change(self, apply: pure fn(edit State) -> Text fails Refusal uses no
     round: Int? = if state.rounds.size() > rounds_before { state.rounds.size() } else { none }
     state.add_to_record(Event { at: tx.now, by, what, round })
     what
-  })
+  }) catch error.Error(failure) {
+    Log.line("can't save a change: {failure}")
+    outcome = if failure.had_no_effect() { "wasn't" } else { "may not have been" }
+    fail Refusal(:down, "that {outcome} saved")
+  }
 }

@@ -1,13 +1,5 @@
-test "only a line that signs in or begins to watch goes ahead of the observers" {
-  for line in ["LOGIN officer x", " login CLERK a:b", "WATCH", "watch 7"] {
-    expect Session().goes_first(line)
-  }
+// Sessions for tests that have no connection.
 
-  // An observer could send any of these again and again.
-  for line in ["RESULT", "LOGIN", "LOGIN clerk", "LOGIN nobody x", "WATCH 0", "WATCH:", ""] {
-    expect not Session().goes_first(line)
-  }
+pub fn signed_in(user: User) -> Session { Session { user } }
 
-  watcher = Session { next_news: 1 }
-  expect watcher.goes_first("LOGIN officer x") and not watcher.goes_first("WATCH 1")
-}
+pub fn watching() -> Session { Session { next_news: 1 } }

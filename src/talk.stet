@@ -1,15 +1,15 @@
 // Handles one connection. A write gets its reply only once it's on disk, and a read sees only
 // what's on disk.
-import error
 import net
 import tasks
 import server/listener
-import ./reply { Refusal }
+import server/saved_state
+import ./reply
 import ./room { Room, Standing }
 import ./session { Session }
 import ./staff { Staff }
 import ./state { database }
-import ./turns
+import ./turns { Errand }
 
 // A ranking of every candidate fits, with a remark.
 const max_line_size = 4_096
@@ -60,49 +60,27 @@ fn converse_to_the_end(edit connection: listener.Connection, staff: Staff, place
 }
 
 fn converse(edit connection: listener.Connection, staff: Staff, place: Int) {
-  var session = Session()
-  while not session.has_quit {
-    if session.has_news() {
-      take_turn(session)
-      if session.take_news() is some(lines) { connection.send(reply.news_on_wire(lines)) }
-    }
+  var session = Session(), last_was_news = false
+  while not session.is_over {
+    errand = next_errand(edit connection, session, last_was_news)
+    last_was_news = errand is :news
+    if errand is :request(_) | :refusal(_) { Room.hear_from(place) }
+    if turns.has_to_wait(session, errand) and not turns.wait() { fail listener.EndReason.draining }
 
-    connection.mark_idle()  // A shutdown doesn't wait for a connection that is between requests.
-    line = read_line_or_news(edit connection, session) else continue
-    if line.trim().is_empty() {
-      take_turn(session)
-      continue
-    }
-
-    if not session.goes_first(line) {
-      _ = Room.set_standing(place, standing(session))  // They aren't silent while they wait.
-      take_turn(session)
-    }
-
-    answer = session.respond(staff, connection.socket, line).on_wire() catch e {
-      match e {
-        Refusal(refusal) => {
-          if ends_connection(session, refusal) { return connection.send(refusal.on_wire()) }
-          refusal.on_wire()
-        }
-        error.Error(failure) => {
-          Log.line("can't save a change: {failure}")
-          outcome = if failure.had_no_effect() { "wasn't" } else { "may not have been" }
-          "ERR down: that {outcome} saved\n"
-        }
+    output = match errand {
+      :news => reply.news_on_wire(session.take_news())
+      :blank_line => continue
+      :request(request) => session.respond(staff, connection.socket, request)
+          .on_wire() catch refusal {
+        session.refuse(refusal)
       }
+      :refusal(refusal) => session.refuse(refusal)
     }
 
     // This comes first, so that nobody is told that they're signed in and is then dropped.
     if not Room.set_standing(place, standing(session)) { fail listener.EndReason.full }
-    connection.send(answer)
+    connection.send(output)
   }
-}
-
-// An observer's turn has to come straight before the work. With a read in between, any number of
-// them could be through the queue at once, and staff would wait for them all.
-fn take_turn(session: Session) {
-  if session.user is none and not turns.wait() { fail listener.EndReason.draining }
 }
 
 fn standing(session: Session) -> Standing {
@@ -110,33 +88,51 @@ fn standing(session: Session) -> Standing {
   if session.next_news is not none { :watching } else { :asking }
 }
 
-// Returns none if there's news first. A watcher reads it from the record at their own pace, so a
-// slow one misses nothing and holds nobody up.
-fn read_line_or_news(edit connection: listener.Connection, session: Session) -> List<u8>? {
-  time_for_line = if session.user is none { time_for_observers_line } else { forever }
-  awaited = session.next_news else {
-    if connection.buffered_size() == 0 { connection.fill_buffer() }  // The line hasn't begun yet.
-    return tasks.limit_waits(time_for_line, () => connection.read_line(max_line_size))
-  }
-
-  connection.idle_timeout = forever  // A watcher may only listen. TCP keepalive drops a dead one.
-  news = database.watch(state => state.record.has(awaited)) catch _ {
-    fail listener.EndReason.aborted
-  }
-
-  match connection.wait_for_input_or(news.key, forever, () => news.is_due()) {
-    :input => tasks.limit_waits(time_for_line, () => {
-      connection.read_line_or(max_line_size, news.key, () => news.is_due())
-    })
-    :condition_met => none
-    :timed_out => fail listener.EndReason.idle
+// A watcher reads the news from the record at their own pace, so a slow one misses nothing and
+// holds nobody up. News alternates with any lines that they've sent, so they can still ask.
+fn next_errand(
+  edit connection: listener.Connection,
+  session: Session,
+  last_was_news: Bool,
+) -> Errand {
+  if not last_was_news and session.has_news() { return :news }
+  loop {
+    connection.mark_idle()  // A shutdown doesn't wait for a connection that is between requests.
+    if read_line(edit connection, session) is some(line) { return turns.errand_for(session, line) }
+    if session.has_news() { return :news }
   }
 }
 
-// A stranger whose line isn't a command may be speaking another protocol, so their later lines
-// mustn't be run. From someone who has signed in, it's just a typing mistake.
-fn ends_connection(session: Session, refusal: Refusal) -> Bool {
-  refusal.kind is :token or (refusal.kind is :unknown and session.user is none)
+// Returns none if the session is watching, and there may be news before a whole line has come.
+fn read_line(edit connection: listener.Connection, session: Session) -> List<u8>? {
+  news = watch_for_news(session)
+  if not wait_for_first_byte(edit connection, news) { return none }
+
+  time_for_line = if session.user is none { time_for_observers_line } else { forever }
+  tasks.limit_waits(time_for_line, () => match news {
+    none => some(connection.read_line(max_line_size))
+    some(watch) => connection.read_line_or(max_line_size, watch.key, () => watch.is_due())
+  })
+}
+
+fn watch_for_news(session: Session) -> saved_state.Watch? {
+  awaited = session.next_news else return none
+  database.watch(state => state.record.has(awaited)) catch _ { fail listener.EndReason.aborted }
+}
+
+// Returns false if the watch is due first.
+fn wait_for_first_byte(edit connection: listener.Connection, news: saved_state.Watch?) -> Bool {
+  watch = news else {
+    if connection.buffered_size() == 0 { connection.fill_buffer() }
+    return true
+  }
+
+  connection.idle_timeout = forever  // A watcher may only listen. TCP keepalive drops a dead one.
+  match connection.wait_for_input_or(watch.key, forever, () => watch.is_due()) {
+    :input => true
+    :condition_met => false
+    :timed_out => fail listener.EndReason.idle
+  }
 }
 
 // Closing a socket with input unread resets it, which can lose the last reply. So this reads on

@@ -1,8 +1,34 @@
 // Shares out the server's time, so that observers can't hold staff up.
+//
+// Observers wait in one queue before each errand, and staff don't. An errand has to follow its turn
+// at once. With a read in between, any number of observers could be through the queue together, and
+// staff would wait for them all. Once a session is over, whoever goes on sending waits in it too.
 must only panic explicitly  // A panic in here would end the whole server.
 
 import semaphore { Semaphore }
 import tasks
+import ./protocol { Request }
+import ./reply { Refusal }
+import ./session { Session }
+
+// The next thing that the server has to do for a connection.
+pub type Errand = news | blank_line | request(Request) | refusal(Refusal)
+
+pub fn errand_for(session: Session, line: [u8]) -> Errand {
+  if line.trim().is_empty() { return :blank_line }
+  :request(protocol.parse(line, session.user?.role) catch refusal { return :refusal(refusal) })
+}
+
+// An observer goes straight ahead only with a LOGIN, or with a first WATCH, which earns a safer
+// place in the room. Both are quick, and neither can be repeated, since a wrong token ends the
+// connection.
+pub fn has_to_wait(session: Session, errand: Errand) -> Bool {
+  session.user is none and match errand {
+    :request(:login(_, _)) => false
+    :request(:watch(_)) => session.next_news is not none
+    :request(_) | :refusal(_) | :blank_line | :news => true
+  }
+}
 
 pub shared port Turns = Queue { handle, pause_at }
 
