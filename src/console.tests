@@ -1,24 +1,35 @@
-// Helpers that run commands as session.stet does, but with no disk and no sign-in.
+// A desk runs commands through real sessions, but with no connection, no disk and no record.
 import ./commands
-import ./keying { Keying }
-import ./orders
-import ./papers { Batch }
+import ./host { Change, Host }
 import ./protocol
-import ./queries
-import ./reply { Reply }
-import ./rounds
-import ./staff { User }
+import ./session { Session }
+import ./staff { Role, User }
 import ./state { State }
 
 pub type Desk {
   pub state: State = State(),
-  keying: Keying = Keying(),
-  user: User = staff.user("carl", :clerk),
+  officer: Session = session.signed_in(staff.user("olga", :officer)),
+  seated: Session = session.signed_in(staff.user("carl", :clerk)),
 }
 
-// From now on, papers are keyed and read as this person. Any of them may give orders.
+type InMemory { saved: State }
+
+InMemory is Host {
+  fn state(self) -> Frozen<State> { Frozen.of(copy @saved) }
+
+  fn save(edit self, _by: Text, change: Change) -> Text {
+    var draft = copy @saved
+    what = change.apply(edit draft)
+    @saved = draft
+    what
+  }
+
+  fn sign_in(self, _role: Role, _token: Str) -> User { panic("a desk has no tokens") }
+}
+
+// From now on, papers are keyed and read as this person. Olga gives the orders, whoever is seated.
 pub fn Desk.seat(edit self, name: Str) {
-  @user = staff.user(name, if name == "olga" { :officer } else { :clerk })
+  @seated = session.signed_in(staff.user(name, if name == "olga" { :officer } else { :clerk }))
 }
 
 // Has Carl enter a batch, and Cora check it. Each paper is a pair of lines, his and hers.
@@ -64,39 +75,15 @@ pub fn Desk.accept(edit self, lines: [Text]) {
 // Indents each line as a reply does, even a blank one, which a literal can't show.
 pub fn indented(text: Str) -> Text { text.lines().map(line => "  {line}\n").join("") }
 
-// A refused command's changes are discarded.
 pub fn Desk.send(edit self, line: Str) -> Text {
-  var state = copy @state
-  reply = respond(edit state, edit @keying, @user, line) catch refusal {
-    return refusal.on_wire().trim_end()
-  }
-
-  @state = state
-  reply.on_wire().trim_end()
-}
-
-fn respond(edit state: State, edit keying: Keying, user: User, line: Str) -> Reply {
   verb = protocol.parse_verb(line) else panic("no such verb")
-  match protocol.parse(line, if verb.access is :clerk { :clerk } else { :officer }) {
-    :query(query) => queries.run(state, user, query)
-    :order(order) => Reply { summary: orders.run(edit state, order) }
-    :key(keystroke) => Reply { summary: keying.run(state, user.name, keystroke) }
-    :end(label) => {
-      batch = Batch { clerk: user.name, papers: keying.finished(label) }
-      summary = if keying.is_checking(label) {
-        state.add_check(label, batch)
-      } else {
-        state.add_batch(label, batch)
-      }
-
-      keying = Keying()
-      Reply { summary }
-    }
-    :count(draw) => {
-      counted = rounds.next_round(state, draw)
-      summary = rounds.save(edit state, counted)
-      Reply { ..queries.sheet(state, counted.round.sheet.round), summary }
-    }
-    :login(_, _) | :quit | :watch(_) => panic("that needs a connection")
+  edit sender = if verb.access is :officer { @officer } else { @seated }
+  request = protocol.parse(line, sender.user?.role) catch refusal {
+    return sender.refuse(refusal).trim_end()
   }
+
+  var memory = InMemory { saved: copy @state }
+  answer = sender.answer(edit memory, request)
+  @state = memory.saved
+  answer.trim_end()
 }

@@ -93,6 +93,14 @@ test "a check is keyed like a batch, with the batch's size as its hand count" {
   expect desk.state.checks.get("b1")?.papers == some([:ranked([0]), :ranked([2])])
 }
 
+test "the END of an overtaken check says so, ahead of its count" {
+  var desk = console.opened(1)
+  desk.accept(["BATCH b1 1", "PAPER ann", "END b1"])
+  desk.seat("cora")
+  desk.accept(["CHECK b1", "VOID b1: a copy"])
+  expect desk.send("END b1") == "ERR missing: there's no batch b1 in the box"
+}
+
 test "a check leaves the first clerk's doubts alone, and adds the checker's" {
   var desk = console.opened(1)
   desk.key_twice("b1", [

@@ -1,8 +1,6 @@
 // One client's side of the console: who they are, and what their lines do.
 import cores
-import error
-import net
-import server/rules
+import ./host { Change, Host }
 import ./keying { Keying }
 import ./orders
 import ./papers { Batch }
@@ -10,8 +8,8 @@ import ./protocol { Draw, Request }
 import ./queries
 import ./reply { Refusal, Reply }
 import ./rounds
-import ./staff { Staff, User }
-import ./state { database, Event, State }
+import ./staff { User }
+import ./state { State }
 import ./terms { Code }
 
 pub type Session {
@@ -23,13 +21,21 @@ pub type Session {
 
 pub fn Session.new() -> Session { Session {} }
 
-pub fn Session.respond(edit self, staff: Staff, socket: net.Conn, request: Request) -> Reply {
+// Returns the reply or the refusal, as it's sent.
+pub fn Session.answer(edit self, edit host: any Host, request: Request) -> Text {
+  proved require request.access().admits(@user?.role)
+
+  @respond(edit host, request).on_wire() catch refusal { @refuse(refusal) }
+}
+
+fn Session.respond(edit self, edit host: any Host, request: Request) -> Reply {
   proved require request.access().admits(@user?.role)
 
   // Only the officer gives orders and counts, and only a clerk enters or checks papers.
   spec role = (old @user)?.role
   claim before orders.run(_, _) { role is some(:officer) }
-  claim before Session.count(_, _) { role is some(:officer) }
+  claim before Session.count(_, _, _) { role is some(:officer) }
+  claim before rounds.save(_, _) { role is some(:officer) }
   claim before State.add_batch(_, _, _) { role is some(:clerk) }
   claim before State.add_check(_, _, _) { role is some(:clerk) }
   claim before Keying.run(_, _, _, _) { role is some(:clerk) }
@@ -50,10 +56,10 @@ pub fn Session.respond(edit self, staff: Staff, socket: net.Conn, request: Reque
   claim never uses State.settle except [orders.run]
   claim never uses State.void except [orders.run]
   claim never uses State.seal except [orders.run]
-  claim never uses State.add_round except [Session.count]
+  claim never uses State.add_round except [rounds.save]
 
   // An observer changes nothing, and isn't read a batch.
-  claim before Session.change(_, _) { role is not none }
+  claim before Session.save(_, _, _) { role is not none }
   claim before queries.run(_, _, query) { role is not none or query is not :show(_) }
 
   // Only the officer is shown the rankings that differ.
@@ -65,7 +71,7 @@ pub fn Session.respond(edit self, staff: Staff, socket: net.Conn, request: Reque
   match request {
     :login(wanted, token) => {
       @keying.ensure_no_draft()
-      user = staff.sign_in(socket, wanted, token)
+      user = host.sign_in(wanted, token)
       @user = user
       Reply { summary: "signed in as {wanted.name} {user.name}" }
     }
@@ -74,15 +80,15 @@ pub fn Session.respond(edit self, staff: Staff, socket: net.Conn, request: Reque
       Reply { summary: "goodbye" }
     }
     :watch(first) => {
-      next = first else (database.state().record.size() + 1)
+      next = first else (host.state().record.size() + 1)
       @next_news = next
       Reply { summary: "watching from line {next} of the record" }
     }
-    :query(query) => queries.run(database.state(), @user, query)
-    :order(order) => Reply { summary: @change(state => orders.run(edit state, order)) }
-    :key(keystroke) => Reply { summary: @keying.run(database.state(), @name(), keystroke) }
-    :end(label) => @hand_in(label)
-    :count(draw) => @count(draw)
+    :query(query) => queries.run(host.state(), @user, query)
+    :order(order) => Reply { summary: @save(edit host, :order(order)) }
+    :key(keystroke) => Reply { summary: @keying.run(host.state(), @name(), keystroke) }
+    :end(label) => @hand_in(edit host, label)
+    :count(draw) => @count(edit host, draw)
   }
 }
 
@@ -94,27 +100,27 @@ pub fn Session.refuse(edit self, refusal: Refusal) -> Text {
   refusal.on_wire()
 }
 
-pub fn Session.has_news(self) -> Bool {
-  @next_news is some(number) and database.state().record.has(number)
+pub fn Session.has_news(self, host: any Host) -> Bool {
+  @next_news is some(number) and host.state().record.has(number)
 }
 
-pub fn Session.take_news(edit self) -> List<Text> {
+pub fn Session.take_news(edit self, host: any Host) -> List<Text> {
   number = @next_news else panic("only a watcher has news")
   @next_news = number + 1
-  queries.news(database.state(), number) else panic("the record only grows")
+  queries.news(host.state(), number) else panic("the record only grows")
 }
 
 // Saves the batch or check that's being keyed. If that fails, the clerk still has it.
-fn Session.hand_in(edit self, label: Code) -> Reply {
+fn Session.hand_in(edit self, edit host: any Host, label: Code) -> Reply {
   clerk = @name()
   summary = if @keying.is_checking(label) {
     // If it can no longer be saved, there's no point in putting its count right first.
-    _ = database.state().batch_to_check(label, clerk)
+    _ = host.state().batch_to_check(label, clerk)
     check = Batch { clerk, papers: @keying.finished(label) }
-    @change(state => state.add_check(label, check))
+    @save(edit host, :check(label, check))
   } else {
     batch = Batch { clerk, papers: @keying.finished(label) }
-    @change(state => state.add_batch(label, batch))
+    @save(edit host, :batch(label, batch))
   }
 
   @keying = Keying()
@@ -123,32 +129,23 @@ fn Session.hand_in(edit self, label: Code) -> Reply {
 
 // The round is worked out before the change, so that observers are served meanwhile. The papers are
 // sealed, so all that can go stale is the round that it follows, which saving rules out.
-fn Session.count(self, draw: Draw?) -> Reply {
-  snapshot = database.state()
+fn Session.count(self, edit host: any Host, draw: Draw?) -> Reply {
+  snapshot = host.state()
   counted = cores.compute(() => rounds.next_round(snapshot, draw))
     else fail Refusal(:busy, "the round was interrupted")
   number = counted.round.sheet.round
-  summary = @change(state => rounds.save(edit state, counted))
-  Reply { ..queries.sheet(database.state(), number), summary }
+  summary = @save(edit host, :round(counted))
+  Reply { ..queries.sheet(host.state(), number), summary }
 }
 
 fn Session.name(self) -> Text {
   @user?.name else panic("a verb that changes the election is open to anyone")
 }
 
-// Runs `apply` on a draft of the election, and saves it along with a line of the record, which has
-// the words that `apply` returns. If `apply` fails, nothing is saved.
-fn Session.change(self, apply: pure fn(edit State) -> Text fails Refusal uses nothing) -> Text {
-  by = @name()
-  database.change(rules.no_caller(), (state, tx) => {
-    rounds_before = state.rounds.size()
-    what = apply(edit state)
-    round: Int? = if state.rounds.size() > rounds_before { state.rounds.size() } else { none }
-    state.add_to_record(Event { at: tx.now, by, what, round })
-    what
-  }) catch error.Error(failure) {
-    Log.line("can't save a change: {failure}")
-    outcome = if failure.had_no_effect() { "wasn't" } else { "may not have been" }
-    fail Refusal(:down, "that {outcome} saved")
-  }
+fn Session.save(self, edit host: any Host, change: Change) -> Text {
+  // Only what's asked for is handed in.
+  claim before State.add_batch(_, label, batch) { identical(change, :batch(label, batch)) }
+  claim before State.add_check(_, label, check) { identical(change, :check(label, check)) }
+
+  host.save(@name(), change)
 }

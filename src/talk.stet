@@ -4,6 +4,7 @@ import net
 import tasks
 import server/listener
 import server/saved_state
+import ./host { Server }
 import ./reply
 import ./room { Room, Standing }
 import ./session { Session }
@@ -60,20 +61,18 @@ fn converse_to_the_end(edit connection: listener.Connection, staff: Staff, place
 }
 
 fn converse(edit connection: listener.Connection, staff: Staff, place: Int) {
+  var server = Server { staff, socket: connection.socket }
   var session = Session(), last_was_news = false
   while not session.is_over {
-    errand = next_errand(edit connection, session, last_was_news)
+    errand = next_errand(edit connection, server, session, last_was_news)
     last_was_news = errand is :news
     if errand is :request(_) | :refusal(_) { Room.hear_from(place) }
     if turns.has_to_wait(session, errand) and not turns.wait() { fail listener.EndReason.draining }
 
     output = match errand {
-      :news => reply.news_on_wire(session.take_news())
+      :news => reply.news_on_wire(session.take_news(server))
       :blank_line => continue
-      :request(request) => session.respond(staff, connection.socket, request)
-          .on_wire() catch refusal {
-        session.refuse(refusal)
-      }
+      :request(request) => session.answer(edit server, request)
       :refusal(refusal) => session.refuse(refusal)
     }
 
@@ -92,14 +91,15 @@ fn standing(session: Session) -> Standing {
 // holds nobody up. News alternates with any lines that they've sent, so they can still ask.
 fn next_errand(
   edit connection: listener.Connection,
+  server: Server,
   session: Session,
   last_was_news: Bool,
 ) -> Errand {
-  if not last_was_news and session.has_news() { return :news }
+  if not last_was_news and session.has_news(server) { return :news }
   loop {
     connection.mark_idle()  // A shutdown doesn't wait for a connection that is between requests.
     if read_line(edit connection, session) is some(line) { return turns.errand_for(session, line) }
-    if session.has_news() { return :news }
+    if session.has_news(server) { return :news }
   }
 }
 
