@@ -33,22 +33,28 @@ pub type Count {
 pub fn start(rankings: [Ranking], candidate_count: Size, seats: Seats) -> (Count, Sheet) {
   require seats <= candidate_count
 
-  claim result.1.after == result.0.tally and result.1.after.lost == 0
-  claim result.1.after.all_votes() == rankings.size * one_vote
-  claim result.1.next == result.0.next() and result.0.earlier.is_empty()
-  claim result.0.rounds() == [result.1.after.rows.map(row => row.votes)]
-  claim result.0.seats == seats and result.0.quota == tally.quota_for(rankings.size, seats)
-  claim result.0.ends_with(result.1) and result.1.choice is none
-  claim result.0.rankings == rankings and result.1.after.rows.size == candidate_count
-
-  // Nobody is excluded in the first round.
-  claim every row in result.1.after.rows { row.standing is not :excluded(_) }
+  spec begun = result.0
+  spec shown = result.1
 
   // Each paper is a whole vote for its first preference.
-  claim every candidate, row in result.1.after.rows {
+  claim every candidate, row in shown.after.rows {
     row.votes == piles.first_preferences(candidate, rankings) * one_vote
-      and piles.holds_firsts(result.0.piles[candidate], candidate, rankings)
+      and piles.holds_firsts(begun.piles[candidate], candidate, rankings)
   }
+
+  // No vote is made or mislaid, and nothing is lost to rounding.
+  claim shown.after.all_votes() == rankings.size * one_vote and shown.after.lost == 0
+
+  // The quota is Droop's.
+  claim begun.quota == tally.quota_for(rankings.size, seats)
+
+  // Nobody is chosen or excluded in the first round.
+  claim shown.choice is none and every row in shown.after.rows { row.standing is not :excluded(_) }
+
+  // Bookkeeping, for the proofs in rounds.stet: the count is of what it was given, and has had just
+  // this sheet's round.
+  claim (begun.rankings, begun.seats, shown.after.rows.size) == (rankings, seats, candidate_count)
+  claim begun.ends_with(shown) and begun.rounds() == [totals_on(shown)]
 
   quota = tally.quota_for(rankings.size, seats)
   before = Tally { rows: List.filled(candidate_count, Row {}) }
@@ -65,65 +71,42 @@ pub fn start(rankings: [Ranking], candidate_count: Size, seats: Seats) -> (Count
 
 // Counts the next round. `drawn` is the result of a drawing of lots, if there was one.
 pub fn Count.advance(edit self, drawn: Size?) -> Sheet {
-  // The sheet shows the count as it was and as it is. A round that's refused changes nothing.
-  claim if succeeds {
-    result.before == old @tally and result.after == @tally
-  } else {
-    identical(self, old self)
-  }
-
-  claim if succeeds { @earlier == (old self).rounds() and result.next == @next() }
-
-  claim if succeeds { @ends_with(result) }
-  claim if succeeds {
-    @rounds() == (old self).rounds() + [result.after.rows.map(row => row.votes)]
-  }
-
-  claim @seats == old @seats and @quota == old @quota and @rankings == old @rankings
-
   // A tie stops the count until one of the tied is drawn, and nothing else holds it up.
-  claim if (old self).next() is :tied(_, tied) {
-    succeeds == (drawn is some(candidate) and tied.has(candidate))
+  claim succeeds == match (old self).next() {
+    :ready(_) => drawn is none
+    :tied(_, tied) => drawn is some(candidate) and tied.has(candidate)
+    :finished => false
   }
 
-  claim if (old self).next() is :ready(_) { succeeds == (drawn is none) }
-  claim if (old self).next() is :finished { fails }
-
-  // The votes that move are those of the candidate who was due, or drawn, as the sheet says.
+  // The sheet names the candidate who was due, or drawn. It says that lots were drawn just when
+  // they were, and among whom.
   claim if succeeds {
-    result.choice is some(moved)
-      and (old self).is_due(moved.task, moved.candidate)
-      and (if (old self).next() is :ready(due) {
-        moved == due
-      } else {
-        drawn == some(moved.candidate)
-      })
-      and match moved.task {
-        :surplus => @tally.rows[moved.candidate].votes == @quota
-          and @tally.lost - old @tally.lost <= (old @piles)[moved.candidate].size
-        :exclusion => @tally.rows[moved.candidate]
-            == Row { standing: :excluded(result.round), votes: 0 }
-          and @tally.lost == old @tally.lost
-      }
+    result.choice is some(chosen)
+      and (old self).is_due(chosen.task, chosen.candidate)
+      and is_called_for(chosen, (old self).next(), drawn)
   }
 
-  // The sheet says that lots were drawn just when they were, and among whom.
+  // The earlier rounds bear that choice out.
   claim if succeeds {
-    result.choice is some(moved)
-      and if (old self).next() is :tied(task, tied) {
-        moved.task == task and moved.grounds == :lot(tied)
-      } else {
-        moved.grounds is not :lot(_)
-      }
-  }
-
-  claim if succeeds {
-    result.choice is some(moved) and is_fair(moved, result.before.rows, @quota, @earlier)
+    result.choice is some(chosen)
+      and is_fair(chosen, result.before.rows, @quota, (old self).rounds())
   }
 
   // Each of their papers goes to its next preference, and the totals rise by what arrives.
   claim if succeeds {
-    result.choice is some(moved) and @has_passed_on(old self, moved)
+    result.choice is some(chosen) and @has_passed_on(old self, chosen)
+  }
+
+  // A winner is left with the quota, and rounding takes at most 0.00001 from each paper. Someone
+  // who is excluded is left with nothing, and rounding takes nothing.
+  claim if succeeds {
+    result.choice is some(chosen) and match chosen.task {
+      :surplus => @tally.rows[chosen.candidate].votes == @quota
+        and @tally.lost - old @tally.lost <= (old @piles)[chosen.candidate].size
+      :exclusion => @tally.rows[chosen.candidate]
+          == Row { standing: :excluded(result.round), votes: 0 }
+        and @tally.lost == old @tally.lost
+    }
   }
 
   // No vote is made or mislaid, and the rounding losses only grow.
@@ -132,39 +115,38 @@ pub fn Count.advance(edit self, drawn: Size?) -> Sheet {
       and result.after.lost >= result.before.lost
   }
 
-  // The count ends exactly when the seats are filled.
-  claim if succeeds {
-    (result.next is :finished) == (result.after.elected() == @seats)
-  }
-
-  // The count comes to an end, since each round leaves fewer candidates with votes to pass on.
-  claim if succeeds { @yet_to_pass_on() < (old self).yet_to_pass_on() }
-
   // A winner stays elected and keeps the quota, and nobody comes back from exclusion.
   claim every candidate, was in old @tally.rows {
-    if was.standing is not :continuing { @tally.rows[candidate].standing == was.standing }
+    (was.standing is :continuing or @tally.rows[candidate].standing == was.standing)
+      and if was.votes >= @quota { @tally.rows[candidate].votes >= @quota }
   }
 
-  claim every candidate, was in old @tally.rows {
-    if was.votes >= @quota { @tally.rows[candidate].votes >= @quota }
-  }
-
-  // Nobody is excluded while a surplus is waiting, or while a rival has fewer votes.
+  // Only the chosen candidate is excluded, and not others who are level with them. Nobody is while
+  // a surplus is waiting, or while a rival has fewer votes.
   claim every candidate, was in old @tally.rows {
     if was.standing is :continuing and @tally.rows[candidate].standing is :excluded(_) {
-      every rival in old @tally.rows {
+      succeeds and result.choice?.candidate == some(candidate) and every rival in old @tally.rows {
         rival.votes <= @quota and if rival.standing is :continuing { rival.votes >= was.votes }
       }
     }
   }
 
-  // Only the candidate who was due, or drawn, is excluded, and not others who are level with them.
+  // The count ends exactly when the seats are filled. It does come to an end, since each round
+  // leaves fewer candidates with votes to pass on.
   claim if succeeds {
-    every candidate, was in old @tally.rows {
-      if was.standing is :continuing and @tally.rows[candidate].standing is :excluded(_) {
-        result.choice?.candidate == some(candidate)
-      }
-    }
+    (result.next is :finished) == (result.after.elected() == @seats)
+      and @yet_to_pass_on() < (old self).yet_to_pass_on()
+  }
+
+  // Bookkeeping, for the proofs in rounds.stet: the same count has had one more round, which the
+  // sheet shows. A round that's refused changes nothing.
+  claim @seats == old @seats and @quota == old @quota and @rankings == old @rankings
+  claim if succeeds {
+    result.before == old @tally
+      and @ends_with(result)
+      and @rounds() == (old self).rounds() + [totals_on(result)]
+  } else {
+    identical(self, old self)
   }
 
   chosen = decide(@next(), drawn)
@@ -175,19 +157,14 @@ pub fn Count.advance(edit self, drawn: Size?) -> Sheet {
   if chosen.task is :exclusion { @tally.rows[chosen.candidate].standing = :excluded(round) }
   kept = if chosen.task is :surplus { @quota } else { 0 }
 
-  // The claims go by the standings before the round, which send each paper to the same place.
-  prove every choice: u8 {
-    (choice != chosen.candidate and piles.is_running(@tally.rows, choice))
-      == (choice != chosen.candidate and piles.is_running(before.rows, choice))
-  }
-
-  prove every ranking in @rankings {
-    piles.heir(ranking, @tally.rows, chosen.candidate)
-      == piles.heir(ranking, before.rows, chosen.candidate)
-  }
-
-  prove piles.moves(@piles[chosen.candidate], @rankings, @tally.rows, chosen.candidate, kept)
-    == piles.moves(@piles[chosen.candidate], @rankings, before.rows, chosen.candidate, kept)
+  proof piles.moves_ignore_holder(
+    @piles[chosen.candidate],
+    @rankings,
+    before.rows,
+    @tally.rows,
+    chosen.candidate,
+    kept,
+  )
   proof piles.respect_lasts(@piles, @rankings, before.rows, @tally.rows)
 
   bundles = piles.transfer(edit @tally, edit @piles, @rankings, chosen.candidate, kept)
@@ -233,6 +210,16 @@ pub spec fn Count.ends_with(self, latest: Sheet) -> Bool {
     and latest.quota == @quota
     and latest.after == @tally
     and latest.next == @next()
+}
+
+// Whether this is the choice that was ready, or else the drawing of lots that settled the tie.
+spec fn is_called_for(chosen: Choice, next: Next, drawn: Size?) -> Bool {
+  match next {
+    :ready(due) => chosen == due and chosen.grounds is not :lot(_)
+    :tied(task, tied) =>
+      chosen.task == task and some(chosen.candidate) == drawn and chosen.grounds == :lot(tied)
+    :finished => false
+  }
 }
 
 // Whether the task calls for this candidate, on the latest totals.
@@ -281,6 +268,9 @@ spec fn Count.yet_to_pass_on(self) -> Int {
   @tally.rows.count(row => row.standing is :continuing or row.votes > @quota)
 }
 
+pub spec fn totals_on(shown: Sheet) -> Totals { shown.after.rows.map(row => row.votes) }
+
+// Each round's totals, from the first to the latest.
 pub spec fn Count.rounds(self) -> [Totals] { @earlier + [@tally.rows.map(row => row.votes)] }
 
 fn Count.next(self) -> Next {

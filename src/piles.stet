@@ -59,6 +59,28 @@ pub spec fn moves(pile: [Held], rankings: [Ranking], rows: [Row], from: Int, kep
   })
 }
 
+// Excluding a candidate doesn't change where their own papers go.
+pub proof fn moves_ignore_holder(
+  pile: [Held],
+  rankings: [Ranking],
+  was: [Row],
+  now: [Row],
+  from: Int,
+  kept: Int,
+) {
+  require now.size == was.size and every candidate, row in now {
+    row == was[candidate] or (candidate == from and row.votes == was[candidate].votes)
+  }
+
+  claim moves(pile, rankings, now, from, kept) == moves(pile, rankings, was, from, kept)
+
+  prove every choice: u8 {
+    (choice != from and is_running(now, choice)) == (choice != from and is_running(was, choice))
+  }
+
+  prove every ranking in rankings { heir(ranking, now, from) == heir(ranking, was, from) }
+}
+
 pub spec fn votes_for(to: Int?, moved: [Move]) -> Int {
   moved.sum(move => if move.to == to { move.value } else { 0 })
 }

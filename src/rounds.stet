@@ -117,14 +117,12 @@ fn takes(state: State, lot: Draw) -> Bool {
   true
 }
 
-spec fn totals_of(saved: [Round]) -> [Totals] {
-  saved.map(round => round.sheet.after.rows.map(row => row.votes))
-}
+spec fn totals_of(saved: [Round]) -> [Totals] { saved.map(round => count.totals_on(round.sheet)) }
 
 // Takes a count that has just begun through the saved rounds, with the lots that were drawn then.
 fn catch_up(edit recount: Count, first: Sheet, saved: [Round]) {
   proved require recount.ends_with(first) and not saved.is_empty()
-  proved require recount.rounds() == [first.after.rows.map(row => row.votes)]
+  proved require recount.rounds() == [count.totals_on(first)]
 
   claim recount.ends_with(saved[saved.size - 1].sheet) and recount.rounds() == totals_of(saved)
   claim saved[saved.size - 1].sheet.valid_papers == first.valid_papers
