@@ -73,12 +73,6 @@ pub proof fn moves_ignore_holder(
   }
 
   claim moves(pile, rankings, now, from, kept) == moves(pile, rankings, was, from, kept)
-
-  prove every choice: u8 {
-    (choice != from and is_running(now, choice)) == (choice != from and is_running(was, choice))
-  }
-
-  prove every ranking in rankings { heir(ranking, now, from) == heir(ranking, was, from) }
 }
 
 pub spec fn votes_for(to: Int?, moved: [Move]) -> Int {
