@@ -1,5 +1,5 @@
-// A slow, plain count, written from the words of NOTES.md. It shares no code with the real one. It
-// looks at every paper in every round, and adds each total up afresh.
+// A slow, plain count, written from the words of README.md and NOTES.md. It shares no code with the
+// real one. It looks at every paper in every round, and adds each total up afresh.
 
 pub type State = hopeful | won | out
 
